@@ -1,0 +1,4 @@
+import ./workout { Interval }
+
+pub fn run(seconds: Int) -> Interval { Interval { gait: :run, seconds } }
+pub fn walk(seconds: Int) -> Interval { Interval { gait: :walk, seconds } }
