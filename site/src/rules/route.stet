@@ -1,0 +1,105 @@
+// How far the runner gets on an out-and-back route, and when she should turn.
+//
+// Distance is counted in ticks, and a kilometer has as many ticks as the two paces multiplied
+// together. A second at either pace is then a whole number of ticks, so nothing is rounded until
+// it's shown.
+import json { Json }
+import ./workout { Gait, Interval }
+
+// A pace is in seconds for each kilometer.
+pub type Pace = Int where 120 <= it <= 1800
+
+pub data Paces { run: Pace, walk: Pace }
+pub Paces is Json
+
+// The ticks that are covered in one second.
+fn Paces.speed(self, gait: Gait) -> Int {
+  // Keeping this speed up for as long as the gait's pace says covers exactly a kilometer.
+  claim result * (if gait == :run { @run } else { @walk }) == @kilometer()
+
+  match gait {
+    :run => @walk
+    :walk => @run
+  }
+}
+
+pub fn Paces.kilometer(self) -> Int { @run * @walk }
+
+// Writes a distance as in "1.85 km".
+pub fn Paces.show(self, ticks: Int) -> Text { "{(F64(ticks) / F64(@kilometer())).to_fixed(2)} km" }
+
+spec fn planned(intervals: [Interval], paces: Paces) -> Int {
+  intervals.sum(interval => interval.seconds * paces.speed(interval.gait))
+}
+
+spec fn covered(intervals: [Interval], paces: Paces, second: Int) -> Int {
+  first = intervals.first() else return 0
+  speed = paces.speed(first.gait)
+  if second <= first.seconds { return second * speed }
+  first.seconds * speed + covered(intervals[1..], paces, second - first.seconds)
+}
+
+pub fn length(intervals: [Interval], paces: Paces) -> Int {
+  claim result == planned(intervals, paces)
+
+  intervals.sum(interval => interval.seconds * paces.speed(interval.gait))
+}
+
+// How far she has gone by this second, counting both the way out and the way back.
+pub fn distance_at(intervals: [Interval], paces: Paces, second: Int) -> Int {
+  var distance = 0, start = 0
+  for interval in intervals {
+    distance += (second - start).clamp(0, interval.seconds) * paces.speed(interval.gait)
+    start += interval.seconds
+  }
+
+  distance
+}
+
+// The second at which to turn for home.
+pub fn turnaround(intervals: [Interval], paces: Paces) -> Int {
+  spec way_out = covered(intervals, paces, result)
+  spec way_back = planned(intervals, paces) - way_out
+  spec one_second = max(paces.speed(:run), paces.speed(:walk))
+
+  // The turn is at half the distance, so she ends within one second's travel of her door.
+  claim -one_second <= way_out - way_back <= one_second
+
+  // She's never told to turn before she has left, or after the workout is over.
+  claim 0 <= result <= intervals.sum(interval => interval.seconds)
+
+  whole = length(intervals, paces)
+  var distance = 0, start = 0
+  for at, interval in intervals {
+    invariant distance == planned(intervals[..at], paces) and 2 * distance <= whole
+    invariant start == intervals[..at].sum(it => it.seconds)
+
+    speed = paces.speed(interval.gait)
+    if 2 * (distance + interval.seconds * speed) >= whole {
+      // Adding half of the divisor rounds to the nearest second.
+      into = (whole - 2 * distance + speed) / (2 * speed)
+      prove 0 <= into <= interval.seconds
+      proof covered_within(intervals, paces, at, into)
+      return start + into
+    }
+
+    distance += interval.seconds * speed
+    start += interval.seconds
+  }
+
+  start
+}
+
+// Partway through an interval, she has covered all of the earlier ones and that much of this one.
+proof fn covered_within(intervals: [Interval], paces: Paces, at: Int, into: Int) {
+  require 0 <= at < intervals.size and 0 <= into <= intervals[at].seconds
+
+  spec start = intervals[..at].sum(interval => interval.seconds)
+  spec partway = into * paces.speed(intervals[at].gait)
+  claim covered(intervals, paces, start + into) == planned(intervals[..at], paces) + partway
+
+  if at > 0 {
+    covered_within(intervals[1..], paces, at - 1, into)
+    prove intervals[..at] == [intervals[0]] + intervals[1..][..at - 1]
+  }
+}
