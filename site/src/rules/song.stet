@@ -1,0 +1,107 @@
+// A song, the part of it that plays, and the parts that are marked to keep.
+import json { Json }
+
+// No song is trimmed to less than this, or it would be over before she could recognize it.
+pub const shortest_play = 10
+
+pub type SongLength = Int where shortest_play <= it <= 3600
+
+pub table Energy | label: Str {
+  calm           | "Calm"
+  steady         | "Steady"
+  lively         | "Lively"
+}
+
+pub Energy is Json
+
+// A stretch of a song, in seconds from its beginning.
+pub data Part { from: Int, to: Int } where 0 <= from < to
+pub Part is Json
+
+pub fn Part.seconds(self) -> Int { @to - @from }
+
+pub type Song {
+  pub readonly id: Int,
+  pub title: Text,
+  pub energy: Energy,
+  pub readonly length: SongLength,
+  pub readonly played: Part,
+  pub readonly keeps: List<Part>,
+}
+  // No song is trimmed inside a part that's marked to keep, and no such part is left out.
+  claim every keep in @keeps { @played.from <= keep.from and keep.to <= @played.to }
+  // The timeline never counts on music that the song doesn't have.
+  claim @played.to <= @length and @played.to - @played.from >= shortest_play
+
+pub Song is Json
+
+pub fn Song.new(id: Int, title: Str, length: SongLength, energy: Energy) -> Song {
+  Song { id, title, energy, length, played: Part { from: 0, to: length }, keeps: [] }
+}
+
+// Everything about a song that trimming has to leave alone.
+pub spec fn as_entered(song: Song) -> (Int, Text, Energy, Int, List<Part>) {
+  (song.id, song.title, song.energy, song.length, song.keeps)
+}
+
+fn Song.first_kept(self) -> Int {
+  claim 0 <= result <= @length and every keep in @keeps { result <= keep.from }
+
+  @keeps.min_by(keep => keep.from)?.from else @length
+}
+
+fn Song.last_kept(self) -> Int {
+  claim 0 <= result <= @length and every keep in @keeps { keep.to <= result }
+
+  @keeps.max_by(keep => keep.to)?.to else 0
+}
+
+// The fewest seconds that it can be trimmed to.
+pub fn Song.shortest(self) -> Int { max(shortest_play, @last_kept() - @first_kept()) }
+
+// Moves the fade-in as near to this second as it may go.
+pub fn Song.fade_in_at(edit self, second: Int) {
+  claim as_entered(self) == as_entered(old self) and @played.to == old @played.to
+
+  @played.from = second.clamp(0, min(@first_kept(), @played.to - shortest_play))
+}
+
+// Moves the fade-out as near to this second as it may go.
+pub fn Song.fade_out_at(edit self, second: Int) {
+  claim as_entered(self) == as_entered(old self) and @played.from == old @played.from
+
+  @played.to = second.clamp(max(@last_kept(), @played.from + shortest_play), @length)
+}
+
+// Trims it to last as near to this long as it may. A song is easiest to recognize from its
+// beginning, so that's only trimmed in order to reach a kept part.
+pub fn Song.lasting(self, seconds: Int) -> Song {
+  claim as_entered(result) == as_entered(self)
+
+  allowed = seconds.clamp(@shortest(), @length)
+  from = max(0, @last_kept() - allowed)
+  Song { ..self, played: Part { from, to: from + allowed } }
+}
+
+// Marks a part to keep, and brings back whatever had been trimmed from it.
+pub fn Song.keep(edit self, part: Part) {
+  require part.to <= @length
+  claim @keeps.has(part) and every keep in old @keeps { @keeps.has(keep) }
+
+  @played = Part { from: min(@played.from, part.from), to: max(@played.to, part.to) }
+  if not @keeps.has(part) { @keeps.push(part) }
+}
+
+pub fn Song.release(edit self, part: Part) { @keeps.retain(keep => keep != part) }
+
+pub fn Song.can_have_length(self, length: SongLength) -> Bool { @last_kept() <= length }
+
+// Corrects the song's length. One that played to its end still does.
+pub fn Song.set_length(edit self, length: SongLength) {
+  require @can_have_length(length)
+  claim @length == length and @keeps == old @keeps
+
+  to = if @played.to == @length { length } else { min(@played.to, length) }
+  @played = Part { from: min(@played.from, to - shortest_play), to }
+  @length = length
+}
