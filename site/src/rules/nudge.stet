@@ -13,7 +13,7 @@ pub fn limits(interval: Interval, leeway: Leeway) -> (Int, Int) {
   }
 }
 
-spec fn is_no_harder(fitted: Interval, entered: Interval) -> Bool {
+pub spec fn is_no_harder(fitted: Interval, entered: Interval) -> Bool {
   fitted.gait == entered.gait and match entered.gait {
     :run => fitted.seconds <= entered.seconds
     :walk => fitted.seconds >= entered.seconds

@@ -39,6 +39,14 @@ spec fn covered(intervals: [Interval], paces: Paces, second: Int) -> Int {
   first.seconds * speed + covered(intervals[1..], paces, second - first.seconds)
 }
 
+// Turning at this second brings her to within one second's travel of her door.
+pub spec fn is_halfway(intervals: [Interval], paces: Paces, second: Int) -> Bool {
+  way_out = covered(intervals, paces, second)
+  way_back = planned(intervals, paces) - way_out
+  one_second = max(paces.speed(:run), paces.speed(:walk))
+  way_out - way_back <= one_second and way_back - way_out <= one_second
+}
+
 pub fn length(intervals: [Interval], paces: Paces) -> Int {
   claim result == planned(intervals, paces)
 
@@ -58,12 +66,7 @@ pub fn distance_at(intervals: [Interval], paces: Paces, second: Int) -> Int {
 
 // The second at which to turn for home.
 pub fn turnaround(intervals: [Interval], paces: Paces) -> Int {
-  spec way_out = covered(intervals, paces, result)
-  spec way_back = planned(intervals, paces) - way_out
-  spec one_second = max(paces.speed(:run), paces.speed(:walk))
-
-  // The turn is at half the distance, so she ends within one second's travel of her door.
-  claim -one_second <= way_out - way_back <= one_second
+  claim is_halfway(intervals, paces, result)
 
   // She's never told to turn before she has left, or after the workout is over.
   claim 0 <= result <= intervals.sum(interval => interval.seconds)

@@ -1,0 +1,86 @@
+// What a plan comes to once it's laid along the clock. The timeline, the trip and the pocket card
+// are all drawn from one Outing, so they can't disagree.
+import ./nudge
+import ./plan { Plan }
+import ./route { Paces }
+import ./song { Song }
+import ./workout { Gait, Interval }
+
+pub type Outing {
+  pub readonly entered: List<Interval>,
+  pub readonly fitted: List<Interval>,
+  pub readonly paces: Paces,
+  pub readonly turn: Int,
+  pub readonly plays: List<Play>,
+}
+  claim @fitted.size == @entered.size
+  claim every at in 0..@entered.size { nudge.is_no_harder(@fitted[at], @entered[at]) }
+  // The turn halves the workout that she'll really do, with its nudges.
+  claim route.is_halfway(@fitted, @paces, @turn)
+
+// A song's place on the clock.
+pub data Play { song: Song, start: Int, end: Int }
+
+// An interval's place on the clock, and the seconds that the music added to it or took from it.
+pub data Leg { gait: Gait, start: Int, end: Int, nudge: Int }
+
+pub fn Outing.new(plan: Plan) -> Outing {
+  claim result.entered == plan.workout.intervals() and result.paces == plan.paces
+
+  entered = plan.workout.intervals()
+  plays = one_after_another(plan.songs)
+  fitted = nudge.to_music(entered, plays.map(play => play.end), plan.leeway)
+  Outing { entered, fitted, paces: plan.paces, turn: route.turnaround(fitted, plan.paces), plays }
+}
+
+fn one_after_another(songs: [Song]) -> List<Play> {
+  var plays = List<Play>(), start = 0
+  for song in songs {
+    end = start + song.played.seconds()
+    plays.push(Play { song, start, end })
+    start = end
+  }
+
+  plays
+}
+
+pub fn Outing.legs(self) -> List<Leg> {
+  var legs = List<Leg>(), start = 0
+  for at, interval in @fitted {
+    end = start + interval.seconds
+    legs.push(Leg {
+      gait: interval.gait,
+      start,
+      end,
+      nudge: interval.seconds - @entered[at].seconds,
+    })
+
+    start = end
+  }
+
+  legs
+}
+
+pub fn Outing.duration(self) -> Int { workout.duration(@fitted) }
+
+pub fn Outing.length(self) -> Int { route.length(@fitted, @paces) }
+
+pub fn Outing.distance_at(self, second: Int) -> Int { route.distance_at(@fitted, @paces, second) }
+
+// At the very second of a change, it's the new song that is playing.
+pub fn Outing.play_at(self, second: Int) -> Play? {
+  @plays.first_where(play => play.start <= second < play.end)
+}
+
+pub fn Outing.leg_at(self, second: Int) -> Leg? {
+  @legs().first_where(leg => leg.start <= second < leg.end)
+}
+
+// Whether she'll hear a song end at this second.
+pub fn Outing.is_cued(self, second: Int) -> Bool { @plays.any(play => play.end == second) }
+
+// The songs that start before she's home. The rest are spares.
+pub fn Outing.heard(self) -> List<Play> {
+  home = @duration()
+  @plays.filter(play => play.start < home)
+}
