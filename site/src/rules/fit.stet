@@ -1,0 +1,95 @@
+// Measures how well some music suits a workout. The page shows these figures, and the search for a
+// suggestion tries to lower their cost.
+import ./nudge { Leeway }
+import ./plan { Plan }
+import ./song { Energy }
+import ./workout { Gait, Interval }
+
+// A cost of 1 is as bad as one second of walking to a steady song.
+const cost_of_missed_switch = 240
+const cost_of_song_change = 15
+const cost_of_silent_second = 9
+const cost_of_nudged_second = 3
+
+// A song that plays for less than this feels like a scrap, and each second short has a cost.
+const satisfying_play = 45
+const cost_of_scrap_second = 4
+
+table cost_of_second(gait: Gait, energy: Energy) -> Int {
+  :run  | :lively => 0
+  :run  | :steady => 3
+  :run  | :calm   => 7
+  :walk | :calm   => 0
+  :walk | :steady => 1
+  :walk | :lively => 3
+}
+
+// All that matters about a song here.
+pub data Sound { energy: Energy, seconds: Int }
+
+// `switches` counts the changes between running and walking, and `cued` those at which a song ends.
+// The rest, but for the cost, are in seconds.
+pub data Fit {
+  switches: Int = 0,
+  cued: Int = 0,
+  running: Int = 0,
+  lively_running: Int = 0,
+  silence: Int = 0,
+  cost: Int = 0,
+}
+
+pub fn of(plan: Plan) -> Fit {
+  sounds = plan.songs.map(song => Sound { energy: song.energy, seconds: song.played.seconds() })
+  measure(plan.workout.intervals(), sounds, plan.leeway)
+}
+
+pub fn measure(entered: [Interval], sounds: [Sound], leeway: Leeway) -> Fit {
+  changes = ends(sounds)
+  var fit = Fit {}, now = 0
+  for at, interval in nudge.to_music(entered, changes, leeway) {
+    if at > 0 { fit.add_switch(changes.has(now)) }
+    fit.add_interval(interval, now, sounds)
+    fit.cost += (interval.seconds - entered[at].seconds).abs() * cost_of_nudged_second
+    now += interval.seconds
+  }
+
+  for at, sound in sounds {
+    if changes[at] >= now { break }
+    fit.cost += cost_of_song_change + max(0, satisfying_play - sound.seconds) * cost_of_scrap_second
+  }
+
+  fit
+}
+
+// This rounds down, so that 100 means every second.
+pub fn Fit.lively_percent(self) -> Int {
+  if @running == 0 { 0 } else { 100 * @lively_running / @running }
+}
+
+fn ends(sounds: [Sound]) -> List<Int> {
+  var found = List<Int>()
+  for sound in sounds { found.push((found.last() else 0) + sound.seconds) }
+  found
+}
+
+fn Fit.add_switch(edit self, is_cued: Bool) {
+  @switches += 1
+  if is_cued { @cued += 1 } else { @cost += cost_of_missed_switch }
+}
+
+fn Fit.add_interval(edit self, interval: Interval, start: Int, sounds: [Sound]) {
+  end = start + interval.seconds
+  var music_end = 0
+  for sound in sounds {
+    if music_end >= end { break }
+    shared = max(0, min(end, music_end + sound.seconds) - max(start, music_end))
+    @cost += shared * cost_of_second(interval.gait, sound.energy)
+    if interval.gait == :run and sound.energy == :lively { @lively_running += shared }
+    music_end += sound.seconds
+  }
+
+  silent = (end - music_end).clamp(0, interval.seconds)
+  @silence += silent
+  @cost += silent * cost_of_silent_second
+  if interval.gait == :run { @running += interval.seconds }
+}
