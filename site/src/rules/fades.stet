@@ -1,0 +1,72 @@
+// Given songs in an order, chooses how long each one plays, so that it ends on a switch if it can.
+import ./fit { Sound }
+import ./nudge { Leeway }
+import ./song { Energy }
+import ./workout { Interval }
+
+// A song that can't reach the next switch leaves up to this much for the song that will.
+const room_for_next = 90
+
+// A song as the search sees it. `position` is its place in the plan, and `passes` is how many
+// switches it plays through that it could have ended on, which makes a short playlist go further.
+pub data Slot { position: Size, energy: Energy, shortest: Int, longest: Int, passes: Int = 0 }
+
+// How far the music has got. `now` is in the interval at `index`, which began at `start`.
+type Cursor { now: Int = 0, index: Int = 0, start: Int = 0 }
+
+pub fn choose(slots: [Slot], intervals: [Interval], leeway: Leeway) -> List<Sound> {
+  var sounds = List<Sound>(), cursor = Cursor {}
+  for at, slot in slots {
+    next_shortest = slots.get(at + 1)?.shortest
+    after = end_on_switch(cursor, slot, intervals, leeway)
+      else end_between_switches(cursor, slot, intervals, next_shortest)
+    sounds.push(Sound { energy: slot.energy, seconds: after.now - cursor.now })
+    cursor = after
+  }
+
+  sounds
+}
+
+// The end of the last interval isn't a switch, so the song that brings her home is left to finish.
+fn end_on_switch(cursor: Cursor, slot: Slot, intervals: [Interval], leeway: Leeway) -> Cursor? {
+  var start = cursor.start, passes = slot.passes
+  for index in cursor.index..intervals.size - 1 {
+    due = start + intervals[index].seconds
+    end = due.clamp(cursor.now + slot.shortest, cursor.now + slot.longest)
+    (shortest, longest) = nudge.limits(intervals[index], leeway)
+    if end - start < shortest { break }
+    if end - start <= longest {
+      if passes == 0 { return Cursor { now: end, index: index + 1, start: end } }
+      passes -= 1
+    }
+
+    start = due
+  }
+
+  none
+}
+
+fn end_between_switches(
+  cursor: Cursor,
+  slot: Slot,
+  intervals: [Interval],
+  next_shortest: Int?,
+) -> Cursor {
+  whole = cursor.after(slot.longest, intervals)
+  needed = next_shortest else return whole
+  if whole.index >= intervals.size - 1 { return whole }
+  to_switch = whole.start + intervals[whole.index].seconds - cursor.now
+  room = max(needed, min(room_for_next, to_switch / 2))
+  cursor.after((to_switch - room).clamp(slot.shortest, slot.longest), intervals)
+}
+
+fn Cursor.after(self, seconds: Int, intervals: [Interval]) -> Cursor {
+  var moved = Cursor { ..self, now: @now + seconds }
+  while intervals.get(moved.index) is some(interval)
+      and moved.start + interval.seconds <= moved.now {
+    moved.start += interval.seconds
+    moved.index += 1
+  }
+
+  moved
+}

@@ -1,0 +1,28 @@
+import ./helpers { run, walk }
+
+fn slot(shortest: Int, longest: Int, passes: Int = 0) -> Slot {
+  Slot { position: 0, energy: :calm, shortest, longest, passes }
+}
+
+fn lengths(slots: [Slot]) -> List<Int> {
+  choose(slots, [walk(300), run(60), walk(90), run(60), walk(100)], 10).map(sound => sound.seconds)
+}
+
+test "songs end on switches, but the last one is left to finish" {
+  expect lengths(List.filled(6, slot(10, 400))) == [300, 60, 90, 60, 400, 400]
+}
+
+test "a song that nearly fills an interval leaves more than a scrap for the next" {
+  expect lengths([slot(10, 290), slot(10, 200)]) == [210, 90]
+  expect lengths([slot(10, 290), slot(120, 200)]) == [180, 120]
+  expect lengths([slot(10, 290)]) == [290]
+}
+
+test "leeway is used for a song that can't end on time" {
+  expect lengths([slot(305, 400), slot(10, 52), slot(10, 200)]) == [305, 52, 90]
+}
+
+test "a song plays through a switch if it's told to, or if its kept part is too long" {
+  expect lengths([slot(10, 400, passes: 1)]) == [360]
+  expect lengths([slot(10, 300), slot(61, 200)]) == [300, 150]
+}
