@@ -7,9 +7,9 @@ import ./workout { Interval }
 // A song that can't reach the next switch leaves up to this much for the song that will.
 const room_for_next = 90
 
-// A song as the search sees it. `position` is its place in the plan, and `passes` is how many
-// switches it plays through that it could have ended on, which makes a short playlist go further.
-pub data Slot { position: Size, energy: Energy, shortest: Int, longest: Int, passes: Int = 0 }
+// A song as the search sees it. `passes` is how many switches it plays through that it could have
+// ended on, which makes a short playlist go further.
+pub data Slot { id: Int, energy: Energy, shortest: Int, longest: Int, passes: Int = 0 }
 
 // How far the music has got. `now` is in the interval at `index`, which began at `start`.
 type Cursor { now: Int = 0, index: Int = 0, start: Int = 0 }

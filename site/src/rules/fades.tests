@@ -1,7 +1,7 @@
 import ./helpers { run, walk }
 
 fn slot(shortest: Int, longest: Int, passes: Int = 0) -> Slot {
-  Slot { position: 0, energy: :calm, shortest, longest, passes }
+  Slot { id: 0, energy: :calm, shortest, longest, passes }
 }
 
 fn lengths(slots: [Slot]) -> List<Int> {

@@ -1,0 +1,60 @@
+import ./helpers { small_plan }
+import ./outing { Outing }
+import ./samples { Preset, first_plan }
+import ./song { Energy, Part }
+
+test "the sample gets a song change at every switch, and lively songs for all its running" {
+  found = fit.of(improve(first_plan(), :order_and_fades, u64(each(0..8))))
+  expect (found.cued, found.switches, found.lively_percent(), found.silence) == (8, 8, 100, 0)
+}
+
+test "the lively song is moved under the run, unless the order has to stay" {
+  plan = small_plan([(400, :lively), (200, :calm), (400, :calm)])
+  reordered = improve(plan, :order_and_fades, 1, tries: 300).songs
+  expect reordered.map(song => (song.id, song.played.to)) == [(2, 120), (1, 360), (3, 400)]
+  faded = improve(plan, :fades_only, 1, tries: 300).songs
+  expect faded.map(song => song.id) == [1, 2, 3] and faded != plan.songs
+}
+
+test "with fewer songs than intervals, the music still lasts until she's home" {
+  plan = Plan { ..first_plan(), workout: Preset.first_steps.workout() }
+  found = fit.of(improve(plan, :order_and_fades, 1))
+  expect found.silence == 0 and found.cued >= 9
+}
+
+test "a plan that can't be bettered is left alone" {
+  perfect = small_plan([(120, :calm), (360, :lively), (360, :calm)])
+  plan = each(perfect, small_plan([]), Plan {
+    ..perfect,
+    workout: workout.Workout { warm_up: 0, rounds: [], cool_down: 0 },
+  })
+
+  expect improve(plan, :order_and_fades, 1, tries: 300) == plan
+}
+
+test "any playlist keeps its kept parts, and makes no workout harder" (
+  songs: List<(u8, u8, Energy)>,
+  preset: Preset,
+  leeway: Leeway,
+  freedom: Freedom,
+) {
+  var plan = Plan { ..small_plan([]), workout: preset.workout(), leeway }
+  for at, (from, seconds, energy) in songs {
+    kept = Part { from, to: Int(from) + seconds + 1 }
+    plan.add_song("Song", kept.to + 30, energy)
+    plan.songs[at].keep(kept)
+  }
+
+  improved = improve(plan, freedom, 1, tries: 20)
+  for before in plan.songs {
+    played = improved.song(before.id)?.played else panic("a song was lost")
+    expect played.from <= before.keeps[0].from and before.keeps[0].to <= played.to
+  }
+
+  expect Outing(improved)
+    .legs()
+    .all(leg => if leg.gait == :run { leg.nudge <= 0 } else { leg.nudge >= 0 })
+  if freedom == :fades_only {
+    expect improved.songs.map(song => song.id) == plan.songs.map(song => song.id)
+  }
+}
