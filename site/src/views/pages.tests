@@ -1,0 +1,25 @@
+// What the page tests share.
+import json
+import test_tabs { BrowserTab, css, open_blank_tab }
+import ../rules/helpers { small_plan }
+import ../rules/plan { Plan }
+import ../rules/song { Part }
+
+pub fn open_with(saved: Plan) -> BrowserTab {
+  tab = open_blank_tab()
+  tab.store(:local, "plan", json.encode(saved))
+  tab.visit("/")
+  tab
+}
+
+// She walks until 2:00, runs until 8:00 and walks until 14:00. The songs last 3:20, 6:40 and 6:40.
+// Only the second is lively, and it's kept from 1:00 to 2:30.
+pub fn three_songs() -> Plan {
+  var made = small_plan([(200, :calm), (400, :lively), (400, :calm)])
+  made.songs[1].keep(Part { from: 60, to: 150 })
+  made
+}
+
+pub fn clip_titles(tab: BrowserTab) -> List<Text> { tab.texts(css(".clip b")) }
+
+pub fn clip_times(tab: BrowserTab) -> List<Text> { tab.texts(css(".clip small")) }

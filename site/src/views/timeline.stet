@@ -1,0 +1,66 @@
+// The intervals and the songs, on parallel tracks under one ruler.
+import icons { Icon }
+import ../rules/clock
+import ../rules/outing { Leg }
+import ../rules/scale { Scale }
+import ../state/editor
+import ./song_track { SongTrack }
+
+const marks_in_view = 14
+
+pub view Timeline() {
+  live across = Scale(editor.trip.entered, editor.current.leeway)
+
+  <div class="scroller" role="group" aria-label="Timeline" tabindex="0">
+    <div class="tracks">
+      <div class="ruler" aria-hidden="true">
+        for second in @across.marks(marks_in_view) {
+          <span style.left="{@across.percent(second)}%">{clock.show(second)}</span>
+        }
+      </div>
+      <ol class="legs" aria-label="Intervals">
+        for at, leg in editor.trip.legs() key at { <LegBlock leg={leg} across={@across}/> }
+      </ol>
+      <Cues across={@across}/>
+      <SongTrack across={@across}/>
+      <div class="after-home" style.left="{@across.percent(editor.trip.duration())}%">
+        <Icon name={icons.house}/>
+      </div>
+      <div class="turn-line" style.left="{@across.percent(editor.trip.turn)}%">
+        <span>"Turn {clock.show(editor.trip.turn)}"</span>
+      </div>
+    </div>
+  </div>
+}
+
+view LegBlock(leg: Leg, across: Scale) {
+  <li class="leg tone-{leg.gait.name}" style.width="{across.percent(leg.end - leg.start)}%">
+    <b>"{leg.gait.label} "</b>
+    <span>
+      {clock.show(leg.end - leg.start)}
+      if leg.nudge > 0 { <small>" +{leg.nudge}s"</small> }
+      if leg.nudge < 0 { <small>" −{-leg.nudge}s"</small> }
+    </span>
+  </li>
+}
+
+// Between the tracks, each switch has a note if a song changes there, and a cross if none does.
+view Cues(across: Scale) {
+  <div class="cues">
+    for at, leg in editor.trip.legs() key at {
+      if at == 0 { continue }
+      is_cued = editor.trip.is_cued(leg.start)
+      words = "{if is_cued { "Song change" } else { "No song change" }} at {clock.show(leg.start)}"
+      <span
+        class="cue"
+        class.cued={is_cued}
+        style.left="{across.percent(leg.start)}%"
+        role="img"
+        aria-label={words}
+        data-tip={words}
+      >
+        <Icon name={if is_cued { icons.music } else { icons.x }}/>
+      </span>
+    }
+  </div>
+}

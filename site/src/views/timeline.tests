@@ -1,0 +1,35 @@
+import test_tabs { css, role }
+import ../rules/helpers { small_plan }
+import ./pages { clip_times, clip_titles, open_with, three_songs }
+
+with test_tabs
+
+test "the tracks show the nudged intervals, and the songs that start before home" {
+  tab = open_with(small_plan([(128, :calm), (350, :lively), (400, :calm), (100, :calm)]))
+  expect tab.texts(css(".leg")) == ["Walk 2:08 +8s", "Run 5:50 −10s", "Walk 6:00"]
+  expect clip_titles(tab) == ["Song 1", "Song 2", "Song 3"]
+  expect clip_times(tab) == ["2:08", "5:50", "6:40"]
+  expect tab.texts(css(".turn-line")) == ["Turn 6:01"]
+}
+
+test "each switch says whether a song changes there" {
+  tab = open_with(small_plan([(120, :calm), (400, :lively)]))
+  expect tab.is_visible(role(:img, "Song change at 2:00"))
+  expect tab.is_visible(role(:img, "No song change at 8:00"))
+}
+
+test "both tracks, the kept part and the turn are drawn to one scale" {
+  tab = open_with(three_songs())
+  warm_up = tab.bounding_box(css(".leg:first-child"))
+  for (selector, second) in [
+    (".leg.tone-run", 120.0),
+    (".clip.tone-lively", 200.0),
+    (".clip .kept", 260.0),
+    (".turn-line", 360.0),
+    ("li:last-child .clip", 600.0),
+    (".after-home", 840.0),
+  ] {
+    expected = warm_up.x + warm_up.width * second / 120.0
+    expect (tab.bounding_box(css(selector)).x - expected).abs() < 1.5
+  }
+}
