@@ -14,7 +14,7 @@
   --sheet: light-dark(#fffdf9, #211e1c);
 }
 
-body { background: var(--paper) }
+html, body { background: var(--paper) }
 
 .tone-run, .tone-lively { --hue: var(--run) }
 .tone-walk, .tone-calm { --hue: var(--walk) }

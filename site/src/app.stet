@@ -1,21 +1,57 @@
+import icons { Icon }
+import widgets/shortcuts
+import widgets/toasts
 import widgets/tooltips
+import ./state/editor
+import ./views/fit_bar { FitBar }
 import ./views/timeline { Timeline }
 
+type Shortcut = undo | redo
+
+const commands = [
+  shortcuts.Command { id: Shortcut.undo, label: "Undo", keys: "mod+z" },
+  shortcuts.Command { id: Shortcut.redo, label: "Redo", keys: "mod+shift+z" },
+]
+
 view Page() {
-  <main class="page">
-    <header class="bar">
-      <hgroup>
-        <h1>
-          <span class="tone-run">"Run "</span>
-          <span class="tone-walk">"Walk "</span>
-          "Playlist Fitter"
-        </h1>
-        <p>"Let the music tell you when to run, when to walk and when to turn for home."</p>
-      </hgroup>
-    </header>
+  var listener = shortcuts.Listener()
+
+  fn hear_key(event: KeyEvent) {
+    match @listener.press(event, commands) else return {
+      :undo => editor.step_back()
+      :redo => editor.step_forward()
+    }
+  }
+
+  <main class="page" on.keydown={hear_key(event)}>
+    <Masthead/>
+    if editor.is_unreadable {
+      <p class="alert warning">"Your saved plan couldn't be read, so this is the sample."</p>
+    }
     <section class="panel stack" aria-label="Intervals and music">
+      <FitBar/>
       <Timeline/>
     </section>
+    <toasts.ToastList/>
     <tooltips.Tooltips/>
   </main>
+}
+
+view Masthead() {
+  <header class="bar">
+    <hgroup>
+      <h1>
+        <span class="tone-run">"Run "</span><span class="tone-walk">"Walk "</span>"Playlist Fitter"
+      </h1>
+      <p>"Let the music tell you when to run, when to walk and when to turn for home."</p>
+    </hgroup>
+    <div class="row">
+      <button class="ghost" disabled={not editor.can_undo} on.click={editor.step_back()}>
+        <Icon name={icons.undo_2}/>"Undo"
+      </button>
+      <button class="ghost" disabled={not editor.can_redo} on.click={editor.step_forward()}>
+        <Icon name={icons.redo_2}/>"Redo"
+      </button>
+    </div>
+  </header>
 }

@@ -1,6 +1,6 @@
 // What the page tests share.
 import json
-import test_tabs { BrowserTab, css, open_blank_tab }
+import test_tabs { BrowserTab, css, open_blank_tab, wait }
 import ../rules/helpers { small_plan }
 import ../rules/plan { Plan }
 import ../rules/song { Part }
@@ -23,3 +23,8 @@ pub fn three_songs() -> Plan {
 pub fn clip_titles(tab: BrowserTab) -> List<Text> { tab.texts(css(".clip b")) }
 
 pub fn clip_times(tab: BrowserTab) -> List<Text> { tab.texts(css(".clip small")) }
+
+pub fn ask_for(tab: BrowserTab, suggestion: Str) {
+  tab.click(suggestion)
+  wait(100ms)
+}

@@ -1,0 +1,30 @@
+import test_tabs { open_blank_tab, open_tab }
+import ./views/pages { ask_for, clip_times, open_with, three_songs }
+
+with test_tabs
+
+test "a change can be undone and redone, and outlasts a reload" {
+  tab = open_with(three_songs())
+  expect tab.is_disabled("Undo")
+  ask_for(tab, "Suggest a fit")
+  tab.press("ctrl+z")
+  expect clip_times(tab) == ["3:20", "6:40", "6:40"]
+  tab.click("Redo")
+  tab.reload()
+  expect clip_times(tab) == ["2:00", "6:00", "6:40"]
+}
+
+test "Undo can't erase what another tab did" {
+  first = open_tab("/")
+  ask_for(first, "Fit fades only")
+  second = open_tab("/")
+  ask_for(second, "Suggest a fit")
+  expect clip_times(first) == clip_times(second) and first.is_disabled("Undo")
+}
+
+test "a saved plan that can't be read gives way to the sample, with a warning" {
+  tab = open_blank_tab()
+  tab.store(:local, "plan", "[1, 2")
+  tab.visit("/")
+  expect tab.is_visible("Your saved plan couldn't be read, so this is the sample.")
+}

@@ -1,0 +1,80 @@
+// Says how well the music fits, and offers to improve it.
+import icons { Icon }
+import widgets/toasts
+import ../rules/clock
+import ../rules/fit
+import ../rules/suggest { Freedom }
+import ../state/editor
+
+action apply_suggestion(freedom: Freedom) {
+  skip if running
+
+  // The search holds up the page for a moment, so let the buttons show that they're busy first.
+  await sleep(30ms)
+  suggested = suggest.improve(editor.current, freedom, u64(Random.below(1_000_000)))
+  if suggested == editor.current {
+    toasts.show("No better fit was found, so nothing has changed.")
+  } else {
+    editor.change(plan => plan.songs = copy suggested.songs)
+  }
+}
+
+pub view FitBar() {
+  live found = fit.of(editor.current)
+  live has_nothing_to_fit = editor.current.songs.is_empty() or editor.trip.entered.is_empty()
+
+  <div class="bar">
+    <div class="scores" aria-live="polite">
+      <Score part={@found.cued} whole={@found.switches} figure="{@found.cued} of {@found.switches}">
+        "switches fall on a song change"
+      </Score>
+      <Score
+        part={@found.lively_running}
+        whole={@found.running}
+        figure="{@found.lively_percent()}%"
+      >
+        "of the running has a lively song"
+      </Score>
+    </div>
+    <div class="row">
+      <button
+        disabled={@has_nothing_to_fit}
+        data-tip="Choose fade points, and keep your order"
+        on.click={apply_suggestion(:fades_only)}
+      >
+        "Fit fades only"
+      </button>
+      <button
+        class="primary"
+        disabled={@has_nothing_to_fit}
+        aria-busy={apply_suggestion.running}
+        data-tip="Choose an order and fade points"
+        on.click={apply_suggestion(:order_and_fades)}
+      >
+        <Icon name={icons.sparkles}/>"Suggest a fit"
+      </button>
+    </div>
+  </div>
+  if @found.silence > 0 and not @has_nothing_to_fit {
+    <p class="alert warning">
+      "The music stops {clock.show(@found.silence)} before you're home. Add a song, or trim less."
+    </p>
+  }
+}
+
+view Score(part: Int, whole: Int, figure: Str, children: view()) {
+  <p class="score">
+    <svg viewBox="0 0 40 40" aria-hidden="true">
+      <circle cx="20" cy="20" r="16"/>
+      <circle
+        class="filled"
+        cx="20"
+        cy="20"
+        r="16"
+        pathLength="100"
+        stroke-dasharray="{100 * part / max(whole, 1)} 100"
+      />
+    </svg>
+    <span><b>"{figure} "</b>children()</span>
+  </p>
+}
