@@ -48,3 +48,15 @@ html, body { background: var(--paper) }
 h1 { font-size: clamp(1.3rem, 3vw, 1.75rem); font-weight: 800; letter-spacing: -0.03em }
 h1 span { color: var(--hue) }
 h2 { font-size: 1.05rem; font-weight: 700 }
+h3 { font-size: 0.9rem; font-weight: 700 }
+
+.desk {
+  display: grid;
+  grid-template-columns: repeat(auto-fit, minmax(min(21rem, 100%), 1fr));
+  align-items: start;
+  gap: 1.25rem;
+}
+
+.pair { display: grid; grid-template-columns: repeat(2, minmax(0, 1fr)); align-items: start; gap: 0.75rem }
+.hint { color: var(--muted-foreground); font-size: 0.82rem }
+input.time { width: 100%; min-width: 0; font-variant-numeric: tabular-nums }

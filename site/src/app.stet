@@ -5,6 +5,7 @@ import widgets/tooltips
 import ./state/editor
 import ./views/fit_bar { FitBar }
 import ./views/timeline { Timeline }
+import ./views/workout_form { WorkoutForm }
 
 type Shortcut = undo | redo
 
@@ -32,6 +33,9 @@ view Page() {
       <FitBar/>
       <Timeline/>
     </section>
+    <div class="desk">
+      <WorkoutForm/>
+    </div>
     <toasts.ToastList/>
     <tooltips.Tooltips/>
   </main>

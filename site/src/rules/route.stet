@@ -7,7 +7,10 @@ import json { Json }
 import ./workout { Gait, Interval }
 
 // A pace is in seconds for each kilometer.
-pub type Pace = Int where 120 <= it <= 1800
+pub const fastest_pace = 120
+pub const slowest_pace = 1800
+
+pub type Pace = Int where fastest_pace <= it <= slowest_pace
 
 pub data Paces { run: Pace, walk: Pace }
 pub Paces is Json

@@ -1,6 +1,10 @@
 // The workout as the runner enters it, and the intervals that it unrolls into.
 import json { Json }
 
+pub const shortest_run = 10
+pub const longest_interval = 7200
+pub const most_repeats = 30
+
 pub table Gait | label: Str {
   walk         | "Walk"
   run          | "Run"
@@ -8,9 +12,9 @@ pub table Gait | label: Str {
 
 pub data Interval { gait: Gait, seconds: Int } where seconds >= 1
 
-pub type RunTime = Int where 10 <= it <= 7200
-pub type WalkTime = Int where 0 <= it <= 7200
-pub type Repeats = Int where 1 <= it <= 30
+pub type RunTime = Int where shortest_run <= it <= longest_interval
+pub type WalkTime = Int where 0 <= it <= longest_interval
+pub type Repeats = Int where 1 <= it <= most_repeats
 
 // A run and the recovery walk after it, done one or more times.
 pub data Round { run: RunTime, walk: WalkTime, repeats: Repeats = 1 }

@@ -28,3 +28,8 @@ pub fn ask_for(tab: BrowserTab, suggestion: Str) {
   tab.click(suggestion)
   wait(100ms)
 }
+
+pub fn enter(tab: BrowserTab, field: Str, text: Str) {
+  tab.type(field, text)
+  tab.press("enter")
+}
