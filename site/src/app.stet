@@ -4,6 +4,7 @@ import widgets/toasts
 import widgets/tooltips
 import ./state/editor
 import ./views/fit_bar { FitBar }
+import ./views/song_list { SongList }
 import ./views/timeline { Timeline }
 import ./views/workout_form { WorkoutForm }
 
@@ -35,6 +36,7 @@ view Page() {
     </section>
     <div class="desk">
       <WorkoutForm/>
+      <SongList/>
     </div>
     <toasts.ToastList/>
     <tooltips.Tooltips/>

@@ -1,0 +1,60 @@
+// All of her songs in playing order, including the spares that start after she's home.
+import icons { Icon }
+import extra/sortable { Sortable }
+import ../rules/clock
+import ../rules/outing { Play }
+import ../state/editor
+import ./add_song { AddSong }
+
+pub view SongList() {
+  live plays = editor.trip.plays
+
+  <section class="panel stack" aria-label="Your songs" tabindex="-1">
+    <div class="bar">
+      <h2>"Your songs"</h2>
+      <div class="row">
+        <button
+          class="ghost small"
+          disabled={@plays.is_empty()}
+          on.click={editor.change(plan => plan.songs.clear())}
+        >
+          "Remove all"
+        </button>
+      </div>
+    </div>
+    if @plays.is_empty() {
+      <p class="empty">"No songs yet. Add lively ones to run to, and calm ones to walk to."</p>
+    }
+    <Sortable
+      class="songs"
+      items={@plays}
+      id={play => play.song.id}
+      name={play => play.song.title}
+      label="Playlist"
+      on.move={editor.change(plan => plan.move_song(value.id, value.to.index))}
+    >
+      view row(play) { <SongRow play={play}/> }
+    </Sortable>
+    <AddSong/>
+  </section>
+}
+
+view SongRow(play: Play) {
+  item = play.song
+  is_spare = play.start >= editor.trip.duration()
+
+  <div class="song tone-{item.energy.name}" class.spare={is_spare}>
+    <span class="title">{item.title}</span>
+    <span class="energy">{item.energy.label}</span>
+    <span class="starts">
+      if is_spare { "spare" } else { "at {clock.show(play.start)}" }
+    </span>
+    <button
+      class="ghost icon small"
+      aria-label="Remove {item.title}"
+      on.click={editor.change(plan => plan.remove_song(item.id))}
+    >
+      <Icon name={icons.x}/>
+    </button>
+  </div>
+}

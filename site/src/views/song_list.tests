@@ -1,0 +1,52 @@
+import test_tabs { css }
+import ../rules/helpers { small_plan }
+import ../rules/song { Energy }
+import ./pages { clip_times, clip_titles, open_with, three_songs }
+
+with test_tabs
+
+test "a new song goes last, and is a spare until there's room for it" {
+  tab = open_with(three_songs())
+  tab.type("New song's title", " Tin Roof ")
+  tab.type("New song's length", "2:45")
+  tab.type("New song's energy", "Steady")
+  tab.click("Add song")
+  expect tab.texts(css(".song .starts")) == ["at 0:00", "at 3:20", "at 10:00", "spare"]
+  expect tab.texts(css(".song .energy")) == ["Calm", "Lively", "Calm", "Steady"]
+  expect tab.value("New song's title") == "" and tab.is_focused("New song's title")
+  tab.click("Remove Song 2")
+  expect clip_titles(tab) == ["Song 1", "Song 3", "Tin Roof"] and clip_times(tab)[2] == "2:45"
+}
+
+test "a half-filled form says what's missing, and keeps the rest" {
+  tab = open_with(three_songs())
+  tab.click("Add song")
+  expect tab.is_visible("Give the song a title.")
+  tab.type("New song's title", "Tin Roof")
+  tab.type("New song's length", each("", "0:09", "345"))
+  tab.click("Add song")
+  expect tab.is_visible("Enter its length as minutes and seconds, from 0:10 to 60:00.")
+  expect tab.value("New song's title") == "Tin Roof" and tab.count(css(".song")) == 3
+}
+
+test "a full playlist takes no more" {
+  tab = open_with(small_plan(List.filled(60, (100, Energy.calm))))
+  tab.click("Add song")
+  expect tab.is_visible("A playlist holds 60 songs. Remove one first.")
+}
+
+test "removing every song can be undone" {
+  tab = open_with(three_songs())
+  tab.click("Remove all")
+  expect tab.is_visible("No songs yet. Add lively ones to run to, and calm ones to walk to.")
+  tab.click("Undo")
+  expect clip_titles(tab) == ["Song 1", "Song 2", "Song 3"]
+}
+
+test "the keys reorder the list" {
+  tab = open_with(three_songs())
+  tab.press_in(css(".songs > li:first-child > button"), "space")
+  tab.press("down")
+  tab.press("space")
+  expect clip_titles(tab) == ["Song 2", "Song 1", "Song 3"]
+}
