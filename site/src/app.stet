@@ -3,7 +3,9 @@ import widgets/shortcuts
 import widgets/toasts
 import widgets/tooltips
 import ./state/editor
+import ./state/selection
 import ./views/fit_bar { FitBar }
+import ./views/song_editor { SongEditor }
 import ./views/song_list { SongList }
 import ./views/timeline { Timeline }
 import ./views/workout_form { WorkoutForm }
@@ -33,6 +35,7 @@ view Page() {
     <section class="panel stack" aria-label="Intervals and music">
       <FitBar/>
       <Timeline/>
+      if selection.selected is some(item) { <SongEditor key={item.id} item={item}/> }
     </section>
     <div class="desk">
       <WorkoutForm/>

@@ -1,10 +1,12 @@
 // A song, the part of it that plays, and the parts that are marked to keep.
 import json { Json }
+import ./clock
 
 // No song is trimmed to less than this, or it would be over before she could recognize it.
 pub const shortest_play = 10
+pub const longest_song = 3600
 
-pub type SongLength = Int where shortest_play <= it <= 3600
+pub type SongLength = Int where shortest_play <= it <= longest_song
 
 pub table Energy | label: Str {
   calm           | "Calm"
@@ -19,6 +21,8 @@ pub data Part { from: Int, to: Int } where 0 <= from < to
 pub Part is Json
 
 pub fn Part.seconds(self) -> Int { @to - @from }
+
+pub fn Part.show(self) -> Text { "{clock.show(@from)}–{clock.show(@to)}" }
 
 pub type Song {
   pub readonly id: Int,

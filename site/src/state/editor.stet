@@ -4,19 +4,23 @@ import extra/undo { History }
 import ../rules/outing { Outing }
 import ../rules/plan { Plan }
 import ../rules/samples
+import ../rules/song { Song }
 
 var history = History<Plan>.new(max_steps: 200)
 
-// Undo would erase what another tab has done, so its changes end this tab's history.
-live saved = storage.slot("plan", samples.first_plan(), on.outside_change: @history.clear())
+// During a drag, this is shown in place of the saved plan.
+var draft: Plan? = none
 
-pub live current: Plan = @saved.value
+live saved = storage.slot("plan", samples.first_plan(), on.outside_change: forget_own_changes())
+
+pub live current: Plan = @draft else @saved.value
 pub live trip = Outing(@current)
 pub live is_unreadable = @saved.is_unreadable
 pub live can_undo = @history.can_undo()
 pub live can_redo = @history.can_redo()
 
 pub fn change(make_change: fn(edit Plan)) {
+  abandon()
   var changed = copy @saved.value
   make_change(edit changed)
   if changed == @saved.value { return }
@@ -25,11 +29,37 @@ pub fn change(make_change: fn(edit Plan)) {
 }
 
 pub fn step_back() {
+  abandon()
   var earlier = copy @saved.value
   if @history.undo(edit earlier) { @saved.set(earlier) }
 }
 
 pub fn step_forward() {
+  abandon()
   var later = copy @saved.value
   if @history.redo(edit later) { @saved.set(later) }
+}
+
+pub fn change_song(id: Int, make_change: fn(edit Song)) {
+  change(plan => plan.change_song(id, make_change))
+}
+
+// Shows what a gesture would do if it ended now. Follow it with `settle` or `abandon`.
+pub fn try_song(id: Int, make_change: fn(edit Song)) {
+  var tried = copy @saved.value
+  tried.change_song(id, make_change)
+  @draft = tried
+}
+
+pub fn settle() {
+  tried = @draft.take() else return
+  change(plan => plan = copy tried)
+}
+
+pub fn abandon() { @draft = none }
+
+// Undo or a draft would erase what another tab has just done.
+fn forget_own_changes() {
+  abandon()
+  @history.clear()
 }

@@ -33,3 +33,9 @@ pub fn enter(tab: BrowserTab, field: Str, text: Str) {
   tab.type(field, text)
   tab.press("enter")
 }
+
+pub fn open_second_song() -> BrowserTab {
+  tab = open_with(three_songs())
+  tab.click(css(".song .title", text: "Song 2"))
+  tab
+}

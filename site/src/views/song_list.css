@@ -6,6 +6,7 @@ section { outline: none }
 
 .song { display: grid; flex: 1; grid-template-columns: minmax(0, 1fr) auto 3.4rem auto; align-items: center; gap: 0.4rem }
 .title { display: block; overflow: hidden; font-size: 0.9rem; font-weight: 600; text-align: left; text-overflow: ellipsis; white-space: nowrap }
+.title:hover { text-decoration: underline }
 .spare .title { color: var(--muted-foreground); font-weight: 400 }
 
 .energy {

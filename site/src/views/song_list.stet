@@ -4,6 +4,7 @@ import extra/sortable { Sortable }
 import ../rules/clock
 import ../rules/outing { Play }
 import ../state/editor
+import ../state/selection
 import ./add_song { AddSong }
 
 pub view SongList() {
@@ -44,7 +45,7 @@ view SongRow(play: Play) {
   is_spare = play.start >= editor.trip.duration()
 
   <div class="song tone-{item.energy.name}" class.spare={is_spare}>
-    <span class="title">{item.title}</span>
+    <button class="plain title" on.click={selection.open(item.id)}>{item.title}</button>
     <span class="energy">{item.energy.label}</span>
     <span class="starts">
       if is_spare { "spare" } else { "at {clock.show(play.start)}" }

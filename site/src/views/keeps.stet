@@ -1,0 +1,111 @@
+// Marking the parts of a song to keep, by dragging across it or by typing their times.
+import icons { Icon }
+import ../rules/clock
+import ../rules/song { Part, Song }
+import ../state/editor
+import ./wave { Wave, percent_of }
+
+// A press that moves less than this is a click, and marks nothing.
+const least_drag_pixels = 5.0
+
+// The song from end to end, with what's trimmed away dimmed.
+pub view WholeSong(item: Song) {
+  var pressed_x: F64? = none
+  live whole = Part { from: 0, to: item.length }
+
+  fn second_at(x: F64, width: F64) -> Int {
+    (x / width * F64(item.length)).round().to_int_clamped(0, item.length)
+  }
+
+  fn stretch(event: PointerEvent) {
+    start = @pressed_x else return
+    from = second_at(min(start, event.x), event.width)
+    to = second_at(max(start, event.x), event.width)
+    if from == to or (event.x - start).abs() < least_drag_pixels { return editor.abandon() }
+    editor.try_song(item.id, song => song.keep(Part { from, to }))
+  }
+
+  fn finish(is_wanted: Bool) {
+    if @pressed_x.take() is none { return }
+    if is_wanted { editor.settle() } else { editor.abandon() }
+  }
+
+  <div
+    class="whole-song"
+    tabindex="-1"
+    on.pointerdown={if event.button == 0 { @pressed_x = event.x }}
+    on.pointermove={stretch(event)}
+    on.pointerup={finish(true)}
+    on.pointercancel={finish(false)}
+    on.keydown.escape={finish(false)}
+  >
+    <Wave item={item} shown={@whole}/>
+    <span
+      class="trimmed"
+      style.left="0"
+      style.width="{percent_of(@whole, item.played.from)}%"
+    ></span>
+    <span class="trimmed" style.left="{percent_of(@whole, item.played.to)}%" style.right="0"></span>
+  </div>
+}
+
+pub view KeptParts(item: Song) {
+  <div class="bar">
+    <div class="row" tabindex="-1">
+      for at, keep in item.keeps.sorted_by(keep => keep.from) key at {
+        <button
+          class="small kept-part"
+          aria-label="Stop keeping {keep.show()}"
+          on.click={editor.change_song(item.id, song => song.release(keep))}
+        >
+          <Icon name={icons.lock}/>{keep.show()}<Icon name={icons.x}/>
+        </button>
+      }
+      <p class="hint">
+        "Drag across the bars to keep a part that you love. No fade can cut into it."
+      </p>
+    </div>
+    <KeepForm item={item}/>
+  </div>
+}
+
+view KeepForm(item: Song) {
+  var typed_from = ""
+  var typed_to = ""
+  var is_refused = false
+
+  fn keep() {
+    if clock.read(@typed_from) is some(from)
+        and clock.read(@typed_to) is some(to)
+        and 0 <= from < to <= item.length {
+      editor.change_song(item.id, song => song.keep(Part { from, to }))
+      (@typed_from, @typed_to, @is_refused) = ("", "", false)
+    } else {
+      @is_refused = true
+    }
+  }
+
+  <form on.submit={keep()}>
+    <input
+      class="time"
+      aria-label="Keep from"
+      placeholder="0:45"
+      inputmode="decimal"
+      value={edit @typed_from}
+    />
+    "to"
+    <input
+      class="time"
+      aria-label="Keep until"
+      placeholder="1:15"
+      inputmode="decimal"
+      value={edit @typed_to}
+    />
+    <button><Icon name={icons.lock}/>"Keep"</button>
+    if @is_refused {
+      <p class="danger" role="alert">
+        "Enter two times in order, up to {clock.show(item.length)}."
+      </p>
+    }
+  </form>
+}

@@ -1,0 +1,40 @@
+import test_tabs { BrowserTab, css }
+import ./pages { ask_for, enter, open_second_song }
+
+with test_tabs
+
+fn type_part(tab: BrowserTab, from: Str, to: Str) {
+  tab.type("Keep from", from)
+  tab.type("Keep until", to)
+  tab.click("Keep")
+}
+
+test "a kept part comes back if it was trimmed, and outlasts a suggestion" {
+  tab = open_second_song()
+  enter(tab, "Fade out at", "3:00")
+  type_part(tab, "6:00", "6:40")
+  expect tab.value("Fade out at") == "6:40"
+  ask_for(tab, "Suggest a fit")
+  expect tab.value("Fade in at") == "0:40" and tab.value("Fade out at") == "6:40"
+  tab.click("Stop keeping 1:00–2:30")
+  expect tab.texts(css(".kept-part")) == ["6:00–6:40"]
+}
+
+test "a part has to be in order, and inside the song" {
+  tab = open_second_song()
+  type_part(tab, "3:00", each("", "3:00", "2:00", "6:41"))
+  expect tab.is_visible("Enter two times in order, up to 6:40.") and tab.is_disabled("Undo")
+}
+
+test "dragging across the song keeps that part, unless she presses Escape" {
+  tab = open_second_song()
+  escapes = each(false, true)
+  bars = css(".whole-song")
+  width = tab.bounding_box(bars).width
+  tab.point_at(bars, width * 0.75, 10.0)
+  tab.pointer_down()
+  tab.point_at(bars, width * 0.5, 10.0)
+  if escapes { tab.press("escape") }
+  tab.pointer_up()
+  expect tab.is_visible("Stop keeping 3:20–5:00") != escapes and tab.is_disabled("Undo") == escapes
+}

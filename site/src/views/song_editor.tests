@@ -1,0 +1,46 @@
+import test_tabs { css }
+import ./pages { clip_times, clip_titles, enter, open_second_song }
+
+with test_tabs
+
+test "a song's details can be corrected" {
+  tab = open_second_song()
+  enter(tab, "Title", "Tin Roof")
+  enter(tab, "Title", " ")
+  enter(tab, "Length", "5:00")
+  tab.type("Energy", "Steady")
+  expect clip_titles(tab)[1] == "Tin Roof" and clip_times(tab)[1] == "5:00"
+  expect tab.texts(css(".score b"))[1] == "0%"
+}
+
+test "typed fades stop at a kept part, and say so" {
+  tab = open_second_song()
+  enter(tab, "Fade in at", "0:30")
+  enter(tab, "Fade out at", "2:00")
+  expect tab.is_visible("The fade stops at 2:30, to spare a kept part.")
+  expect tab.value("Fade out at") == "2:30" and clip_times(tab)[1] == "2:00"
+  expect tab.value("Fade-in second") == "30"
+}
+
+test "the slider stops at a kept part, and is saved" {
+  tab = open_second_song()
+  tab.type("Fade-in second", "100")
+  expect tab.value("Fade-in second") == "60" and tab.value("Fade in at") == "1:00"
+  tab.reload()
+  expect clip_times(tab)[1] == "5:40"
+}
+
+test "a length that would cut a kept part is refused" {
+  tab = open_second_song()
+  enter(tab, "Length", "2:29")
+  expect tab.is_visible("That would cut a kept part. Stop keeping it first.")
+  expect tab.value("Length") == "6:40"
+}
+
+test "removing the open song closes it for good" {
+  tab = open_second_song()
+  expect tab.is_visible("Done")
+  tab.click("Remove Song 2")
+  tab.click("Undo")
+  expect not tab.is_visible("Done")
+}
