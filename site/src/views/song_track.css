@@ -31,3 +31,21 @@
 .face b, .face small { align-self: start; padding-inline: min(0.45rem, 8%); overflow: hidden; text-overflow: ellipsis }
 .face b { max-height: 2.4em; font-size: 0.72rem; font-weight: 600 }
 .face small { color: var(--muted-foreground); font-size: 0.7rem }
+.face.open { box-shadow: inset 0 0 0 2px var(--hue) }
+
+/* The list's own handle is for the keys, so it shows only while it has the focus. */
+.clips > :global(li > button) { position: absolute; z-index: 2; top: 0; left: 0; opacity: 0; background: var(--sheet); pointer-events: none }
+.clips > :global(li > button:focus-visible) { opacity: 1 }
+
+.fade-handle { position: absolute; z-index: 1; inset: 0 -0.3rem 0 auto; width: 1.1rem; border-radius: 6px; cursor: ew-resize; touch-action: none }
+
+.fade-handle::after {
+  content: "";
+  position: absolute;
+  inset: 2.3rem 0.45rem 2.6rem auto;
+  width: 4px;
+  border-radius: 2px;
+  background: var(--hue);
+  transition: inset 0.15s;
+}
+.fade-handle:hover::after, .fade-handle:focus::after { inset-block: 0.4rem }

@@ -4,7 +4,7 @@
 .tracks {
   container-type: inline-size;
   position: relative;
-  min-width: 60rem;
+  width: calc(max(100%, 56rem) * var(--zoom));
   padding-bottom: 1.9rem;
   overflow: clip;
   font-size: 0.78rem;
@@ -77,3 +77,6 @@
   font-weight: 700;
   white-space: nowrap;
 }
+
+.legend { display: flex; align-items: center; gap: 0.9rem }
+.legend span::before { content: ""; display: inline-block; width: 0.6rem; height: 0.6rem; margin-right: 0.3rem; border-radius: 3px; background: var(--hue) }

@@ -3,18 +3,20 @@ import icons { Icon }
 import ../rules/clock
 import ../rules/outing { Leg }
 import ../rules/scale { Scale }
+import ../rules/song { Energy }
 import ../state/editor
 import ./song_track { SongTrack }
 
 const marks_in_view = 14
 
 pub view Timeline() {
+  var zoom = 1
   live across = Scale(editor.trip.entered, editor.current.leeway)
 
   <div class="scroller" role="group" aria-label="Timeline" tabindex="0">
-    <div class="tracks">
+    <div id="tracks" class="tracks" style.--zoom={@zoom}>
       <div class="ruler" aria-hidden="true">
-        for second in @across.marks(marks_in_view) {
+        for second in @across.marks(marks_in_view * @zoom) {
           <span style.left="{@across.percent(second)}%">{clock.show(second)}</span>
         }
       </div>
@@ -28,6 +30,24 @@ pub view Timeline() {
       </div>
       <div class="turn-line" style.left="{@across.percent(editor.trip.turn)}%">
         <span>"Turn {clock.show(editor.trip.turn)}"</span>
+      </div>
+    </div>
+  </div>
+  <div class="bar hint">
+    <p>"Drag a song to move it, or its right edge to trim it. Click it to mark parts to keep."</p>
+    <div class="legend">
+      for energy in Energy.all { <span class="tone-{energy.name}">{energy.label}</span> }
+      <div class="segmented">
+        for times in [1, 2, 4] {
+          <button
+            class="small"
+            aria-label="Zoom {times}×"
+            aria-pressed={@zoom == times}
+            on.click={@zoom = times}
+          >
+            "{times}×"
+          </button>
+        }
       </div>
     </div>
   </div>

@@ -33,3 +33,10 @@ test "both tracks, the kept part and the turn are drawn to one scale" {
     expect (tab.bounding_box(css(selector)).x - expected).abs() < 1.5
   }
 }
+
+test "zooming widens the tracks" {
+  tab = open_with(three_songs())
+  before = tab.bounding_box(css(".clip.tone-lively")).width
+  tab.click("Zoom 2×")
+  expect (tab.bounding_box(css(".clip.tone-lively")).width - 2.0 * before).abs() < 1.0
+}

@@ -1,0 +1,60 @@
+import test_tabs { BrowserTab, css, wait }
+import ./pages { clip_times, clip_titles, open_with, three_songs }
+
+with test_tabs
+
+// Holds a song's fade-out over this second of the timeline, without letting go.
+fn pull_fade(tab: BrowserTab, title: Str, second: F64) {
+  pixels_per_second = tab.bounding_box(css(".leg:first-child")).width / 120.0
+  tab.point_at("Fade-out of {title}", 13.0, 40.0)
+  tab.pointer_down()
+  tab.point_at(css(".clips"), (second + 30.0) * pixels_per_second, 40.0)
+  tab.point_at(css(".clips"), second * pixels_per_second, 40.0)
+}
+
+test "a dragged fade snaps to a switch, and is one step to undo" {
+  tab = open_with(three_songs())
+  pull_fade(tab, "Song 1", 117.0)
+  tab.pointer_up()
+  expect clip_times(tab)[0] == "2:00" and tab.texts(css(".score b"))[0] == "1 of 2"
+  tab.click("Undo")
+  expect clip_times(tab)[0] == "3:20" and tab.is_disabled("Undo")
+}
+
+test "a dragged fade stops at a kept part, and Escape puts it back" {
+  tab = open_with(three_songs())
+  pull_fade(tab, "Song 2", 220.0)
+  expect clip_times(tab)[1] == "2:30"
+  tab.press("escape")
+  tab.pointer_up()
+  expect clip_times(tab)[1] == "6:40" and tab.is_disabled("Undo")
+}
+
+test "a touch that's interrupted trims nothing" {
+  tab = open_with(three_songs())
+  tab.finger_down("Fade-out of Song 1", 8.0, 40.0)
+  tab.finger_move(css(".clips"), 80.0, 40.0)
+  expect clip_times(tab)[0] != "3:20"
+  tab.cancel_touch()
+  expect clip_times(tab)[0] == "3:20"
+}
+
+test "the arrow keys move a fade by a second" {
+  tab = open_with(three_songs())
+  for key in ["left", "left", "right"] { tab.press_in("Fade-out of Song 1", key) }
+  expect clip_times(tab)[0] == "3:19"
+}
+
+test "dragging a song moves it, and clicking it opens it" {
+  tab = open_with(three_songs())
+  tab.point_at(css(".clip b", text: "Song 2"), 20.0, 5.0)
+  tab.pointer_down()
+  tab.point_at(css(".clips"), 100.0, 20.0)
+  tab.point_at(css(".clips"), 10.0, 20.0)
+  wait(300ms)
+  tab.pointer_up()
+  wait(500ms)
+  expect clip_titles(tab) == ["Song 2", "Song 1", "Song 3"] and not tab.is_visible("Done")
+  tab.click(css(".clip b", text: "Song 1"))
+  expect tab.value("Title") == "Song 1"
+}
