@@ -8,6 +8,7 @@ import ./views/fit_bar { FitBar }
 import ./views/song_editor { SongEditor }
 import ./views/song_list { SongList }
 import ./views/timeline { Timeline }
+import ./views/trip { Trip }
 import ./views/workout_form { WorkoutForm }
 
 type Shortcut = undo | redo
@@ -32,6 +33,7 @@ view Page() {
     if editor.is_unreadable {
       <p class="alert warning">"Your saved plan couldn't be read, so this is the sample."</p>
     }
+    <Trip/>
     <section class="panel stack" aria-label="Intervals and music">
       <FitBar/>
       <Timeline/>

@@ -63,9 +63,7 @@ pub fn Outing.legs(self) -> List<Leg> {
 
 pub fn Outing.duration(self) -> Int { workout.duration(@fitted) }
 
-pub fn Outing.length(self) -> Int { route.length(@fitted, @paces) }
-
-pub fn Outing.distance_at(self, second: Int) -> Int { route.distance_at(@fitted, @paces, second) }
+fn Outing.length(self) -> Int { route.length(@fitted, @paces) }
 
 // At the very second of a change, it's the new song that is playing.
 pub fn Outing.play_at(self, second: Int) -> Play? {
@@ -84,3 +82,15 @@ pub fn Outing.heard(self) -> List<Play> {
   home = @duration()
   @plays.filter(play => play.start < home)
 }
+
+pub fn Outing.title_at(self, second: Int) -> Text { @play_at(second)?.song.title else "No music" }
+
+// The share of the whole distance that she has covered, from 0 to 1.
+pub fn Outing.progress_at(self, second: Int) -> F64 {
+  if @fitted.is_empty() { return 0.0 }
+  F64(route.distance_at(@fitted, @paces, second)) / F64(@length())
+}
+
+pub fn Outing.show_length(self) -> Text { @paces.show(@length()) }
+
+pub fn Outing.show_way_out(self) -> Text { @paces.show(@length() / 2) }

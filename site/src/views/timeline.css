@@ -80,3 +80,5 @@
 
 .legend { display: flex; align-items: center; gap: 0.9rem }
 .legend span::before { content: ""; display: inline-block; width: 0.6rem; height: 0.6rem; margin-right: 0.3rem; border-radius: 3px; background: var(--hue) }
+
+.playhead { position: absolute; z-index: 2; inset-block: 1.3rem 1.7rem; width: 2px; margin-left: -1px; background: var(--foreground); box-shadow: 0 0 0 1px var(--sheet); pointer-events: none }

@@ -5,6 +5,7 @@ import ../rules/outing { Leg }
 import ../rules/scale { Scale }
 import ../rules/song { Energy }
 import ../state/editor
+import ../state/preview
 import ./song_track { SongTrack }
 
 const marks_in_view = 14
@@ -28,6 +29,9 @@ pub view Timeline() {
       <div class="after-home" style.left="{@across.percent(editor.trip.duration())}%">
         <Icon name={icons.house}/>
       </div>
+      if preview.second > 0 {
+        <div class="playhead" style.left="{@across.percent(preview.second)}%"></div>
+      }
       <div class="turn-line" style.left="{@across.percent(editor.trip.turn)}%">
         <span>"Turn {clock.show(editor.trip.turn)}"</span>
       </div>
