@@ -60,3 +60,10 @@ h3 { font-size: 0.9rem; font-weight: 700 }
 .pair { display: grid; grid-template-columns: repeat(2, minmax(0, 1fr)); align-items: start; gap: 0.75rem }
 .hint { color: var(--muted-foreground); font-size: 0.82rem }
 input.time { width: 100%; min-width: 0; font-variant-numeric: tabular-nums }
+
+/* Only the pocket card goes on paper. */
+@media print {
+  html, body { background: none }
+  .page > :not(.desk), .desk > :not(.printed) { display: none }
+  .panel { padding: 0; border: 0; background: none }
+}

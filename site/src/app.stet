@@ -5,6 +5,7 @@ import widgets/tooltips
 import ./state/editor
 import ./state/selection
 import ./views/fit_bar { FitBar }
+import ./views/pocket_card { PocketCard }
 import ./views/song_editor { SongEditor }
 import ./views/song_list { SongList }
 import ./views/timeline { Timeline }
@@ -42,6 +43,7 @@ view Page() {
     <div class="desk">
       <WorkoutForm/>
       <SongList/>
+      <PocketCard/>
     </div>
     <toasts.ToastList/>
     <tooltips.Tooltips/>

@@ -1,8 +1,10 @@
 .landscape {
+  --sky: light-dark(#ffd9b8, #1c1b3a);
+  --horizon: light-dark(#fff1d6, #4a3050);
   position: absolute;
   width: 100%;
   height: 100%;
-  background: linear-gradient(light-dark(#ffd9b8, #1c1b3a), light-dark(#fff1d6, #4a3050) 45%);
+  background: linear-gradient(var(--sky), var(--horizon) 45%);
 }
 
 .sun { fill: light-dark(#ffb64d, #f3e3b5) }

@@ -1,0 +1,14 @@
+import ./helpers { small_plan }
+
+test "a turn at a song change names the new song, and one in silence names none" {
+  at_change = headline(Outing(small_plan([(360, :calm), (100, :lively)])))
+  expect at_change.1 == "Song 2" and at_change.2 == "Just as it comes on, at 6:00 on your watch."
+  in_silence = headline(Outing(small_plan([(360, :calm)])))
+  expect in_silence.0 == "Turn around at" and in_silence.1 == "6:00"
+}
+
+test "a turn on a switch hides neither" {
+  var plan = small_plan([])
+  plan.workout.warm_up = 1080
+  expect as_text(Outing(plan)).ends_with("\n18:00 RUN\n18:00 TURN\n24:00 WALK\n30:00 HOME")
+}
