@@ -45,6 +45,7 @@ html, body { background: var(--paper) }
   gap: 0.75rem 1.5rem;
 }
 
+h2, h3, p { margin: 0 }
 h1 { font-size: clamp(1.3rem, 3vw, 1.75rem); font-weight: 800; letter-spacing: -0.03em }
 h1 span { color: var(--hue) }
 h2 { font-size: 1.05rem; font-weight: 700 }
@@ -52,7 +53,7 @@ h3 { font-size: 0.9rem; font-weight: 700 }
 
 .desk {
   display: grid;
-  grid-template-columns: repeat(auto-fit, minmax(min(21rem, 100%), 1fr));
+  grid-template-columns: repeat(auto-fit, minmax(min(19.5rem, 100%), 1fr));
   align-items: start;
   gap: 1.25rem;
 }

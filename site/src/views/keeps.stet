@@ -39,7 +39,7 @@ pub view WholeSong(item: Song) {
     on.pointercancel={finish(false)}
     on.keydown.escape={finish(false)}
   >
-    <Wave item={item} shown={@whole}/>
+    <Wave item={item} shown={@whole} seconds_per_bar={1 + item.length / 150}/>
     <span
       class="trimmed"
       style.left="0"

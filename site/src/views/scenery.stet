@@ -13,8 +13,8 @@ pub view Landscape() {
     preserveAspectRatio="xMidYMid slice"
     aria-hidden="true"
   >
-    <circle class="sun" cx="720" cy="52" r="27"/>
-    <path class="far" d="M0 70Q110 25 250 62T520 55T800 66T1050 50T1200 60V180H0Z"/>
+    <circle class="sun" cx="570" cy="36" r="27"/>
+    <path class="far" d="M0 70Q110 25 250 62T520 55T800 66T1000 72T1200 66V180H0Z"/>
     <path class="near" d="M0 88Q150 104 340 90T680 94T1000 94T1200 88V180H0Z"/>
     for (x, y, size) in trees key x {
       <ellipse class="leaves" cx={x} cy={y - 2 * size} rx={size} ry={size + 3}/>

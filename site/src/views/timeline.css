@@ -16,7 +16,7 @@
 .ruler { position: relative; height: 1.6rem; color: var(--muted-foreground) }
 .ruler span { position: absolute; inset-block: 0.2rem; padding-left: 0.3rem; border-left: 1px solid var(--border) }
 
-.legs { display: flex; height: 3rem; margin: 0; padding: 0; list-style: none }
+.legs { display: flex; height: 3.2rem; margin: 0; padding: 0; list-style: none }
 
 .leg {
   display: grid;
@@ -32,7 +32,7 @@
   text-align: center;
   white-space: nowrap;
 }
-.leg small { color: inherit; font-size: 0.7rem; font-weight: 700 }
+.leg small { display: block; line-height: 1; color: inherit; font-size: 0.7rem; font-weight: 700 }
 
 .cues { position: relative; height: 2rem }
 

@@ -2,7 +2,7 @@
 .scene { position: relative; height: 12.5rem }
 
 .trail { position: absolute; width: 100%; height: 100% }
-.trail path { fill: none; stroke: var(--hue); stroke-width: 3; stroke-linejoin: round; stroke-linecap: round; vector-effect: non-scaling-stroke }
+.trail path { fill: none; stroke: var(--hue); stroke-width: 3; stroke-linejoin: round; vector-effect: non-scaling-stroke }
 .trail .tone-run { stroke-width: 7 }
 .trail .verge { stroke: var(--sheet); stroke-width: 15 }
 
@@ -28,9 +28,9 @@
 
 .player { display: flex; flex-wrap: wrap; align-items: center; gap: 0.5rem 1rem; padding: 0.6rem clamp(0.875rem, 2vw, 1.25rem) }
 .player button { width: 6.75rem }
-.player input { flex: 9 1 8rem; width: auto; min-width: 0; accent-color: var(--foreground) }
+.player input { flex: 9 1 8rem; width: auto; min-width: 0 }
 
-.now { display: grid; flex: 1 1 19rem; grid-template-columns: 3.2rem 5.5rem minmax(0, 1fr); font-variant-numeric: tabular-nums }
+.now { display: grid; flex: 1 1 23rem; grid-template-columns: 3.2rem 9rem minmax(0, 1fr); font-variant-numeric: tabular-nums }
 .now b { color: var(--hue, inherit) }
 .now span { overflow: hidden; text-overflow: ellipsis; white-space: nowrap }
 .now :global(svg) { margin-right: 0.4rem }

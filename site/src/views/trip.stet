@@ -84,7 +84,7 @@ view Now(second: Int) {
     <b>{clock.show(second)}</b>
     if @outing.leg_at(second) is some(leg) {
       <b class="tone-{leg.gait.name}">
-        "{leg.gait.label} {if second < @outing.turn { "out" } else { "back" }}"
+        "{leg.gait.label}, {if second < @outing.turn { "outward" } else { "homeward" }}"
       </b>
     } else {
       <b>"Home"</b>

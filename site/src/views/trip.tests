@@ -31,9 +31,9 @@ test "the run is drawn from a fifth of the way out, round the turn, to three fif
 test "the readout follows the slider, and survives a shorter workout" {
   tab = open_with(three_songs())
   tab.type("Time into the trip", "199")
-  expect tab.texts(css(".now > *")) == ["3:19", "Run out", "Song 1"]
+  expect tab.texts(css(".now > *")) == ["3:19", "Run, outward", "Song 1"]
   tab.type("Time into the trip", "600")
-  expect tab.texts(css(".now > *")) == ["10:00", "Walk back", "Song 3"]
+  expect tab.texts(css(".now > *")) == ["10:00", "Walk, homeward", "Song 3"]
   enter(tab, "Cool-down walk", "0")
   expect tab.texts(css(".now > *")) == ["9:00", "Home", "Song 2"]
 }
@@ -45,11 +45,11 @@ test "the preview pauses, stops at home, and starts over" {
   wait(4s)
   tab.click("Pause")
   wait(30s)
-  expect tab.is_visible("Run out")
+  expect tab.is_visible("Run, outward")
   tab.click("Preview")
   wait(20s)
   expect tab.is_visible("Home")
   tab.click("Preview")
   wait(1s)
-  expect tab.is_visible("Walk out")
+  expect tab.is_visible("Walk, outward")
 }

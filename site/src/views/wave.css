@@ -1,5 +1,5 @@
 .wave { position: relative; display: block; width: 100%; height: 100% }
-.wave > svg { display: block; width: 100%; height: 100%; stroke: var(--hue); stroke-width: 2.8 }
+.wave > svg { display: block; width: 100%; height: 100%; stroke: var(--hue) }
 
 .kept {
   position: absolute;
@@ -9,6 +9,6 @@
   overflow: hidden;
   border: 1.5px solid var(--foreground);
   border-radius: 5px;
-  background: color-mix(in srgb, var(--sheet) 65%, transparent);
+  background: color-mix(in srgb, var(--hue) 22%, transparent);
 }
-.kept :global(svg) { width: 0.85rem; height: 0.85rem; color: var(--foreground) }
+.kept :global(svg) { width: 1.15rem; height: 1.15rem; padding: 0.18rem; border-radius: 5px; background: var(--sheet); color: var(--foreground) }

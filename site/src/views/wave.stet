@@ -3,8 +3,6 @@
 import icons { Icon }
 import ../rules/song { Energy, Part, Song }
 
-const seconds_per_bar = 5
-
 table tallest_bar(energy: Energy) -> Int {
   :calm   => 16
   :steady => 30
@@ -12,10 +10,10 @@ table tallest_bar(energy: Energy) -> Int {
 }
 
 // The heights are scrambled from the second, so each bar stays the same as the song is trimmed.
-fn bars(item: Song) -> Text {
+fn bars(item: Song, seconds_per_bar: Int) -> Text {
   var path = ""
-  for second in 2..item.length by seconds_per_bar {
-    height = tallest_bar(item.energy) * (6 + (second * second + item.length) % 13) / 18
+  for second in 1..item.length by seconds_per_bar {
+    height = tallest_bar(item.energy) * (6 + (second * second + item.length) % 101 % 13) / 18
     path.add("M{second} {50 - height}v{2 * height}")
   }
 
@@ -24,10 +22,10 @@ fn bars(item: Song) -> Text {
 
 pub fn percent_of(whole: Part, seconds: Int) -> F64 { 100.0 * F64(seconds) / F64(whole.seconds()) }
 
-pub view Wave(item: Song, shown: Part) {
+pub view Wave(item: Song, shown: Part, seconds_per_bar: Int = 5) {
   <span class="wave" aria-hidden="true">
     <svg viewBox="{shown.from} 0 {shown.seconds()} 100" preserveAspectRatio="none">
-      <path d={bars(item)}/>
+      <path d={bars(item, seconds_per_bar)} stroke-width={0.56 * F64(seconds_per_bar)}/>
     </svg>
     for at, keep in item.keeps key at {
       <span
