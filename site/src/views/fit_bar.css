@@ -6,3 +6,5 @@
 .score svg { flex: none; width: 2.5rem; height: 2.5rem; rotate: -90deg; fill: none; stroke: var(--border); stroke-width: 6 }
 .filled { stroke: var(--walk); transition: stroke-dasharray 0.5s }
 .score:last-child .filled { stroke: var(--run) }
+
+.advice { flex: 1 1 12rem; padding-left: 0.7rem; border-left: 3px solid var(--steady); font-size: 0.85rem; line-height: 1.3 }

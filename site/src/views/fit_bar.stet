@@ -2,7 +2,8 @@
 import icons { Icon }
 import widgets/toasts
 import ../rules/clock
-import ../rules/fit
+import ../rules/fit { Fit }
+import ../rules/song { Song }
 import ../rules/suggest { Freedom }
 import ../state/editor
 
@@ -36,6 +37,9 @@ pub view FitBar() {
         "of the running has a lively song"
       </Score>
     </div>
+    if not @has_nothing_to_fit and advice(@found, editor.current.songs) is some(words) {
+      <p class="advice">{words}</p>
+    }
     <div class="row">
       <button
         disabled={@has_nothing_to_fit}
@@ -55,11 +59,24 @@ pub view FitBar() {
       </button>
     </div>
   </div>
-  if @found.silence > 0 and not @has_nothing_to_fit {
-    <p class="alert warning">
-      "The music stops {clock.show(@found.silence)} before you're home. Add a song, or trim less."
-    </p>
+}
+
+// Says so if the playlist needs more songs, or livelier ones.
+fn advice(found: Fit, songs: [Song]) -> Text? {
+  if found.silence > 0 {
+    return "The music stops {clock.show(found.silence)} before you're home. Add a song, or trim less."
   }
+
+  if songs.size <= found.switches {
+    return "You have {found.switches + 1} intervals and {songs.size.with_noun("song", "songs")}. Add more to cue every switch."
+  }
+
+  lacking = found.running - songs.sum(song => if song.energy == :lively { song.length } else { 0 })
+  if lacking > 0 {
+    return "The running needs at least {clock.show(lacking)} more of lively music."
+  }
+
+  none
 }
 
 view Score(part: Int, whole: Int, figure: Str, children: view()) {

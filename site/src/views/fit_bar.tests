@@ -32,3 +32,11 @@ test "she's told when the music runs out" {
 test "with no songs, there's nothing to suggest" {
   expect open_with(small_plan([])).is_disabled("Suggest a fit")
 }
+
+test "she's told when she needs more songs, or livelier ones" {
+  few = open_with(small_plan([(500, :lively), (500, :calm)]))
+  expect few.is_visible("You have 3 intervals and 2 songs. Add more to cue every switch.")
+  sleepy = open_with(small_plan([(300, :lively), (500, :calm), (500, :steady)]))
+  expect sleepy.is_visible("The running needs at least 1:00 more of lively music.")
+  expect open_with(three_songs()).count(css(".advice")) == 0
+}

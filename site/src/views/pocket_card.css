@@ -26,7 +26,7 @@
 .turning { background: color-mix(in srgb, var(--turn) 13%, transparent) }
 
 @media print {
-  .bar { display: none }
+  .bar, .hint { display: none }
   .pocket { width: 9cm; border: 1px dashed black }
   .pocket header { border-bottom: 1px solid black; background: none; color: black }
   .pocket li { padding-block: 0.1rem }

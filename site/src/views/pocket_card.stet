@@ -35,6 +35,9 @@ pub view PocketCard() {
     } else {
       <Card/>
     }
+    <p class="hint">
+      "This page plays no music. Give each song the start and stop times on the right, in a player that has those settings."
+    </p>
   </section>
 }
 
@@ -60,6 +63,9 @@ view CueLine(cue: Cue) {
     if cue.song is some(song) {
       <span class="what">"{song.title} "</span>
       <small>{song.played.show()}</small>
+    }
+    if cue.song is none and (cue.call == :run or cue.call == :walk) {
+      <small class="what">"by your watch"</small>
     }
     if cue.call == :turn { <span class="what">"{editor.trip.show_way_out()} out"</span> }
     if cue.call == :home {

@@ -9,10 +9,10 @@ test "the card names the song at the turn, and follows the music" {
     == ["Turn around during", "Song 2", "2:40 after it comes on, at 6:00 on your watch."]
   expect tab.texts(css(".pocket li")) == [
     "0:00 Walk Song 1 0:00–3:20",
-    "2:00 Run",
+    "2:00 Run by your watch",
     "3:20 Song 2 0:00–6:40",
     "6:00 Turn 0.83 km out",
-    "8:00 Walk",
+    "8:00 Walk by your watch",
     "10:00 Song 3 0:00–6:40",
     "14:00 Home 1.67 km in all",
   ]
