@@ -1,5 +1,5 @@
-import test_tabs { open_blank_tab, open_tab }
-import ./views/pages { ask_for, clip_times, open_with, three_songs }
+import test_tabs { css, open_blank_tab, open_tab }
+import ./views/pages { ask_for, clip_times, enter, open_second_song, open_with, three_songs }
 
 with test_tabs
 
@@ -27,4 +27,16 @@ test "a saved plan that can't be read gives way to the sample, with a warning" {
   tab.store(:local, "plan", "[1, 2")
   tab.visit("/")
   expect tab.is_visible("Your saved plan couldn't be read, so this is the sample.")
+}
+
+test "the page fits a phone, with a song open and a long title" {
+  tab = open_second_song()
+  enter(tab, "Title", "Supercalifragilistic".repeat(6))
+  tab.resize(360, 740)
+  expect not tab.overflows_horizontally(css("html"))
+}
+
+test "random use never panics" {
+  set_time_limit(2m)
+  open_second_song().run_random_steps(120)
 }

@@ -130,5 +130,6 @@ view FadeSlider(item: Song) {
     value={edit @thumbs}
     on.input={slide()}
     on.change={editor.settle()}
+    on.pointercancel={editor.abandon()}
   />
 }

@@ -44,3 +44,36 @@ test "removing the open song closes it for good" {
   tab.click("Undo")
   expect not tab.is_visible("Done")
 }
+
+test "a thumb that's let go beyond a kept part is saved at its edge" {
+  tab = open_second_song()
+  slider = css(".fades")
+  box = tab.bounding_box(slider)
+  tab.point_at(slider, 8.0, box.height / 2.0)
+  tab.pointer_down()
+  for share in [0.1, 0.3, 0.5] { tab.point_at(slider, box.width * share, box.height / 2.0) }
+  tab.pointer_up()
+  expect tab.value("Fade in at") == "1:00"
+  tab.reload()
+  expect clip_times(tab)[1] == "5:40"
+}
+
+test "End takes a thumb to the kept part, and that's saved" {
+  tab = open_second_song()
+  tab.press_in("Fade-in second", "end")
+  tab.reload()
+  expect clip_times(tab)[1] == "5:40"
+}
+
+test "after an interrupted slide, what's shown is what's saved" {
+  tab = open_second_song()
+  slider = css(".fades")
+  middle = tab.bounding_box(slider).height / 2.0
+  tab.finger_down(slider, 8.0, middle)
+  for x in [50.0, 90.0] { tab.finger_move(slider, x, middle) }
+  expect clip_times(tab)[1] != "6:40"
+  tab.cancel_touch()
+  shown = clip_times(tab)
+  tab.reload()
+  expect clip_times(tab) == shown
+}
