@@ -6,6 +6,7 @@ import ../rules/outing { Play }
 import ../state/editor
 import ../state/selection
 import ./add_song { AddSong }
+import ./paste_songs { PasteSongs }
 
 pub view SongList() {
   live plays = editor.trip.plays
@@ -14,6 +15,7 @@ pub view SongList() {
     <div class="bar">
       <h2>"Your songs"</h2>
       <div class="row">
+        <PasteSongs/>
         <button
           class="ghost small"
           disabled={@plays.is_empty()}
