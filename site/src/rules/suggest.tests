@@ -1,7 +1,9 @@
 import ./helpers { small_plan }
+import ./nudge { Leeway }
 import ./outing { Outing }
 import ./samples { Preset, first_plan }
 import ./song { Energy, Part }
+import ./workout
 
 test "the sample gets a song change at every switch, and lively songs for all its running" {
   found = fit.of(improve(first_plan(), :order_and_fades, u64(each(0..8))))
@@ -57,4 +59,17 @@ test "any playlist keeps its kept parts, and makes no workout harder" (
   if freedom == :fades_only {
     expect improved.songs.map(song => song.id) == plan.songs.map(song => song.id)
   }
+}
+
+test "the largest plan that the page allows is still improved" {
+  var plan = small_plan(List.filled_by(60, at => (200 + at, Energy.all[at % 3])))
+  plan.workout.rounds = List.filled(8, workout.Round { run: 20, walk: 30, repeats: 30 })
+  expect fit.of(improve(plan, :order_and_fades, 1)).cued > fit.of(plan).cued
+}
+
+test "with half-minute intervals, songs span many switches and still end on one" {
+  var plan = first_plan()
+  plan.workout.rounds = [workout.Round { run: 30, walk: 30, repeats: 25 }]
+  found = fit.of(improve(plan, :order_and_fades, 1))
+  expect found.silence == 0 and found.cued >= 9
 }

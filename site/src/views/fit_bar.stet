@@ -3,8 +3,9 @@ import icons { Icon }
 import widgets/toasts
 import ../rules/clock
 import ../rules/fit { Fit }
+import ../rules/search { Freedom }
 import ../rules/song { Song }
-import ../rules/suggest { Freedom }
+import ../rules/suggest
 import ../state/editor
 
 action apply_suggestion(freedom: Freedom) {

@@ -1,0 +1,94 @@
+// Looks for the order and the fade points that cost least. Nothing here is proved, or needs to be.
+import random { Rng }
+import ./fades { Slot }
+import ./fit
+import ./nudge { Leeway }
+import ./plan { Plan }
+import ./song { Song }
+import ./workout { Interval }
+
+// Each try compares every song with every interval. A very large plan gets fewer tries, so that the
+// page is only held up for about a second.
+const most_comparisons = 20_000_000
+
+// At first the search accepts a step that costs this much more, to get out of dead ends.
+const first_tolerance = 400
+
+pub type Freedom = order_and_fades | fades_only
+
+// Where a song should come, and how long it should play.
+pub data Wish { place: Int, seconds: Int }
+
+type Search { intervals: List<Interval>, leeway: Leeway, freedom: Freedom }
+
+// Returns a wish for each song's id.
+pub fn find_wishes(plan: Plan, freedom: Freedom, seed: u64, tries: Size) -> Map<Int, Wish> {
+  var wishes = Map<Int, Wish>()
+  intervals = plan.workout.intervals()
+  if intervals.is_empty() or plan.songs.is_empty() { return wishes }
+
+  search = Search { intervals, leeway: plan.leeway, freedom }
+  affordable = min(tries, most_comparisons / (intervals.size * plan.songs.size))
+  slots = search.refine(search.first_guess(plan.songs), seed, affordable)
+  for place, sound in fades.choose(slots, intervals, plan.leeway) {
+    wishes[slots[place].id] = Wish { place, seconds: sound.seconds }
+  }
+
+  wishes
+}
+
+fn Search.cost(self, slots: [Slot]) -> Int {
+  fit.measure(@intervals, fades.choose(slots, @intervals, @leeway), @leeway).cost
+}
+
+// A few more switches than a song of this length would usually span.
+fn Search.most_passes(self, length: Int) -> Int {
+  length * @intervals.size / workout.duration(@intervals) + 2
+}
+
+// Her own order, with every song playing through the same number of switches.
+fn Search.first_guess(self, songs: [Song]) -> List<Slot> {
+  usual_length = songs.sum(song => song.length) / songs.size
+  guesses =
+    List.filled_by(@most_passes(usual_length), passes => songs.map(song => slot_for(song, passes)))
+  guesses.min_by(guess => @cost(guess)) else panic("there are at least two guesses")
+}
+
+fn slot_for(song: Song, passes: Int) -> Slot {
+  Slot { id: song.id, energy: song.energy, shortest: song.shortest(), longest: song.length, passes }
+}
+
+// Makes small changes at random, and grows steadily fussier about which ones it keeps.
+fn Search.refine(self, first: List<Slot>, seed: u64, tries: Int) -> List<Slot> {
+  var rng = random.new(seed)
+  var current = first, current_cost = @cost(first)
+  var best = current, best_cost = current_cost
+  for left in reverse 0..tries {
+    candidate = @vary(current, edit rng)
+    candidate_cost = @cost(candidate)
+    if candidate_cost > current_cost + rng.below(1 + first_tolerance * left / tries) { continue }
+    (current, current_cost) = (candidate, candidate_cost)
+    if current_cost < best_cost { (best, best_cost) = (current, current_cost) }
+  }
+
+  best
+}
+
+fn Search.vary(self, take slots: List<Slot>, edit rng: Rng) -> List<Slot> {
+  (one, other) = (rng.below(slots.size), rng.below(slots.size))
+  if @freedom == :fades_only or rng.below(4) == 0 {
+    slots[one].passes = rng.below(@most_passes(slots[one].longest) + 1)
+  }
+
+  if @freedom == :fades_only { return slots }
+  match rng.below(5) {
+    0 | 1 => slots.swap(one, other)
+    2 | 3 => {
+      moved = slots.remove(one)
+      slots.insert(other, moved)
+    }
+    else => {}
+  }
+
+  slots
+}
