@@ -1,4 +1,6 @@
 import test_tabs { css }
+import ../rules/helpers { small_plan }
+import ../rules/song { Energy }
 import ./pages { open_with, three_songs }
 
 with test_tabs
@@ -9,13 +11,18 @@ test "a pasted list is added whole, once its mistakes are mended" {
   tab.type("One song on each line", "Tin Roof 3:24 lively\nLow Tide")
   tab.click("Add these songs")
   expect tab.is_visible("Line 2 needs a title, and then a length from 0:10 to 60:00.")
-  tab.type("One song on each line", "Again 1:00\n".repeat(58))
-  tab.click("Add these songs")
-  expect tab.is_visible("There's only room for 57 more.")
   tab.type("One song on each line", "Tin Roof 3:24 lively\nLow Tide 2:00")
   tab.click("Add these songs")
   expect tab.texts(css(".song .title")) == ["Song 1", "Song 2", "Song 3", "Tin Roof", "Low Tide"]
   expect tab.texts(css(".song .energy"))[3..] == ["Lively", "Steady"]
   tab.click("Undo")
   expect tab.count(css(".song")) == 3
+}
+
+test "a list that would overfill the playlist is refused" {
+  tab = open_with(small_plan(List.filled(59, (100, Energy.calm))))
+  tab.click("Paste a list")
+  tab.type("One song on each line", "A 1:00\nB 1:00")
+  tab.click("Add these songs")
+  expect tab.is_visible("There's only room for 1 more.")
 }

@@ -37,9 +37,14 @@ view Clip(item: Song, across: Scale) {
   >
     <div
       class="face"
+      role="button"
+      tabindex="0"
+      aria-label="Open {item.title}"
       class.open={selection.selected?.id == item.id}
       data-tip="{item.title}, {item.played.show()}"
       on.click={selection.open(item.id)}
+      on.keydown.enter={selection.open(item.id)}
+      on.keydown.space.prevent={selection.open(item.id)}
     >
       <b>{item.title}</b>
       <small>{clock.show(item.played.seconds())}</small>
