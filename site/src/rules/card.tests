@@ -12,3 +12,8 @@ test "a turn on a switch hides neither" {
   plan.workout.warm_up = 1080
   expect as_text(Outing(plan)).ends_with("\n18:00 RUN\n18:00 TURN\n24:00 WALK\n30:00 HOME")
 }
+
+test "a spare song isn't on the card" {
+  outing = Outing(small_plan([(840, :calm), (100, :lively)]))
+  expect cues(outing).filter_map(cue => cue.song?.id) == [1]
+}

@@ -40,3 +40,9 @@ test "she's told when she needs more songs, or livelier ones" {
   expect sleepy.is_visible("The running needs at least 1:00 more of lively music.")
   expect open_with(three_songs()).count(css(".advice")) == 0
 }
+
+test "the rings fill as far as their figures say" {
+  tab = open_with(small_plan([(120, :calm), (270, :lively)]))
+  expect tab.attribute(css(".score:first-child .filled"), "stroke-dasharray") == "50 100"
+  expect tab.attribute(css(".score:last-child .filled"), "stroke-dasharray") == "75 100"
+}

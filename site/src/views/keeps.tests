@@ -1,5 +1,5 @@
 import test_tabs { BrowserTab, css }
-import ./pages { ask_for, enter, open_second_song }
+import ./pages { ask_for, enter, open_second_song, open_with, second_song_trimmed }
 
 with test_tabs
 
@@ -37,4 +37,12 @@ test "dragging across the song keeps that part, unless she presses Escape" {
   if escapes { tab.press("escape") }
   tab.pointer_up()
   expect tab.is_visible("Stop keeping 3:20–5:00") != escapes and tab.is_disabled("Undo") == escapes
+}
+
+test "what's trimmed away is dimmed" {
+  tab = open_with(second_song_trimmed())
+  tab.press_in("Open Song 2", "enter")
+  whole = tab.bounding_box(css(".whole-song")).width
+  expect tab.bounding_boxes(css(".trimmed")).map(box => (400.0 * box.width / whole).round())
+    == [40.0, 100.0]
 }

@@ -39,3 +39,11 @@ pub fn open_second_song() -> BrowserTab {
   tab.click(css(".song .title", text: "Song 2"))
   tab
 }
+
+// The same three songs, with the second playing from 0:40 to 5:00.
+pub fn second_song_trimmed() -> Plan {
+  var made = three_songs()
+  made.songs[1].fade_in_at(40)
+  made.songs[1].fade_out_at(300)
+  made
+}

@@ -1,5 +1,5 @@
 import test_tabs { BrowserTab, css, wait }
-import ./pages { clip_times, clip_titles, open_with, three_songs }
+import ./pages { clip_times, clip_titles, open_with, second_song_trimmed, three_songs }
 
 with test_tabs
 
@@ -57,4 +57,11 @@ test "dragging a song moves it, and clicking it opens it" {
   expect clip_titles(tab) == ["Song 2", "Song 1", "Song 3"] and not tab.is_visible("Done")
   tab.click(css(".clip b", text: "Song 1"))
   expect tab.value("Title") == "Song 1"
+}
+
+test "a song that fades in late snaps to the switch too" {
+  tab = open_with(second_song_trimmed())
+  pull_fade(tab, "Song 2", 482.0)
+  tab.pointer_up()
+  expect tab.attribute("Fade-out of Song 2", "aria-valuetext") == "5:20"
 }

@@ -1,6 +1,6 @@
 import test_tabs { css, role }
 import ../rules/helpers { small_plan }
-import ./pages { clip_times, clip_titles, open_with, three_songs }
+import ./pages { clip_times, clip_titles, open_with, second_song_trimmed, three_songs }
 
 with test_tabs
 
@@ -39,4 +39,18 @@ test "zooming widens the tracks" {
   before = tab.bounding_box(css(".clip.tone-lively")).width
   tab.click("Zoom 2×")
   expect (tab.bounding_box(css(".clip.tone-lively")).width - 2.0 * before).abs() < 1.0
+}
+
+test "a trimmed song, the cues and the ruler are drawn to that scale too" {
+  tab = open_with(second_song_trimmed())
+  warm_up = tab.bounding_box(css(".leg:first-child"))
+  cue = tab.bounding_box(role(:img, "No song change at 8:00"))
+  for (x, second) in [
+    (tab.bounding_box(css(".clip .kept")).x, 220.0),
+    (tab.bounding_box(css("li:last-child .clip")).x, 460.0),
+    (cue.x + cue.width / 2.0, 480.0),
+    (tab.bounding_box(css(".ruler span", text: "10:00")).x, 600.0),
+  ] {
+    expect (x - warm_up.x - warm_up.width * second / 120.0).abs() < 1.5
+  }
 }
