@@ -1,7 +1,7 @@
 // Workouts to start from, and the plan that a first visit shows. Its songs are made up.
 import ./plan { Plan }
 import ./route { Paces }
-import ./song { Part }
+import ./song { Part, Song }
 import ./workout { Repeats, Round, RunTime, WalkTime, Workout }
 
 pub table Preset   | label: Str {
@@ -47,4 +47,10 @@ pub fn first_plan() -> Plan {
   plan.change_song(3, song => song.keep(Part { from: 20, to: 65 }))
   plan.change_song(9, song => song.keep(Part { from: 125, to: 170 }))
   plan
+}
+
+// Whether there are songs, and all of them come from the first plan.
+pub fn are_made_up(songs: [Song]) -> Bool {
+  made_up = first_plan().songs
+  not songs.is_empty() and songs.all(song => made_up.any(sample => sample.title == song.title))
 }

@@ -5,7 +5,7 @@ section { outline: none }
 .songs > :global(li) { gap: 0.25rem; padding: 0.1rem 0; border-width: 0 0 1px; border-radius: 0; background: var(--sheet) }
 
 .song { display: grid; flex: 1; grid-template-columns: minmax(0, 1fr) auto 3.4rem auto; align-items: center; gap: 0.4rem }
-.title { display: block; overflow: hidden; font-size: 0.9rem; font-weight: 600; text-align: left; text-overflow: ellipsis; white-space: nowrap }
+.title { display: block; overflow: hidden; font-size: 0.9rem; font-weight: 600; text-align: left; line-height: 1.15; overflow-wrap: anywhere; white-space: normal }
 .title:hover { text-decoration: underline }
 .spare .title { color: var(--muted-foreground); font-weight: 400 }
 

@@ -3,6 +3,7 @@ import icons { Icon }
 import extra/sortable { Sortable }
 import ../rules/clock
 import ../rules/outing { Play }
+import ../rules/samples
 import ../state/editor
 import ../state/selection
 import ./add_song { AddSong }
@@ -27,6 +28,9 @@ pub view SongList() {
     </div>
     if @plays.is_empty() {
       <p class="empty">"No songs yet. Add lively ones to run to, and calm ones to walk to."</p>
+    }
+    if samples.are_made_up(editor.current.songs) {
+      <p class="hint">"These songs are made up. Remove them and add your own."</p>
     }
     <Sortable
       class="songs"

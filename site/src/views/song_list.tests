@@ -1,4 +1,4 @@
-import test_tabs { css }
+import test_tabs { css, open_tab }
 import ../rules/helpers { small_plan }
 import ../rules/song { Energy }
 import ./pages { clip_times, clip_titles, open_with, three_songs }
@@ -49,4 +49,12 @@ test "the keys reorder the list" {
   tab.press("down")
   tab.press("space")
   expect clip_titles(tab) == ["Song 2", "Song 1", "Song 3"]
+}
+
+test "the sample's songs are said to be made up" {
+  tab = open_tab("/")
+  notice = "These songs are made up. Remove them and add your own."
+  expect tab.is_visible(notice)
+  tab.click("Remove all")
+  expect not tab.is_visible(notice)
 }
