@@ -64,6 +64,7 @@ input.time { width: 100%; min-width: 0; font-variant-numeric: tabular-nums }
 
 /* Only the pocket card goes on paper. */
 @media print {
+  :root { color-scheme: light }
   html, body { background: none }
   .page > :not(.desk), .desk > :not(.printed) { display: none }
   .panel { padding: 0; border: 0; background: none }

@@ -27,7 +27,7 @@
 
 @media print {
   .bar, .hint { display: none }
-  .pocket { width: 9cm; border: 1px dashed black }
-  .pocket header { border-bottom: 1px solid black; background: none; color: black }
+  .pocket { width: 9cm; border: 1px dashed }
+  .pocket header { border-bottom: 1px solid; background: none; color: inherit }
   .pocket li { padding-block: 0.1rem }
 }
