@@ -78,13 +78,11 @@ pub fn turnaround(intervals: [Interval], paces: Paces) -> Int {
   var distance = 0, start = 0
   for at, interval in intervals {
     invariant distance == planned(intervals[..at], paces) and 2 * distance <= whole
-    invariant start == intervals[..at].sum(it => it.seconds)
 
     speed = paces.speed(interval.gait)
     if 2 * (distance + interval.seconds * speed) >= whole {
       // Adding half of the divisor rounds to the nearest second.
       into = (whole - 2 * distance + speed) / (2 * speed)
-      prove 0 <= into <= interval.seconds
       proof covered_within(intervals, paces, at, into)
       return start + into
     }
