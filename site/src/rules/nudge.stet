@@ -20,7 +20,7 @@ pub spec fn is_no_harder(fitted: Interval, entered: Interval) -> Bool {
   }
 }
 
-spec fn is_close(fitted: Interval, entered: Interval, leeway: Int) -> Bool {
+pub spec fn is_close(fitted: Interval, entered: Interval, leeway: Int) -> Bool {
   -leeway <= fitted.seconds - entered.seconds <= leeway
     and 4 * fitted.seconds >= 3 * entered.seconds
 }

@@ -26,6 +26,9 @@ pub data Leg { gait: Gait, start: Int, end: Int, nudge: Int }
 
 pub fn Outing.new(plan: Plan) -> Outing {
   claim result.entered == plan.workout.intervals() and result.paces == plan.paces
+  claim every at in 0..result.entered.size {
+    nudge.is_close(result.fitted[at], result.entered[at], plan.leeway)
+  }
 
   entered = plan.workout.intervals()
   plays = one_after_another(plan.songs)
