@@ -66,7 +66,11 @@ pub fn Outing.legs(self) -> List<Leg> {
 
 pub fn Outing.duration(self) -> Int { workout.duration(@fitted) }
 
-fn Outing.length(self) -> Int { route.length(@fitted, @paces) }
+fn Outing.length(self) -> Int {
+  claim result == route.planned(@fitted, @paces)
+
+  route.length(@fitted, @paces)
+}
 
 // At the very second of a change, it's the new song that is playing.
 pub fn Outing.play_at(self, second: Int) -> Play? {
@@ -90,6 +94,9 @@ pub fn Outing.title_at(self, second: Int) -> Text { @play_at(second)?.song.title
 
 // The share of the whole distance that she has covered, from 0 to 1.
 pub fn Outing.progress_at(self, second: Int) -> F64 {
+  spec gone = route.covered(@fitted, @paces, max(second, 0))
+  claim identical(result, if @fitted.is_empty() { 0.0 } else { F64(gone) / F64(@length()) })
+
   if @fitted.is_empty() { return 0.0 }
   F64(route.distance_at(@fitted, @paces, second)) / F64(@length())
 }

@@ -4,7 +4,7 @@
 // together. A second at either pace is then a whole number of ticks, so nothing is rounded until
 // it's shown.
 import json { Json }
-import ./workout { Gait, Interval }
+import ./workout { Gait, Interval, total_time }
 
 // A pace is in seconds for each kilometer.
 pub const fastest_pace = 120
@@ -18,7 +18,7 @@ pub Paces is Json
 // The ticks that are covered in one second.
 fn Paces.speed(self, gait: Gait) -> Int {
   // Keeping this speed up for as long as the gait's pace says covers exactly a kilometer.
-  claim result * (if gait == :run { @run } else { @walk }) == @kilometer()
+  claim result > 0 and result * (if gait == :run { @run } else { @walk }) == @kilometer()
 
   match gait {
     :run => @walk
@@ -31,11 +31,11 @@ pub fn Paces.kilometer(self) -> Int { @run * @walk }
 // Writes a distance as in "1.85 km".
 pub fn Paces.show(self, ticks: Int) -> Text { "{(F64(ticks) / F64(@kilometer())).to_fixed(2)} km" }
 
-spec fn planned(intervals: [Interval], paces: Paces) -> Int {
+pub spec fn planned(intervals: [Interval], paces: Paces) -> Int {
   intervals.sum(interval => interval.seconds * paces.speed(interval.gait))
 }
 
-spec fn covered(intervals: [Interval], paces: Paces, second: Int) -> Int {
+pub spec fn covered(intervals: [Interval], paces: Paces, second: Int) -> Int {
   first = intervals.first() else return 0
   speed = paces.speed(first.gait)
   if second <= first.seconds { return second * speed }
@@ -58,8 +58,20 @@ pub fn length(intervals: [Interval], paces: Paces) -> Int {
 
 // How far she has gone by this second, counting both the way out and the way back.
 pub fn distance_at(intervals: [Interval], paces: Paces, second: Int) -> Int {
+  // The dot goes by the same measure as the turn.
+  claim result == covered(intervals, paces, max(second, 0))
+
+  // It's at her door when she leaves and when the workout ends, and at no time between.
+  claim if second <= 0 { result == 0 }
+  claim if second >= total_time(intervals) { result == planned(intervals, paces) }
+  claim if 0 < second < total_time(intervals) { 0 < result < planned(intervals, paces) }
+
+  proof covered_from_door_to_door(intervals, paces, max(second, 0))
   var distance = 0, start = 0
-  for interval in intervals {
+  for at, interval in intervals {
+    invariant distance + covered(intervals[at..], paces, max(second - start, 0))
+      == covered(intervals, paces, max(second, 0))
+
     distance += (second - start).clamp(0, interval.seconds) * paces.speed(interval.gait)
     start += interval.seconds
   }
@@ -72,7 +84,7 @@ pub fn turnaround(intervals: [Interval], paces: Paces) -> Int {
   claim is_halfway(intervals, paces, result)
 
   // She's never told to turn before she has left, or after the workout is over.
-  claim 0 <= result <= intervals.sum(interval => interval.seconds)
+  claim 0 <= result <= total_time(intervals)
 
   whole = length(intervals, paces)
   var distance = 0, start = 0
@@ -98,12 +110,23 @@ pub fn turnaround(intervals: [Interval], paces: Paces) -> Int {
 proof fn covered_within(intervals: [Interval], paces: Paces, at: Int, into: Int) {
   require 0 <= at < intervals.size and 0 <= into <= intervals[at].seconds
 
-  spec start = intervals[..at].sum(interval => interval.seconds)
+  spec start = total_time(intervals[..at])
   spec partway = into * paces.speed(intervals[at].gait)
   claim covered(intervals, paces, start + into) == planned(intervals[..at], paces) + partway
 
   if at > 0 {
     covered_within(intervals[1..], paces, at - 1, into)
     prove intervals[..at] == [intervals[0]] + intervals[1..][..at - 1]
+  }
+}
+
+proof fn covered_from_door_to_door(intervals: [Interval], paces: Paces, second: Int) {
+  spec gone = covered(intervals, paces, second)
+  claim if second == 0 { gone == 0 }
+  claim if second >= total_time(intervals) { gone == planned(intervals, paces) }
+  claim if 0 < second < total_time(intervals) { 0 < gone < planned(intervals, paces) }
+
+  if intervals.first() is some(first) {
+    covered_from_door_to_door(intervals[1..], paces, second - first.seconds)
   }
 }

@@ -23,7 +23,13 @@ pub Round is Json
 pub data Workout { warm_up: WalkTime, rounds: List<Round>, cool_down: WalkTime }
 pub Workout is Json
 
-pub fn duration(intervals: [Interval]) -> Int { intervals.sum(interval => interval.seconds) }
+pub spec fn total_time(intervals: [Interval]) -> Int { intervals.sum(interval => interval.seconds) }
+
+pub fn duration(intervals: [Interval]) -> Int {
+  claim result == total_time(intervals)
+
+  intervals.sum(interval => interval.seconds)
+}
 
 spec fn time_spent(intervals: [Interval], gait: Gait) -> Int {
   intervals.sum(interval => if interval.gait == gait { interval.seconds } else { 0 })
