@@ -4,7 +4,7 @@ import ./nudge
 import ./plan { Plan }
 import ./route { Paces }
 import ./song { Song }
-import ./workout { Gait, Interval }
+import ./workout { Gait, Interval, total_time }
 
 pub type Outing {
   pub readonly entered: List<Interval>,
@@ -17,6 +17,8 @@ pub type Outing {
   claim every at in 0..@entered.size { nudge.is_no_harder(@fitted[at], @entered[at]) }
   // The turn halves the workout that she'll really do, with its nudges.
   claim route.is_halfway(@fitted, @paces, @turn)
+  claim 0 <= @turn <= total_time(@fitted)
+  claim are_back_to_back(@plays)
 
 // A song's place on the clock.
 pub data Play { song: Song, start: Int, end: Int }
@@ -24,7 +26,20 @@ pub data Play { song: Song, start: Int, end: Int }
 // An interval's place on the clock, and the seconds that the music added to it or took from it.
 pub data Leg { gait: Gait, start: Int, end: Int, nudge: Int }
 
+// The music starts as she leaves, and each song lasts from its fade-in to its fade-out, with no gap
+// or overlap.
+spec fn are_back_to_back(plays: [Play]) -> Bool {
+  every at, play in plays {
+    play.start == (if at == 0 { 0 } else { plays[at - 1].end })
+      and play.end - play.start == play.song.played.to - play.song.played.from
+      and every earlier in 0..at { plays[earlier].end <= play.start }
+  }
+}
+
+pub spec fn is_playing(play: Play, second: Int) -> Bool { play.start <= second < play.end }
+
 pub fn Outing.new(plan: Plan) -> Outing {
+  claim result.plays.map(play => play.song) == plan.songs
   claim result.entered == plan.workout.intervals() and result.paces == plan.paces
   claim every at in 0..result.entered.size {
     nudge.is_close(result.fitted[at], result.entered[at], plan.leeway)
@@ -37,8 +52,12 @@ pub fn Outing.new(plan: Plan) -> Outing {
 }
 
 fn one_after_another(songs: [Song]) -> List<Play> {
+  claim result.map(play => play.song) == songs and are_back_to_back(result)
+
   var plays = List<Play>(), start = 0
   for song in songs {
+    invariant are_back_to_back(plays) and start == (plays.last()?.end else 0)
+
     end = start + song.played.seconds()
     plays.push(Play { song, start, end })
     start = end
@@ -48,6 +67,23 @@ fn one_after_another(songs: [Song]) -> List<Play> {
 }
 
 pub fn Outing.legs(self) -> List<Leg> {
+  // The legs are the intervals that the turn halves, laid end to end from 0:00.
+  claim result.size == @fitted.size
+  claim every at, leg in result {
+    leg.gait == @fitted[at].gait
+      and leg.start == total_time(@fitted[..at])
+      and leg.end == leg.start + @fitted[at].seconds
+  }
+
+  // No run that she reads is longer than she entered, and no walk is shorter.
+  claim every at, leg in result {
+    seconds = leg.end - leg.start
+    entered = @entered[at]
+    leg.gait == entered.gait
+      and leg.nudge == seconds - entered.seconds
+      and if leg.gait == :run { seconds <= entered.seconds } else { seconds >= entered.seconds }
+  }
+
   var legs = List<Leg>(), start = 0
   for at, interval in @fitted {
     end = start + interval.seconds
@@ -64,7 +100,11 @@ pub fn Outing.legs(self) -> List<Leg> {
   legs
 }
 
-pub fn Outing.duration(self) -> Int { workout.duration(@fitted) }
+pub fn Outing.duration(self) -> Int {
+  claim result == total_time(@fitted)
+
+  workout.duration(@fitted)
+}
 
 fn Outing.length(self) -> Int {
   claim result == route.planned(@fitted, @paces)
@@ -74,6 +114,12 @@ fn Outing.length(self) -> Int {
 
 // At the very second of a change, it's the new song that is playing.
 pub fn Outing.play_at(self, second: Int) -> Play? {
+  claim every play in @plays {
+    if is_playing(play, second) { result == play }
+  }
+
+  claim (result is none) == every play in @plays { not is_playing(play, second) }
+
   @plays.first_where(play => play.start <= second < play.end)
 }
 
@@ -86,6 +132,8 @@ pub fn Outing.is_cued(self, second: Int) -> Bool { @plays.any(play => play.end =
 
 // The songs that start before she's home. The rest are spares.
 pub fn Outing.heard(self) -> List<Play> {
+  claim result == @plays.filter(play => play.start < total_time(@fitted))
+
   home = @duration()
   @plays.filter(play => play.start < home)
 }
