@@ -75,6 +75,10 @@ pub fn Outing.legs(self) -> List<Leg> {
       and leg.end == leg.start + @fitted[at].seconds
   }
 
+  claim every at, leg in result {
+    every earlier in 0..at { result[earlier].end <= leg.start }
+  }
+
   // No run that she reads is longer than she entered, and no walk is shorter.
   claim every at, leg in result {
     seconds = leg.end - leg.start
