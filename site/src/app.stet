@@ -2,15 +2,20 @@ import icons { Icon }
 import widgets/shortcuts
 import widgets/toasts
 import widgets/tooltips
+import ./rules/song { Song }
 import ./state/editor
 import ./state/selection
 import ./views/fit_bar { FitBar }
+import ./views/keeps { KeptParts }
 import ./views/pocket_card { PocketCard }
 import ./views/song_editor { SongEditor }
 import ./views/song_list { SongList }
 import ./views/timeline { Timeline }
 import ./views/trip { Trip }
 import ./views/workout_form { WorkoutForm }
+
+// A kept part is only released from the list that has its "Stop keeping" button.
+claim never uses Song.release except [KeptParts]
 
 type Shortcut = undo | redo
 

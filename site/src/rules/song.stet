@@ -36,10 +36,20 @@ pub type Song {
   claim every keep in @keeps { @played.from <= keep.from and keep.to <= @played.to }
   // The timeline never counts on music that the song doesn't have.
   claim @played.to <= @length and @played.to - @played.from >= shortest_play
+  // Nor can a trim get round the first rule by dropping the mark.
+  claim every method except [release] {
+    every keep in old @keeps { @keeps.has(keep) }
+  }
 
 pub Song is Json
 
 pub fn Song.new(id: Int, title: Str, length: SongLength, energy: Energy) -> Song {
+  claim result.id == id
+    and result.title == title
+    and result.energy == energy
+    and result.length == length
+  claim result.keeps.is_empty() and result.played.from == 0 and result.played.to == length
+
   Song { id, title, energy, length, played: Part { from: 0, to: length }, keeps: [] }
 }
 
@@ -48,14 +58,23 @@ pub spec fn as_entered(song: Song) -> (Int, Text, Energy, Int, List<Part>) {
   (song.id, song.title, song.energy, song.length, song.keeps)
 }
 
+// Whether these fade points are in the song, far enough apart, and outside its kept parts.
+spec fn may_play(song: Song, from: Int, to: Int) -> Bool {
+  0 <= from
+    and from + shortest_play <= to <= song.length
+    and every keep in song.keeps { from <= keep.from and keep.to <= to }
+}
+
 fn Song.first_kept(self) -> Int {
   claim 0 <= result <= @length and every keep in @keeps { result <= keep.from }
+  claim result == @length or any keep in @keeps { result == keep.from }
 
   @keeps.min_by(keep => keep.from)?.from else @length
 }
 
 fn Song.last_kept(self) -> Int {
   claim 0 <= result <= @length and every keep in @keeps { keep.to <= result }
+  claim result == 0 or any keep in @keeps { result == keep.to }
 
   @keeps.max_by(keep => keep.to)?.to else 0
 }
@@ -66,6 +85,7 @@ pub fn Song.shortest(self) -> Int { max(shortest_play, @last_kept() - @first_kep
 // Moves the fade-in as near to this second as it may go.
 pub fn Song.fade_in_at(edit self, second: Int) {
   claim as_entered(self) == as_entered(old self) and @played.to == old @played.to
+  claim if may_play(old self, second, @played.to) { @played.from == second }
 
   @played.from = second.clamp(0, min(@first_kept(), @played.to - shortest_play))
 }
@@ -73,6 +93,7 @@ pub fn Song.fade_in_at(edit self, second: Int) {
 // Moves the fade-out as near to this second as it may go.
 pub fn Song.fade_out_at(edit self, second: Int) {
   claim as_entered(self) == as_entered(old self) and @played.from == old @played.from
+  claim if may_play(old self, @played.from, second) { @played.to == second }
 
   @played.to = second.clamp(max(@last_kept(), @played.from + shortest_play), @length)
 }
@@ -81,6 +102,9 @@ pub fn Song.fade_out_at(edit self, second: Int) {
 // beginning, so that's only trimmed in order to reach a kept part.
 pub fn Song.lasting(self, seconds: Int) -> Song {
   claim as_entered(result) == as_entered(self)
+  claim every start in 0..@length {
+    if may_play(self, start, start + seconds) { result.played.to - result.played.from == seconds }
+  }
 
   allowed = seconds.clamp(@shortest(), @length)
   from = max(0, @last_kept() - allowed)
@@ -91,12 +115,23 @@ pub fn Song.lasting(self, seconds: Int) -> Song {
 pub fn Song.keep(edit self, part: Part) {
   require part.to <= @length
   claim @keeps.has(part) and every keep in old @keeps { @keeps.has(keep) }
+  claim every keep in @keeps { keep == part or (old @keeps).has(keep) }
+  claim identical((@id, @title, @energy, @length), old (@id, @title, @energy, @length))
 
   @played = Part { from: min(@played.from, part.from), to: max(@played.to, part.to) }
   if not @keeps.has(part) { @keeps.push(part) }
 }
 
-pub fn Song.release(edit self, part: Part) { @keeps.retain(keep => keep != part) }
+pub fn Song.release(edit self, part: Part) {
+  // That part is no longer kept, and all the others still are.
+  claim every other: Part {
+    @keeps.has(other) == (other != part and (old @keeps).has(other))
+  }
+
+  claim identical(self, Song { ..old self, keeps: @keeps })
+
+  @keeps.retain(keep => keep != part)
+}
 
 pub fn Song.can_have_length(self, length: SongLength) -> Bool { @last_kept() <= length }
 
@@ -104,6 +139,7 @@ pub fn Song.can_have_length(self, length: SongLength) -> Bool { @last_kept() <= 
 pub fn Song.set_length(edit self, length: SongLength) {
   require @can_have_length(length)
   claim @length == length and @keeps == old @keeps
+  claim identical((@id, @title, @energy), old (@id, @title, @energy))
 
   to = if @played.to == @length { length } else { min(@played.to, length) }
   @played = Part { from: min(@played.from, to - shortest_play), to }
