@@ -13,19 +13,48 @@ pub Plan is Json
 pub fn Plan.song(self, id: Int) -> Song? { @songs.first_where(song => song.id == id) }
 
 pub fn Plan.add_song(edit self, title: Str, length: SongLength, energy: Energy) {
+  claim identical(self, Plan { ..old self, songs: @songs })
+  claim @songs.last() is some(added)
+    and @songs == old @songs + [added]
+    and added == Song(added.id, title, length, energy)
+
+  // Edits find a song by its id, so two songs with one id would be removed together.
+  claim every song in old @songs { song.id != @songs.last()?.id }
+
   id = (@songs.map(song => song.id).max() else 0) + 1
   @songs.push(Song(id, title, length, energy))
 }
 
-pub fn Plan.remove_song(edit self, id: Int) { @songs.retain(song => song.id != id) }
+pub fn Plan.remove_song(edit self, id: Int) {
+  claim identical(self, Plan { ..old self, songs: @songs })
+  claim @songs == (old @songs).filter(song => song.id != id)
+
+  @songs.retain(song => song.id != id)
+}
 
 // Like `change_song`, this does nothing if the song has gone, as when another tab removed it.
 pub fn Plan.move_song(edit self, id: Int, to: Size) {
+  claim identical(self, Plan { ..old self, songs: @songs })
+  claim if every song in old @songs { song.id != id } { @songs == old @songs }
+
+  // No song is lost, repeated or changed.
+  claim is_permutation(@songs, old @songs)
+
+  // It lands where she put it, and the others stay in their order.
+  spec place = min(to, (old @songs).size - 1)
+  claim if (old @songs).find_where(song => song.id == id) is some(at) {
+    @songs[place] == (old @songs)[at] and @songs.without(place) == (old @songs).without(at)
+  }
+
   from = @songs.find_where(song => song.id == id) else return
   moved = @songs.remove(from)
   @songs.insert(min(to, @songs.size), moved)
 }
 
 pub fn Plan.change_song(edit self, id: Int, change: fn(edit Song)) {
+  claim identical(self, Plan { ..old self, songs: @songs })
+  claim @songs.size == old @songs.size
+  claim every at, song in old @songs { song.id == id or @songs[at] == song }
+
   if edit @songs.first_where(song => song.id == id) is some(song) { change(edit song) }
 }

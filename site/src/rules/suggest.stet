@@ -16,19 +16,24 @@ pub fn improve(plan: Plan, freedom: Freedom, seed: u64, tries: Size = usual_trie
     and result.leeway == plan.leeway
   claim is_permutation(result.songs.map(as_entered), plan.songs.map(as_entered))
 
+  // "Fit fades only" keeps her order, wherever the search wishes to put her songs.
+  claim if freedom == :fades_only { result.songs.map(as_entered) == plan.songs.map(as_entered) }
+
   wishes = search.find_wishes(plan, freedom, seed, tries)
-  suggested = Plan { ..plan, songs: arrange(plan.songs, wishes) }
+  suggested = Plan { ..plan, songs: arrange(plan.songs, wishes, freedom) }
   if fit.of(suggested).cost < fit.of(plan).cost { suggested } else { plan }
 }
 
-fn arrange(songs: [Song], wishes: Map<Int, Wish>) -> List<Song> {
+fn arrange(songs: [Song], wishes: Map<Int, Wish>, freedom: Freedom) -> List<Song> {
   claim is_permutation(result.map(as_entered), songs.map(as_entered))
+  claim if freedom == :fades_only { result.map(as_entered) == songs.map(as_entered) }
 
   var arranged = List<Song>()
   for song in songs {
     arranged.push(song.lasting(wishes.get(song.id)?.seconds else song.length))
   }
 
+  if freedom == :fades_only { return arranged }
   arranged.sort_by(song => wishes.get(song.id)?.place else songs.size)
   arranged
 }
