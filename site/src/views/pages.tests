@@ -47,3 +47,11 @@ pub fn second_song_trimmed() -> Plan {
   made.songs[1].fade_out_at(300)
   made
 }
+
+// The music makes the warm-up 8 seconds longer and the run 10 shorter. The second song plays from
+// 0:50 to 6:40.
+pub fn nudging_songs() -> Plan {
+  var made = small_plan([(128, :calm), (400, :lively), (400, :calm)])
+  made.songs[1].fade_in_at(50)
+  made
+}

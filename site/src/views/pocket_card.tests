@@ -1,5 +1,5 @@
 import test_tabs { css }
-import ./pages { enter, open_second_song, open_with, three_songs }
+import ./pages { enter, nudging_songs, open_second_song, open_with, three_songs }
 
 with test_tabs
 
@@ -18,6 +18,19 @@ test "the card names the song at the turn, and follows the music" {
   ]
   tab.click("Remove Song 2")
   expect tab.texts(css(".pocket h3")) == ["Song 3"]
+}
+
+test "the card has the nudged times and distances, and counts from the song's fade-in" {
+  tab = open_with(nudging_songs())
+  expect tab.texts(css(".pocket header > *"))
+    == ["Turn around during", "Song 2", "3:53 after it comes on, at 6:01 on your watch."]
+  expect tab.texts(css(".pocket li")) == [
+    "0:00 Walk Song 1 0:00–2:08",
+    "2:08 Run Song 2 0:50–6:40",
+    "6:01 Turn 0.82 km out",
+    "7:58 Walk Song 3 0:00–6:40",
+    "13:58 Home 1.65 km in all",
+  ]
 }
 
 test "the copied card has the fade points" {

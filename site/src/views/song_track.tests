@@ -1,4 +1,4 @@
-import test_tabs { BrowserTab, css, wait }
+import test_tabs { BrowserTab, css, open_tab, wait }
 import ./pages { clip_times, clip_titles, open_with, second_song_trimmed, three_songs }
 
 with test_tabs
@@ -28,6 +28,22 @@ test "a dragged fade stops at a kept part, and Escape puts it back" {
   tab.press("escape")
   tab.pointer_up()
   expect clip_times(tab)[1] == "6:40" and tab.is_disabled("Undo")
+}
+
+test "a fade that's being dragged spares a part that another tab keeps meanwhile" {
+  tab = open_with(three_songs())
+  other = open_tab("/")
+  other.click(css(".song .title", text: "Song 1"))
+  other.type("Keep from", "2:30")
+  other.type("Keep until", "3:00")
+  pull_fade(tab, "Song 1", 117.0)
+  expect clip_times(tab)[0] == "2:00"
+  other.press_in("Keep until", "enter")
+  drags_on = each(false, true)
+  if drags_on { tab.point_at(css(".clips"), 60.0, 40.0) }
+  tab.pointer_up()
+  expect other.texts(css(".kept-part")) == ["2:30–3:00"]
+  expect other.value("Fade out at") == if drags_on { "3:00" } else { "3:20" }
 }
 
 test "a touch that's interrupted trims nothing" {

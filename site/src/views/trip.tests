@@ -1,5 +1,5 @@
 import test_tabs { css, wait }
-import ./pages { enter, open_with, three_songs }
+import ./pages { enter, nudging_songs, open_with, three_songs }
 
 with test_tabs
 
@@ -21,6 +21,27 @@ test "the dot goes by distance, and is furthest out at the turn" {
   }
 
   expect (tab.bounding_box(css(".playhead")).x - tab.bounding_box(css(".after-home")).x).abs() < 1.5
+}
+
+test "after a nudge, the dot is at the flag at the turn, and at the house at the end" {
+  tab = open_with(nudging_songs())
+
+  // The trail meets the middle of the flag, and the house four fifths of the way across.
+  for (second, gait, landmark, across) in [
+    (361, "run", ".flag", 0.5), (838, "walk", ".house", 0.8),
+  ] {
+    tab.type("Time into the trip", "{second}")
+    (dot, place) = (tab.bounding_box(css(".dot.tone-{gait}")), tab.bounding_box(css(landmark)))
+    expect (dot.x + dot.width / 2.0 - place.x - place.width * across).abs() < 1.0
+  }
+}
+
+test "the readout turns homeward at the very second of the turn" {
+  tab = open_with(nudging_songs())
+  tab.type("Time into the trip", "360")
+  expect tab.is_visible("Run, outward")
+  tab.type("Time into the trip", "361")
+  expect tab.is_visible("Run, homeward")
 }
 
 test "the run is drawn from a fifth of the way out, round the turn, to three fifths" {
