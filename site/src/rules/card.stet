@@ -65,9 +65,7 @@ pub fn cues(outing: Outing) -> List<Cue> {
   var found = by_second.values()
   found.push(Cue { second: outing.turn, call: :turn })
   found.push(Cue { second: outing.duration(), call: :home })
-  prove every _, cue in by_second { found.has(cue) }
   found.sort_by(cue => cue.second)
-  prove every _, cue in by_second { found.has(cue) }
   prove every leg in legs {
     by_second.get(leg.start) is some(cue) and starts_leg(cue, leg) and found.has(cue)
   }

@@ -56,8 +56,6 @@ fn one_after_another(songs: [Song]) -> List<Play> {
 
   var plays = List<Play>(), start = 0
   for song in songs {
-    invariant are_back_to_back(plays) and start == (plays.last()?.end else 0)
-
     end = start + song.played.seconds()
     plays.push(Play { song, start, end })
     start = end

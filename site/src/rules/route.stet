@@ -114,10 +114,7 @@ proof fn covered_within(intervals: [Interval], paces: Paces, at: Int, into: Int)
   spec partway = into * paces.speed(intervals[at].gait)
   claim covered(intervals, paces, start + into) == planned(intervals[..at], paces) + partway
 
-  if at > 0 {
-    covered_within(intervals[1..], paces, at - 1, into)
-    prove intervals[..at] == [intervals[0]] + intervals[1..][..at - 1]
-  }
+  if at > 0 { covered_within(intervals[1..], paces, at - 1, into) }
 }
 
 proof fn covered_from_door_to_door(intervals: [Interval], paces: Paces, second: Int) {

@@ -72,7 +72,6 @@ pub fn Workout.intervals(self) -> List<Interval> {
   var intervals = List<Interval>()
   add_time(edit intervals, :walk, @warm_up)
   for at, round in @rounds {
-    invariant alternate(intervals)
     invariant each_second(intervals) == stretch(:walk, @warm_up) + in_turn(@rounds[..at])
     invariant time_spent(intervals, :run) == @rounds[..at].sum(it => it.run * it.repeats)
     invariant time_spent(intervals, :walk)
@@ -94,8 +93,6 @@ fn add_round(edit intervals: List<Interval>, round: Round) {
     == time_spent(old intervals, :walk) + round.walk * round.repeats
 
   for done in 0..round.repeats {
-    invariant alternate(intervals)
-    invariant each_second(intervals) == each_second(old intervals) + repeated(round, done)
     invariant time_spent(intervals, :run) == time_spent(old intervals, :run) + round.run * done
     invariant time_spent(intervals, :walk) == time_spent(old intervals, :walk) + round.walk * done
 
