@@ -3,6 +3,7 @@
 import json
 import ./card
 import ./fit
+import ./helpers { small_plan }
 import ./nudge { Leeway }
 import ./outing { Outing }
 import ./plan { Plan }
@@ -171,6 +172,12 @@ test "the scores, the readout and the timeline agree with the card" (entries: En
 
   expect fit.Fit { ..fit.of(entries.plan()), cost: 0 } == counted
   expect gaits.size < Scale(trip.entered, entries.leeway).seconds
+}
+
+test "the timeline reaches home when every walk takes all of its leeway" {
+  trip = Outing(Plan { ..small_plan([(150, :calm), (750, :calm)]), leeway: 30 })
+  expect trip.legs().map(leg => leg.nudge) == [30, 0, 30]
+  expect trip.duration() < Scale(trip.entered, 30).seconds
 }
 
 test "a plan reads back as it was saved" (entries: Entries) {
