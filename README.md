@@ -25,27 +25,63 @@ in a player. The bars on a song show only its energy, and aren't its real wavefo
 ## The rules, and what's proved
 
 **Fitting the music never lengthens a run or shortens a walk.** To meet a song change, a run may end
-a little early or a walk a little late. It's proved that no interval moves the other way, that none
-changes by more than the leeway she chose, and that a run keeps three quarters of its time
-(`nudge.stet`, `outing.stet`). It's also proved that her rounds unroll into just as much running and
-walking as she entered (`workout.stet`). That they unroll in the right order is only tested.
+a little early or a walk a little late. It's proved that:
 
-**No song is trimmed inside a part marked to keep.** It's proved that every kept part of every song
-lies between that song's fade points, whatever has been done to it (`song.stet`). It's also proved
-that a suggestion only reorders and trims: it loses no song and no kept part, and leaves the workout
-and paces that she entered alone (`suggest.stet`).
+- Her rounds unroll into just what she entered, second by second, and runs and walks alternate
+  (`workout.stet`).
+- No interval moves the other way, none changes by more than the leeway she chose, and a run keeps
+  three quarters of its time (`nudge.stet`, `outing.stet`).
+- The timeline and the card are given those same intervals, end to end from 0:00. The card's lines
+  are in order of time, and call a run or a walk as each starts, and at no other time
+  (`outing.stet`, `card.stet`).
+
+**No song is trimmed inside a part marked to keep.** It's proved that:
+
+- Every kept part of every song lies between that song's fade points, whatever has been done to it.
+  A fade that's allowed goes just where it's asked to (`song.stet`).
+- No edit to a song drops a kept part, except releasing it, which leaves the other parts and the
+  fades alone (`song.stet`). The compiler checks that only the list with the "Stop keeping" buttons
+  releases one (`app.stet`). Undo can still take a mark back, and a removed song takes its marks.
+- Moving a song puts it where it's asked to go, and loses, changes and reorders no other. Adding,
+  removing or editing one leaves the songs with other ids alone, and a new song's id is unused
+  (`plan.stet`).
+- A suggestion only reorders and trims: it loses no song and no kept part, and leaves the workout,
+  paces and leeway alone. One for fades only keeps her order (`suggest.stet`).
+- The songs on the clock are the plan's, in order and back to back from 0:00, each lasting from its
+  fade-in to its fade-out. The card's lines have each one that starts before she's home, at its
+  start, and no other (`outing.stet`, `card.stet`).
 
 **The turnaround falls at half the planned distance, allowing for both paces.** The turn is on a
-whole second, and it's proved that the way out and the way back differ by at most one second's
-travel at her faster pace (`route.stet`, `outing.stet`).
+whole second. It's proved that:
+
+- The way out and the way back differ by at most one second's travel at her faster pace
+  (`route.stet`, `outing.stet`).
+- The dot's share of the trip comes from that same measure of distance.
+- The card's lines call the turn at that second, and home at the end, and at no other time. Its
+  headline names the song that's playing at the turn, with the time on her watch and since the song
+  came on. If the music has run out, it gives the time instead (`card.stet`, `clock.stet`).
+
+The proofs stop at the values that `rules/` hands to the views, and are about calls that return.
+Nothing proves that the page never panics, or what it draws.
 
 ## What's only tested
 
 - That a switch does move onto a song change when one is in reach.
+- That no other second is nearer to halfway than the turn.
 - That suggestions are good. They come from a random search, which may miss the best fit.
-- When each song starts, and so which one the card names.
-- The scores, the reading of times and pasted lists, saving, Undo, and all that the page draws.
+- The copied card's text, the scores, the marks at the switches, the preview's readout and the
+  timeline's scale. `journey.tests` follows the copied card a second at a time for generated plans,
+  and holds it to the three rules, and those figures to it.
+- That each control makes the edit that it should, the reading of times and pasted lists, saving,
+  Undo, and two tabs that edit at once.
+- All that the page draws, including the dot's place on the trail and the distances in kilometers.
   Page tests read figures and positions back, and interrupt the drags that trim and keep.
+
+## What's checked as it runs
+
+- A saved plan is refused, with a warning, if a song is trimmed inside a kept part, or a time or a
+  pace is out of range. Its songs' ids aren't checked for repeats.
+- A part to keep has to be inside its song, and a song's new length can't cut a kept part.
 
 ## Where the brief was silent
 
