@@ -1,7 +1,8 @@
 import json
-import test_tabs { css }
+import test_tabs { BrowserTab, css }
+import ../rules/helpers { small_plan }
 import ../rules/song { Part }
-import ../views/pages { enter, open_with, three_songs }
+import ../views/pages { ask_for, enter, open_second_song, open_with, three_songs }
 
 with test_tabs
 
@@ -14,4 +15,64 @@ test "a tab that was asleep doesn't erase a part that another tab kept meanwhile
   tab.reload()
   tab.click(css(".song .title", text: "Song 1"))
   expect tab.texts(css(".kept-part")) == ["2:30–3:00"]
+}
+
+// There's one of these for each way in which the page saves, and for each edit that relies on
+// what's drawn, such as a round's place or a song's length.
+type Edit =
+  | pace
+  | round
+  | keep
+  | length
+  | fade
+  | slide
+  | remove
+  | add
+  | paste
+  | suggest
+  | undo
+  | redo
+
+fn make(tab: BrowserTab, kind: Edit) {
+  match kind {
+    :pace => enter(tab, "Running pace", "7:00")
+    :round => enter(tab, "Run in round 1", "1:00")
+    :keep => {
+      tab.type("Keep from", "5:00")
+      enter(tab, "Keep until", "6:00")
+    }
+    :length => enter(tab, "Length", "2:30")
+    :fade => enter(tab, "Fade out at", "5:00")
+    :slide => tab.type("Fade-in second", "30")
+    :remove => tab.click("Remove Song 1")
+    :add => {
+      tab.type("New song's title", "Tin Roof")
+      enter(tab, "New song's length", "3:24")
+    }
+    :paste => {
+      tab.click("Paste a list")
+      tab.type("One song on each line", "Tin Roof 3:24")
+      tab.click("Add these songs")
+    }
+    :suggest => ask_for(tab, "Suggest a fit")
+    :undo => tab.click("Undo")
+    :redo => tab.click("Redo")
+  }
+}
+
+test "no edit replaces a plan that this tab hasn't shown, and the tab catches up" {
+  set_time_limit(2m)
+  tab = open_second_song()
+  for pace in ["13", "14"] { enter(tab, "Walking pace", pace) }
+  tab.click("Undo")
+
+  // The other tab has removed the round, and its songs are new ones with the old ids.
+  var newer = small_plan([(100, :steady), (200, :steady)])
+  newer.songs[1].keep(Part { from: 160, to: 200 })
+  newer.workout.rounds.clear()
+  tab.store(:local, "plan", json.encode(newer), is_heard: false)
+
+  make(tab, Edit.all[each(0..Edit.all.size)])
+  expect tab.stored(:local, "plan") == json.encode(newer)
+  expect tab.texts(css(".song .energy")) == ["Steady", "Steady"]
 }
