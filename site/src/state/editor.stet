@@ -1,6 +1,7 @@
 // The plan that's being edited. Every edit goes through `change`, which saves it as one undo step.
 import storage
 import extra/undo { History }
+import widgets/toasts
 import ../rules/outing { Outing }
 import ../rules/plan { Plan }
 import ../rules/samples
@@ -19,28 +20,30 @@ pub live is_unreadable = @saved.is_unreadable
 pub live can_undo = @history.can_undo()
 pub live can_redo = @history.can_redo()
 
-pub fn change(make_change: fn(edit Plan)) {
-  abandon()
+// Returns false if the edit was refused, because another tab has changed the plan.
+pub fn change(make_change: fn(edit Plan)) -> ignorable Bool {
+  if not begin_edit() { return false }
   var changed = copy @saved.value
   make_change(edit changed)
-  if changed == @saved.value { return }
+  if changed == @saved.value { return true }
   @history.record(@saved.value)
   @saved.set(changed)
+  true
 }
 
 pub fn step_back() {
-  abandon()
+  if not begin_edit() { return }
   var earlier = copy @saved.value
   if @history.undo(edit earlier) { @saved.set(earlier) }
 }
 
 pub fn step_forward() {
-  abandon()
+  if not begin_edit() { return }
   var later = copy @saved.value
   if @history.redo(edit later) { @saved.set(later) }
 }
 
-pub fn change_song(id: Int, make_change: fn(edit Song)) {
+pub fn change_song(id: Int, make_change: fn(edit Song)) -> ignorable Bool {
   change(plan => plan.change_song(id, make_change))
 }
 
@@ -57,6 +60,17 @@ pub fn settle() {
 }
 
 pub fn abandon() { @draft = none }
+
+// A tab that was asleep hasn't heard what other tabs saved. If so, this catches up and returns
+// false, since her edit was meant for songs and rounds that may have changed or gone.
+fn begin_edit() -> Bool {
+  abandon()
+  shown = copy @saved.value
+  @saved.read_again()
+  if @saved.value == shown { return true }
+  toasts.show("Another tab changed your plan. Here it is, so please try again.", kind: :warning)
+  false
+}
 
 // Undo or a draft would erase what another tab has just done.
 fn forget_own_changes() {

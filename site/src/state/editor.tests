@@ -1,8 +1,10 @@
 import json
-import test_tabs { BrowserTab, css }
+import test_tabs { BrowserTab, css, wait }
 import ../rules/helpers { small_plan }
 import ../rules/song { Part }
-import ../views/pages { ask_for, enter, open_second_song, open_with, three_songs }
+import ../views/pages {
+  ask_for, enter, open_second_song, open_with, second_song_trimmed, three_songs,
+}
 
 with test_tabs
 
@@ -75,4 +77,32 @@ test "no edit replaces a plan that this tab hasn't shown, and the tab catches up
   make(tab, Edit.all[each(0..Edit.all.size)])
   expect tab.stored(:local, "plan") == json.encode(newer)
   expect tab.texts(css(".song .energy")) == ["Steady", "Steady"]
+  expect tab.is_visible("Another tab changed your plan. Here it is, so please try again.")
+  expect tab.is_disabled("Undo") and tab.is_disabled("Redo")
+}
+
+test "a form that's refused keeps what she typed, and works when she tries again" {
+  (kind, button, row, made) = each(
+    (Edit.add, "Add song", ".song .title", "Tin Roof"),
+    (Edit.paste, "Add these songs", ".song .title", "Tin Roof"),
+    (Edit.keep, "Keep", ".kept-part", "5:00–6:00"),
+  )
+  tab = open_second_song()
+  tab.store(:local, "plan", json.encode(second_song_trimmed()), is_heard: false)
+  make(tab, kind)
+  expect tab.count(css(row, text: made)) == 0
+  wait(1s)
+  tab.click(button)
+  expect tab.count(css(row, text: made)) == 1
+}
+
+test "edits that a full browser couldn't save are kept, and saved once there's room" {
+  tab = open_with(three_songs())
+  tab.set_storage_full(true)
+  enter(tab, "Running pace", "7:00")
+  enter(tab, "Walking pace", "13:00")
+  tab.set_storage_full(false)
+  tab.click("Remove Song 1")
+  tab.reload()
+  expect tab.value("Running pace") == "7:00" and tab.value("Walking pace") == "13:00"
 }

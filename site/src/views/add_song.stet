@@ -27,7 +27,7 @@ pub view AddSong() {
       "new-length",
     )
 
-    editor.change(it => it.add_song(@title.trim(), seconds, @energy))
+    if not editor.change(it => it.add_song(@title.trim(), seconds, @energy)) { return }
     (@title, @length, @problem) = ("", "", "")
     Window.focus("new-title")
   }

@@ -78,7 +78,7 @@ view KeepForm(item: Song) {
     if clock.read(@typed_from) is some(from)
         and clock.read(@typed_to) is some(to)
         and 0 <= from < to <= item.length {
-      editor.change_song(item.id, song => song.keep(Part { from, to }))
+      if not editor.change_song(item.id, song => song.keep(Part { from, to })) { return }
       (@typed_from, @typed_to, @is_refused) = ("", "", false)
     } else {
       @is_refused = true

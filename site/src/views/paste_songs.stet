@@ -21,11 +21,11 @@ pub view PasteSongs() {
       return
     }
 
-    editor.change(it => {
+    is_added = editor.change(it => {
       for line in lines { it.add_song(line.title, line.length, line.energy) }
     })
 
-    (@is_open, @text, @problem) = (false, "", "")
+    if is_added { (@is_open, @text, @problem) = (false, "", "") }
   }
 
   <button class="small" on.click={@is_open = true}>"Paste a list"</button>

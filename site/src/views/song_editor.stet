@@ -71,12 +71,12 @@ view FadeFields(item: Song) {
   }
 
   fn fade_in_at(second: Int) {
-    editor.change_song(item.id, song => song.fade_in_at(second))
+    if not editor.change_song(item.id, song => song.fade_in_at(second)) { return }
     explain(second, selection.selected?.played.from)
   }
 
   fn fade_out_at(second: Int) {
-    editor.change_song(item.id, song => song.fade_out_at(second))
+    if not editor.change_song(item.id, song => song.fade_out_at(second)) { return }
     explain(second, selection.selected?.played.to)
   }
 
