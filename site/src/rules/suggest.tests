@@ -73,3 +73,10 @@ test "with half-minute intervals, songs span many switches and still end on one"
   found = fit.of(improve(plan, :order_and_fades, 1))
   expect found.silence == 0 and found.cued >= 9
 }
+
+test "a suggestion doesn't trim away the song that plays at the turn" {
+  // The music lasts 6:20 and the turn is at 6:00. Ending a song as the run starts would take 0:30.
+  plan = small_plan([(150, :calm), (230, :lively)])
+  trip = Outing(improve(plan, Freedom.all[each(0..2)], 1, tries: 300))
+  expect trip.title_at(trip.turn) == "Song 2"
+}
