@@ -1,11 +1,16 @@
 // Suggests an order and fade points. The search is free to be clever, or wrong, since all that it
 // returns is a wish for each song's place and length. The songs themselves decide what's allowed.
 import ./fit
+import ./outing { Outing, is_playing }
 import ./plan { Plan }
 import ./search { Freedom, Wish }
 import ./song { Song, as_entered }
 
 const usual_tries = 30_000
+
+spec fn turns_to_music(trip: Outing) -> Bool {
+  any play in trip.plays { is_playing(play, trip.turn) }
+}
 
 // Returns the plan unchanged if it finds nothing better.
 pub fn improve(plan: Plan, freedom: Freedom, seed: u64, tries: Size = usual_tries) -> Plan {
@@ -18,6 +23,9 @@ pub fn improve(plan: Plan, freedom: Freedom, seed: u64, tries: Size = usual_trie
 
   // "Fit fades only" keeps her order, wherever the search wishes to put her songs.
   claim if freedom == :fades_only { result.songs.map(as_entered) == plan.songs.map(as_entered) }
+
+  // If her card names a song to turn on, it still names one afterward.
+  claim if turns_to_music(Outing(plan)) { turns_to_music(Outing(result)) }
 
   wishes = search.find_wishes(plan, freedom, seed, tries)
   suggested = Plan { ..plan, songs: arrange(plan.songs, wishes, freedom) }
