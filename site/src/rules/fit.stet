@@ -2,6 +2,7 @@
 // suggestion tries to lower their cost.
 import ./nudge { Leeway }
 import ./plan { Plan }
+import ./route { Paces }
 import ./song { Energy }
 import ./workout { Gait, Interval }
 
@@ -10,6 +11,9 @@ const cost_of_missed_switch = 240
 const cost_of_song_change = 15
 const cost_of_silent_second = 9
 const cost_of_nudged_second = 3
+
+// She turns on a song, so having one then outweighs the rest.
+const cost_of_silent_turn = 1_000_000
 
 // A song that plays for less than this feels like a scrap, and each second short has a cost.
 const satisfying_play = 45
@@ -40,13 +44,14 @@ pub data Fit {
 
 pub fn of(plan: Plan) -> Fit {
   sounds = plan.songs.map(song => Sound { energy: song.energy, seconds: song.played.seconds() })
-  measure(plan.workout.intervals(), sounds, plan.leeway)
+  measure(plan.workout.intervals(), sounds, plan.leeway, plan.paces)
 }
 
-pub fn measure(entered: [Interval], sounds: [Sound], leeway: Leeway) -> Fit {
+pub fn measure(entered: [Interval], sounds: [Sound], leeway: Leeway, paces: Paces) -> Fit {
   changes = ends(sounds)
+  fitted = nudge.to_music(entered, changes, leeway)
   var fit = Fit {}, now = 0
-  for at, interval in nudge.to_music(entered, changes, leeway) {
+  for at, interval in fitted {
     if at > 0 { fit.add_switch(changes.has(now)) }
     fit.add_interval(interval, now, sounds)
     fit.cost += (interval.seconds - entered[at].seconds).abs() * cost_of_nudged_second
@@ -56,6 +61,10 @@ pub fn measure(entered: [Interval], sounds: [Sound], leeway: Leeway) -> Fit {
   for at, sound in sounds {
     if changes[at] >= now { break }
     fit.cost += cost_of_song_change + max(0, satisfying_play - sound.seconds) * cost_of_scrap_second
+  }
+
+  if fit.silence > 0 and now - fit.silence <= route.turnaround(fitted, paces) {
+    fit.cost += cost_of_silent_turn
   }
 
   fit

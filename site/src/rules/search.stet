@@ -4,6 +4,7 @@ import ./fades { Slot }
 import ./fit
 import ./nudge { Leeway }
 import ./plan { Plan }
+import ./route { Paces }
 import ./song { Song }
 import ./workout { Interval }
 
@@ -19,7 +20,7 @@ pub type Freedom = order_and_fades | fades_only
 // Where a song should come, and how long it should play.
 pub data Wish { place: Int, seconds: Int }
 
-type Search { intervals: List<Interval>, leeway: Leeway, freedom: Freedom }
+type Search { intervals: List<Interval>, leeway: Leeway, paces: Paces, freedom: Freedom }
 
 // Returns a wish for each song's id.
 pub fn find_wishes(plan: Plan, freedom: Freedom, seed: u64, tries: Size) -> Map<Int, Wish> {
@@ -27,7 +28,7 @@ pub fn find_wishes(plan: Plan, freedom: Freedom, seed: u64, tries: Size) -> Map<
   intervals = plan.workout.intervals()
   if intervals.is_empty() or plan.songs.is_empty() { return wishes }
 
-  search = Search { intervals, leeway: plan.leeway, freedom }
+  search = Search { intervals, leeway: plan.leeway, paces: plan.paces, freedom }
   affordable = min(tries, most_comparisons / (intervals.size * plan.songs.size))
   slots = search.refine(search.first_guess(plan.songs), seed, affordable)
   for place, sound in fades.choose(slots, intervals, plan.leeway) {
@@ -38,7 +39,7 @@ pub fn find_wishes(plan: Plan, freedom: Freedom, seed: u64, tries: Size) -> Map<
 }
 
 fn Search.cost(self, slots: [Slot]) -> Int {
-  fit.measure(@intervals, fades.choose(slots, @intervals, @leeway), @leeway).cost
+  fit.measure(@intervals, fades.choose(slots, @intervals, @leeway), @leeway, @paces).cost
 }
 
 // A few more switches than a song of this length would usually span.

@@ -8,8 +8,10 @@ import ./song { Song, as_entered }
 
 const usual_tries = 30_000
 
-spec fn turns_to_music(trip: Outing) -> Bool {
-  any play in trip.plays { is_playing(play, trip.turn) }
+fn turns_to_music(trip: Outing) -> Bool {
+  claim result == any play in trip.plays { is_playing(play, trip.turn) }
+
+  trip.play_at(trip.turn) is not none
 }
 
 // Returns the plan unchanged if it finds nothing better.
@@ -29,6 +31,7 @@ pub fn improve(plan: Plan, freedom: Freedom, seed: u64, tries: Size = usual_trie
 
   wishes = search.find_wishes(plan, freedom, seed, tries)
   suggested = Plan { ..plan, songs: arrange(plan.songs, wishes, freedom) }
+  if turns_to_music(Outing(plan)) and not turns_to_music(Outing(suggested)) { return plan }
   if fit.of(suggested).cost < fit.of(plan).cost { suggested } else { plan }
 }
 

@@ -80,3 +80,10 @@ test "a suggestion doesn't trim away the song that plays at the turn" {
   trip = Outing(improve(plan, Freedom.all[each(0..2)], 1, tries: 300))
   expect trip.title_at(trip.turn) == "Song 2"
 }
+
+test "the search looks for a fit that has a song at the turn, and doesn't just give up" {
+  // The calm song belongs in the warm-up, but trimming it to fit would stop the music at 5:40.
+  plan = small_plan([(100, :lively), (150, :calm), (120, :steady)])
+  songs = improve(plan, :order_and_fades, 1, tries: 300).songs
+  expect songs.map(song => (song.id, song.played.to)) == [(2, 150), (1, 100), (3, 120)]
+}
