@@ -82,6 +82,14 @@ fn read_time(text: Str) -> Int {
   minutes * 60 + seconds
 }
 
+// She turns the first time that she hears the song, unless the card says "the 2nd time" or the
+// like.
+fn read_which_time(detail: Str) -> Int {
+  rest = detail.cut_text(" on the ").1 else return 1
+  word = rest.cut(' ').0
+  word[..word.size - 2].to_int() else panic("not an ordinal")
+}
+
 fn read_card(text: Str) -> Reading {
   var reading = Reading {}, gait: Gait? = none
   for line in text.lines()[3..] {
@@ -146,6 +154,17 @@ test "the card's fades spare each kept part, and it names the song at the turn" 
     some(at) => expect text.starts_with("Turn around during Song{at}\n")
     none => expect text.starts_with("Turn around at ")
   }
+}
+
+test "by ear alone, the headline has her turn at the right second" (entries: Entries, titles: Few) {
+  var plan = entries.plan()
+  for at in 0..plan.songs.size { plan.songs[at].title = "Song{at % titles}" }
+  text = card.as_text(Outing(plan))
+  title = text.lines()[0].strip_prefix("Turn around during ") else return
+  (reading, detail) = (read_card(text), text.lines()[1])
+  heard = reading.songs.filter(song => song.1 == title)
+  into = if detail.starts_with("Just as") { 0 } else { read_time(detail.cut(' ').0) }
+  expect heard[read_which_time(detail) - 1].0 + into == reading.turns[0]
 }
 
 test "the scores, the readout and the timeline agree with the card" (entries: Entries) {
