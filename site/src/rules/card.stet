@@ -1,4 +1,6 @@
 // The words on the pocket card.
+import messages
+import unicode
 import ./clock
 import ./outing { Leg, Outing, Play, is_playing }
 import ./song { Song }
@@ -155,7 +157,24 @@ pub fn headline(outing: Outing) -> (Text, Text, Text) {
 
   into = outing.turn - play.start
   when = if into == 0 { "Just as" } else { "{clock.show(into)} after" }
-  ("Turn around during", play.song.title, "{when} it comes on, at {watch} on your watch.")
+  which = which_time(outing, play)
+  ("Turn around during", play.song.title, "{when} it comes on{which}, at {watch} on your watch.")
+}
+
+// Gives " the 2nd time" or the like for a song that she has heard before, and otherwise nothing.
+fn which_time(outing: Outing, play: Play) -> Text {
+  name = unicode.name_key(play.song.title)
+  times =
+    outing.plays.count(it => it.start <= play.start and unicode.name_key(it.song.title) == name)
+  if times == 1 { return "" }
+  " the {times}{ordinal_ending(messages.english_plural_form(times, true))} time"
+}
+
+table ordinal_ending(form: Str) -> Str {
+  "one" => "st"
+  "two" => "nd"
+  "few" => "rd"
+  else  => "th"
 }
 
 pub fn as_text(outing: Outing) -> Text {

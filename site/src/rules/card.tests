@@ -24,3 +24,10 @@ test "if the song at the turn has played before, the card says which time to tur
   plan.songs[3].title = "Song 1"
   expect headline(Outing(plan)).2 == "1:00 after it comes on the 2nd time, at 6:00 on your watch."
 }
+
+test "a song that's on repeat is counted" {
+  (length, which) = each((150, "3rd"), (100, "4th"), (35, "11th"), (18, "21st"))
+  var plan = small_plan([])
+  for _ in 0..25 { plan.add_song("Tin Roof", length, :lively) }
+  expect headline(Outing(plan)).2.contains(" the {which} time,")
+}
