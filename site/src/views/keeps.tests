@@ -46,3 +46,10 @@ test "what's trimmed away is dimmed" {
   expect tab.bounding_boxes(css(".trimmed")).map(box => (400.0 * box.width / whole).round())
     == [40.0, 100.0]
 }
+
+test "a double click stops keeping one part, and not the next as well" {
+  tab = open_second_song()
+  type_part(tab, "3:20", "3:40")
+  tab.double_click("Stop keeping 1:00–2:30")
+  expect tab.texts(css(".kept-part")) == ["3:20–3:40"]
+}
