@@ -1,4 +1,6 @@
-import test_tabs { css, open_blank_tab, open_tab }
+import test_tabs { css, open_blank_tab, open_tab, wait }
+import ./rules/song { Part }
+import ./rules/workout { Round }
 import ./views/pages { ask_for, clip_times, enter, open_second_song, open_with, three_songs }
 
 with test_tabs
@@ -20,6 +22,21 @@ test "Undo can't erase what another tab did" {
   second = open_tab("/")
   ask_for(second, "Suggest a fit")
   expect clip_times(first) == clip_times(second) and first.is_disabled("Undo")
+}
+
+test "a double click on a button that removes something does just what one click does" {
+  button = each("Stop keeping 1:00–2:30", "Remove round 1", "Remove Song 1")
+  var plan = three_songs()
+  plan.songs[1].keep(Part { from: 200, to: 220 })
+  plan.workout.rounds.push(Round { run: 60, walk: 90 })
+  tab = open_with(plan)
+  tab.click(css(".song .title", text: "Song 2"))
+  tab.click(button)
+  after_one = tab.stored(:local, "plan")
+  tab.click("Undo")
+  wait(1s)
+  tab.double_click(button)
+  expect tab.stored(:local, "plan") == after_one
 }
 
 test "a saved plan that can't be read gives way to the sample, with a warning" {
