@@ -52,7 +52,7 @@ pub view WholeSong(item: Song) {
 pub view KeptParts(item: Song) {
   <div class="bar">
     <div class="row" tabindex="-1">
-      for at, keep in item.keeps.sorted_by(keep => keep.from) key at {
+      for keep in item.keeps.sorted_by(keep => keep.from) key (keep.from, keep.to) {
         <button
           class="small kept-part"
           aria-label="Stop keeping {keep.show()}"

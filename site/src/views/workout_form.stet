@@ -66,14 +66,14 @@ view Rounds(rounds: [Round]) {
         <b class="tone-run">"Run"</b><b class="tone-walk">"Then walk"</b><b>"Times"</b>
       </div>
     }
-    for at, round in rounds key at { <RoundRow at={at} round={round}/> }
+    for at, round in rounds key at { <RoundRow at={at} round={round} count={rounds.size}/> }
     <button class="small" disabled={rounds.size >= most_rounds} on.click={add_round()}>
       <Icon name={icons.plus}/>"Add a round"
     </button>
   </div>
 }
 
-view RoundRow(at: Int, round: Round) {
+view RoundRow(at: Int, round: Round, count: Int) {
   <div class="round">
     <TimeField
       aria-label="Run in round {at + 1}"
@@ -96,7 +96,9 @@ view RoundRow(at: Int, round: Round) {
     >
       for times in 1..=workout.most_repeats { <option value={times}>"× {times}"</option> }
     </select>
+    // With this key, a double click's second half finds a new button, and so is dropped.
     <button
+      key={count}
       class="ghost icon"
       aria-label="Remove round {at + 1}"
       on.click={editor.change(plan => plan.workout.rounds.remove_range(at, at + 1))}
