@@ -3,7 +3,7 @@ import test_tabs { BrowserTab, css, wait }
 import ../rules/helpers { small_plan }
 import ../rules/song { Part }
 import ../views/pages {
-  ask_for, enter, open_second_song, open_with, second_song_trimmed, three_songs,
+  ask_for, enter, nearly_spare, open_second_song, open_with, second_song_trimmed, three_songs,
 }
 
 with test_tabs
@@ -105,4 +105,28 @@ test "edits that a full browser couldn't save are kept, and saved once there's r
   tab.click("Remove Song 1")
   tab.reload()
   expect tab.value("Running pace") == "7:00" and tab.value("Walking pace") == "13:00"
+}
+
+test "a drag whose control has gone is saved if she lets go, and dropped if it's interrupted" {
+  set_time_limit(2m)
+  tab = open_with(nearly_spare())
+  tab.resize(1280, 1200)
+  tab.click(css(".song .title", text: "Song 1"))
+  handle = "Fade-out of Song 2"
+  control = each(handle, css(".whole-song"), css(".fades"))
+  middle = tab.bounding_box(control).height / 2.0
+  tab.finger_down(control, 8.0, middle)
+  tab.finger_move(control, 45.0, middle)
+  if control != handle {
+    tab.finger_move(control, 90.0, middle)
+    tab.press_in("Done", "enter")
+  }
+
+  expect tab.count(control) == 0
+  is_interrupted = each(false, true)
+  if is_interrupted { tab.cancel_touch() } else { tab.finger_up() }
+  expect tab.is_disabled("Undo") == is_interrupted
+  shown = (tab.texts(css(".pocket li")), tab.count(css(".clip .kept")))
+  tab.reload()
+  expect (tab.texts(css(".pocket li")), tab.count(css(".clip .kept"))) == shown
 }

@@ -4,6 +4,7 @@ import test_tabs { BrowserTab, css, open_blank_tab, wait }
 import ../rules/helpers { small_plan }
 import ../rules/plan { Plan }
 import ../rules/song { Part }
+import ../rules/workout { Round, Workout }
 
 pub fn open_with(saved: Plan) -> BrowserTab {
   tab = open_blank_tab()
@@ -53,5 +54,14 @@ pub fn second_song_trimmed() -> Plan {
 pub fn nudging_songs() -> Plan {
   var made = small_plan([(128, :calm), (400, :lively), (400, :calm)])
   made.songs[1].fade_in_at(50)
+  made
+}
+
+// The second song fills the last 20 seconds of the last run. If it's any longer, the run ends with
+// the first song instead, at 7:40, and the second is a spare.
+pub fn nearly_spare() -> Plan {
+  var made = Plan { ..small_plan([(460, :calm), (200, :lively)]), leeway: 30 }
+  made.workout = Workout { warm_up: 120, rounds: [Round { run: 360, walk: 0 }], cool_down: 0 }
+  made.songs[1].fade_out_at(20)
   made
 }

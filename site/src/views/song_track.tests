@@ -1,8 +1,5 @@
 import test_tabs { BrowserTab, css, open_tab, wait }
-import ../rules/helpers { small_plan }
-import ../rules/plan { Plan }
-import ../rules/workout { Round, Workout }
-import ./pages { clip_times, clip_titles, open_with, second_song_trimmed, three_songs }
+import ./pages { clip_times, clip_titles, nearly_spare, open_with, second_song_trimmed, three_songs }
 
 with test_tabs
 
@@ -86,11 +83,7 @@ test "a song that fades in late snaps to the switch too" {
 }
 
 test "a drag that turns its own song into a spare is still saved" {
-  // Once the second song overruns the last run, that ends with the first song, at 7:40.
-  var plan = Plan { ..small_plan([(460, :calm), (200, :lively)]), leeway: 30 }
-  plan.workout = Workout { warm_up: 120, rounds: [Round { run: 360, walk: 0 }], cool_down: 0 }
-  plan.songs[1].fade_out_at(20)
-  tab = open_with(plan)
+  tab = open_with(nearly_spare())
   pull_fade(tab, "Song 2", 495.0)
   tab.pointer_up()
   expect clip_titles(tab) == ["Song 1"] and tab.is_visible("Turn 4:20")
