@@ -61,6 +61,21 @@ pub fn settle() {
 
 pub fn abandon() { @draft = none }
 
+// A control that's removed during its drag never hears the drag end, so these listen for that too.
+task settle_on_release {
+  run while @draft is not none
+
+  await Window.wait_for(["pointerup"])
+  settle()
+}
+
+task abandon_on_interruption {
+  run while @draft is not none
+
+  await Window.wait_for(["pointercancel"])
+  abandon()
+}
+
 // A tab that was asleep hasn't heard what other tabs saved. If so, this catches up and returns
 // false, since her edit was meant for songs and rounds that may have changed or gone.
 fn begin_edit() -> Bool {

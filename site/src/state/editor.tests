@@ -107,6 +107,8 @@ test "edits that a full browser couldn't save are kept, and saved once there's r
   expect tab.value("Running pace") == "7:00" and tab.value("Walking pace") == "13:00"
 }
 
+type Ending = mouse_up | finger_up | canceled
+
 test "a drag whose control has gone is saved if she lets go, and dropped if it's interrupted" {
   set_time_limit(2m)
   tab = open_with(nearly_spare())
@@ -115,16 +117,26 @@ test "a drag whose control has gone is saved if she lets go, and dropped if it's
   handle = "Fade-out of Song 2"
   control = each(handle, css(".whole-song"), css(".fades"))
   middle = tab.bounding_box(control).height / 2.0
-  tab.finger_down(control, 8.0, middle)
-  tab.finger_move(control, 45.0, middle)
-  if control != handle {
-    tab.finger_move(control, 90.0, middle)
-    tab.press_in("Done", "enter")
+  ending = each(Ending.mouse_up, Ending.finger_up, Ending.canceled)
+  if ending == :mouse_up {
+    tab.point_at(control, 8.0, middle)
+    tab.pointer_down()
+    tab.point_at(control, 45.0, middle)
+  } else {
+    tab.finger_down(control, 8.0, middle)
+    tab.finger_move(control, 45.0, middle)
   }
 
+  if control != handle { tab.press_in("Done", "enter") }
   expect tab.count(control) == 0
-  is_interrupted = each(false, true)
-  if is_interrupted { tab.cancel_touch() } else { tab.finger_up() }
+  match ending {
+    :mouse_up => tab.pointer_up()
+    :finger_up => tab.finger_up()
+    :canceled => tab.cancel_touch()
+  }
+
+  // A touch gets a pointercancel as Done is pressed, before the finger lifts.
+  is_interrupted = ending == :canceled or (ending == :finger_up and control != handle)
   expect tab.is_disabled("Undo") == is_interrupted
   shown = (tab.texts(css(".pocket li")), tab.count(css(".clip .kept")))
   tab.reload()

@@ -1,5 +1,7 @@
 import test_tabs { BrowserTab, css, open_tab, wait }
-import ./pages { clip_times, clip_titles, nearly_spare, open_with, second_song_trimmed, three_songs }
+import ./pages {
+  clip_times, clip_titles, nearly_spare, open_with, second_song_trimmed, three_songs,
+}
 
 with test_tabs
 
