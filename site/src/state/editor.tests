@@ -1,5 +1,5 @@
 import json
-import test_tabs { BrowserTab, css, wait }
+import test_tabs { BrowserTab, css, open_blank_tab, wait }
 import ../rules/helpers { small_plan }
 import ../rules/song { Part }
 import ../views/pages {
@@ -141,4 +141,12 @@ test "a drag whose control has gone is saved if she lets go, and dropped if it's
   shown = (tab.texts(css(".pocket li")), tab.count(css(".clip .kept")))
   tab.reload()
   expect (tab.texts(css(".pocket li")), tab.count(css(".clip .kept"))) == shown
+}
+
+test "two saved songs with one id aren't removed together" {
+  tab = open_blank_tab()
+  tab.store(:local, "plan", json.encode(three_songs()).replace(`"id":3`, `"id":2`))
+  tab.visit("/")
+  tab.click("Remove Song 3")
+  expect tab.texts(css(".song .title")) == ["Song 1", "Song 2"]
 }
