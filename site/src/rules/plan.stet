@@ -10,6 +10,18 @@ pub const most_songs = 60
 pub data Plan { workout: Workout, paces: Paces, leeway: Leeway, songs: List<Song> }
 pub Plan is Json
 
+// Reads a saved plan, which may have been edited by hand.
+pub fn from_saved(text: Str) -> Plan? {
+  // Edits find a song by its id, so each song has its own.
+  claim if result is some(plan) {
+    every at, song in plan.songs {
+      every earlier in 0..at { plan.songs[earlier].id != song.id }
+    }
+  }
+
+  json.try_decode<Plan>(text)
+}
+
 pub fn Plan.song(self, id: Int) -> Song? { @songs.first_where(song => song.id == id) }
 
 pub fn Plan.add_song(edit self, title: Str, length: SongLength, energy: Energy) {

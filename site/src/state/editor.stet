@@ -3,7 +3,7 @@ import storage
 import extra/undo { History }
 import widgets/toasts
 import ../rules/outing { Outing }
-import ../rules/plan { Plan }
+import ../rules/plan { Plan, from_saved }
 import ../rules/samples
 import ../rules/song { Song }
 
@@ -12,7 +12,12 @@ var history = History<Plan>.new(max_steps: 200)
 // During a drag, this is shown in place of the saved plan.
 var draft: Plan? = none
 
-live saved = storage.slot("plan", samples.first_plan(), on.outside_change: forget_own_changes())
+live saved = storage.slot(
+  "plan",
+  samples.first_plan(),
+  from_text: from_saved,
+  on.outside_change: forget_own_changes(),
+)
 
 pub live current: Plan = @draft else @saved.value
 pub live trip = Outing(@current)
