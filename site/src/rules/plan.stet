@@ -19,7 +19,21 @@ pub fn from_saved(text: Str) -> Plan? {
     }
   }
 
-  json.try_decode<Plan>(text)
+  var decoded = try json.try_decode<Plan>(text)
+  if not have_usable_ids(decoded.songs) {
+    decoded.songs = List.filled_by(decoded.songs.size, at => decoded.songs[at].with_id(at + 1))
+  }
+
+  decoded
+}
+
+// Whether the ids all differ, and leave room above them for those of new songs.
+fn have_usable_ids(songs: [Song]) -> Bool {
+  for at, song in songs {
+    if u32.of(song.id) is none or songs[..at].any(earlier => earlier.id == song.id) { return false }
+  }
+
+  true
 }
 
 pub fn Plan.song(self, id: Int) -> Song? { @songs.first_where(song => song.id == id) }

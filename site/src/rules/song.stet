@@ -53,6 +53,8 @@ pub fn Song.new(id: Int, title: Str, length: SongLength, energy: Energy) -> Song
   Song { id, title, energy, length, played: Part { from: 0, to: length }, keeps: [] }
 }
 
+pub fn Song.with_id(self, id: Int) -> Song { Song { ..self, id } }
+
 // Everything about a song that trimming has to leave alone.
 pub spec fn as_entered(song: Song) -> (Int, Text, Energy, Int, List<Part>) {
   (song.id, song.title, song.energy, song.length, song.keeps)
