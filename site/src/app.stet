@@ -2,11 +2,12 @@ import icons { Icon }
 import widgets/shortcuts
 import widgets/toasts
 import widgets/tooltips
+import ./rules/plan { Plan }
 import ./rules/song { Song }
 import ./state/editor
 import ./state/selection
 import ./views/fit_bar { FitBar }
-import ./views/keeps { KeptParts }
+import ./views/keeps { StopKeeping }
 import ./views/pocket_card { PocketCard }
 import ./views/song_editor { SongEditor }
 import ./views/song_list { SongList }
@@ -14,8 +15,11 @@ import ./views/timeline { Timeline }
 import ./views/trip { Trip }
 import ./views/workout_form { WorkoutForm }
 
-// A kept part is only released from the list that has its "Stop keeping" button.
-claim never uses Song.release except [KeptParts]
+// A kept part is only released by its "Stop keeping" button.
+claim never uses Song.release except [StopKeeping]
+
+// Nor can an edit drop a song's kept parts by making the song afresh.
+claim never uses Song.new except [Plan.add_song]
 
 type Shortcut = undo | redo
 

@@ -53,13 +53,7 @@ pub view KeptParts(item: Song) {
   <div class="bar">
     <div class="row" tabindex="-1">
       for keep in item.keeps.sorted_by(keep => keep.from) key (keep.from, keep.to) {
-        <button
-          class="small kept-part"
-          aria-label="Stop keeping {keep.show()}"
-          on.click={editor.change_song(item.id, song => song.release(keep))}
-        >
-          <Icon name={icons.lock}/>{keep.show()}<Icon name={icons.x}/>
-        </button>
+        <StopKeeping id={item.id} keep={keep}/>
       }
       <p class="hint">
         "Drag across the bars to keep a part that you love. No fade can cut into it."
@@ -67,6 +61,16 @@ pub view KeptParts(item: Song) {
     </div>
     <KeepForm item={item}/>
   </div>
+}
+
+pub view StopKeeping(id: Int, keep: Part) {
+  <button
+    class="small kept-part"
+    aria-label="Stop keeping {keep.show()}"
+    on.click={editor.change_song(id, song => song.release(keep))}
+  >
+    <Icon name={icons.lock}/>{keep.show()}<Icon name={icons.x}/>
+  </button>
 }
 
 view KeepForm(item: Song) {
