@@ -124,6 +124,21 @@ test "by the card, no run is longer than she entered, and no walk is shorter" (e
   }
 }
 
+test "by the card, each interval ends with the nearest song that's in reach" (entries: Entries) {
+  done = joined(read_card(card.as_text(Outing(entries.plan()))).gaits)
+  music = entries.music()
+  var start = 0
+  for at, wanted in entries.intervals() {
+    step = if wanted.gait == :run { -1 } else { 1 }
+    lengths = List
+      .filled_by(entries.leeway + 1, eased => wanted.seconds + step * eased)
+      .filter(length => 4 * length >= 3 * wanted.seconds)
+    cued = lengths.first_where(length => music.get(start + length - 1) != music.get(start + length))
+    expect done[at].seconds == (cued else wanted.seconds)
+    start += done[at].seconds
+  }
+}
+
 test "by the card, she turns once, at the second that's nearest to halfway" (entries: Entries) {
   trip = Outing(entries.plan())
   reading = read_card(card.as_text(trip))
