@@ -10,13 +10,35 @@ It's written in Stet, whose pages are experimental. It has only been tried in Ch
     stet test           # runs the tests, for which it needs Chromium
     stet release        # writes the site to site/dist
 
+## Questions for the owner
+
+The brief doesn't settle these. The counts are from 600 random playlists of 3 to 16 songs.
+
+1. **May a suggestion stop the music before she's home?** It accepts some silence for a better fit, and
+   the page then says so. That happened to 72 of the 334 playlists that had lasted, by up to 4:29.
+   Forbidding it would cue fewer switches. It also lowered the lively share of the running in 33.
+2. **Does "keep" mean that she must hear the part?** Here it only means that no fade cuts it. In 29
+   playlists a suggestion moved a kept part to end after she's home. It could favor those songs.
+3. **Should a suggestion respect the trims that she made?** It replaces them all, even on spares.
+   It could treat her fades as limits, if the plan recorded which ones were hers.
+4. **May a lively song start in the middle of a recovery walk?** One did in 42 suggestions. The card
+   still says to walk, but by ear she might run early. The search could count that against a fit.
+5. **Is the end of the last song a cue?** The score and the timeline count it as a song change, and a
+   suggestion may trim that song to earn it, but the card says "by your watch".
+6. **Is "90" ninety minutes, and a pace of "7.50" 7:50?** They're read and shown that way, though she
+   may mean 1:30 and 7:30. The page could refuse them, or have separate fields for the seconds.
+7. **Must the last moments of work survive?** A reload loses what's typed but not yet entered. Stet
+   also says that a killed browser can lose a minute of saves, which its `:unsent` area would
+   prevent. Saved plans would have to be moved there.
+
 ## Using it
 
 1. Enter your intervals or pick a ready-made workout, and give your two paces.
 2. Add songs with their lengths and energy, one at a time or as a pasted list.
 3. Click a song, and drag across its bars to mark any part that you want to keep.
 4. Press **Suggest a fit** for an order and fade points, or **Fit fades only** to keep your order.
-   Or do it by hand: drag a song to move it, and its right edge to trim it. Undo takes back any edit.
+   Or do it by hand: drag a song to move it, and its right edge to trim it. Undo takes back the last
+   200 edits, until the page is reloaded or another tab changes the plan.
 5. **Preview** the trip, and print or copy the pocket card, which names the song at the turnaround.
 
 The plan is saved in the browser. The page plays no music, so the card lists the fade points to set
@@ -40,13 +62,15 @@ a little early or a walk a little late. It's proved that:
 - Every kept part of every song lies between that song's fade points, whatever has been done to it.
   A fade that's allowed goes just where it's asked to (`song.stet`).
 - No edit to a song drops a kept part, except releasing it, which leaves the other parts and the
-  fades alone (`song.stet`). The compiler checks that only the list with the "Stop keeping" buttons
-  releases one (`app.stet`). Undo can still take a mark back, and a removed song takes its marks.
+  fades alone (`song.stet`). The compiler checks that only a "Stop keeping" button releases one,
+  and that only adding a song makes a fresh one (`app.stet`). Undo can still take a mark back, and a
+  song that's removed or replaced takes its marks.
 - Moving a song puts it where it's asked to go, and loses, changes and reorders no other. Adding,
-  removing or editing one leaves the songs with other ids alone, and a new song's id is unused
-  (`plan.stet`).
+  removing or editing one leaves the songs with other ids alone, and a new song's id is unused.
+  When a saved plan is read, each of its songs has its own id (`plan.stet`).
 - A suggestion only reorders and trims: it loses no song and no kept part, and leaves the workout,
-  paces and leeway alone. One for fades only keeps her order (`suggest.stet`).
+  paces and leeway alone. One for fades only keeps her order. If a song was playing at the turn,
+  one still is afterward (`suggest.stet`).
 - The songs on the clock are the plan's, in order and back to back from 0:00, each lasting from its
   fade-in to its fade-out. The card's lines have each one that starts before she's home, at its
   start, and no other (`outing.stet`, `card.stet`).
@@ -72,15 +96,17 @@ Nothing proves that the page never panics, or what it draws.
 - The copied card's text, the scores, the marks at the switches, the preview's readout and the
   timeline's scale. `journey.tests` follows the copied card a second at a time for generated plans,
   and holds it to the three rules, and those figures to it.
-- That each control makes the edit that it should, the reading of times and pasted lists, saving,
-  Undo, and two tabs that edit at once.
+- That the card says which time to turn on, if the song at the turn has played before.
+- That each control makes the edit that it should, the reading of times and pasted lists, that a
+  saved plan comes back whole, Undo, and two tabs that edit at once or miss each other's saves.
 - All that the page draws, including the dot's place on the trail and the distances in kilometers.
   Page tests read figures and positions back, and interrupt the drags that trim and keep.
 
 ## What's checked as it runs
 
 - A saved plan is refused, with a warning, if a song is trimmed inside a kept part, or a time or a
-  pace is out of range. Its songs' ids aren't checked for repeats.
+  pace is out of range. If its songs' ids repeat, they're numbered afresh.
+- An edit is refused, with a warning, if another tab has saved a plan that this one hasn't shown yet.
 - A part to keep has to be inside its song, and a song's new length can't cut a kept part.
 
 ## Where the brief was silent
@@ -92,6 +118,7 @@ Nothing proves that the page never panics, or what it draws.
   part may come after she's home.
 - Keeping a part that was trimmed brings it back. A suggestion replaces trims that were made by hand.
 - If the turn falls exactly on a song change, the card names the song that's starting.
+- Songs with the same title, in any case, are one song to the card, which then says "the 2nd time".
 - "3" means three minutes, and "3.05" means 3:05, for phones whose number pad has no colon.
 - A plan has up to 8 rounds and 60 songs. Distances are in kilometers.
 
