@@ -70,7 +70,8 @@ a little early or a walk a little late. It's proved that:
   When a saved plan is read, each of its songs has its own id (`plan.stet`).
 - A suggestion only reorders and trims: it loses no song and no kept part, and leaves the workout,
   paces and leeway alone. One for fades only keeps her order. If a song was playing at the turn,
-  one still is afterward (`suggest.stet`).
+  one still is afterward. That's checked on every call, and a fit that fails is dropped
+  (`suggest.stet`).
 - The songs on the clock are the plan's, in order and back to back from 0:00, each lasting from its
   fade-in to its fade-out. The card's lines have each one that starts before she's home, at its
   start, and no other (`outing.stet`, `card.stet`).
