@@ -10,27 +10,6 @@ It's written in Stet, whose pages are experimental. It has only been tried in Ch
     stet test           # runs the tests, for which it needs Chromium
     stet release        # writes the site to site/dist
 
-## Questions for the owner
-
-The brief doesn't settle these. The counts are from 600 random playlists of 3 to 16 songs.
-
-1. **May a suggestion stop the music before she's home?** It accepts some silence for a better fit, and
-   the page then says so. That happened to 72 of the 334 playlists that had lasted, by up to 4:29.
-   Forbidding it would cue fewer switches. It also lowered the lively share of the running in 33.
-2. **Does "keep" mean that she must hear the part?** Here it only means that no fade cuts it. In 29
-   playlists a suggestion moved a kept part to end after she's home. It could favor those songs.
-3. **Should a suggestion respect the trims that she made?** It replaces them all, even on spares.
-   It could treat her fades as limits, if the plan recorded which ones were hers.
-4. **May a lively song start in the middle of a recovery walk?** One did in 42 suggestions. The card
-   still says to walk, but by ear she might run early. The search could count that against a fit.
-5. **Is the end of the last song a cue?** The score and the timeline count it as a song change, and a
-   suggestion may trim that song to earn it, but the card says "by your watch".
-6. **Is "90" ninety minutes, and a pace of "7.50" 7:50?** They're read and shown that way, though she
-   may mean 1:30 and 7:30. The page could refuse them, or have separate fields for the seconds.
-7. **Must the last moments of work survive?** A reload loses what's typed but not yet entered. Stet
-   also says that a killed browser can lose a minute of saves, which its `:unsent` area would
-   prevent. Saved plans would have to be moved there.
-
 ## Using it
 
 1. Enter your intervals or pick a ready-made workout, and give your two paces.
@@ -88,6 +67,22 @@ whole second. It's proved that:
 
 The proofs stop at the values that `rules/` hands to the views, and are about calls that return.
 Nothing proves that the page never panics, or what it draws.
+
+## Other rules
+
+- A suggestion may give up some lively running for a better fit overall.
+- A suggestion replaces her trims, even on spares. She has kept parts and Undo.
+- **Not every song change is a switch.** A lively song may start during a walk, so she should go by
+  the card, and not run whenever she hears one.
+- "Keep" only means that no fade cuts the part, and a suggestion doesn't favor such songs. In "Your
+  songs", each song with a kept part that ends after she's home says "You'll be home before a kept
+  part ends". That includes spares. A part that ends just as she's home gets no note.
+- "90" is ninety minutes, and a pace of "7.50" is 7:50.
+
+## Limits
+
+- A reload loses text that's typed but not yet entered.
+- A browser that's killed can lose the last minute of saves.
 
 ## What's only tested
 
