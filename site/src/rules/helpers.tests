@@ -14,3 +14,11 @@ pub fn small_plan(songs: [(Int, Energy)]) -> Plan {
   for at, (length, energy) in songs { plan.add_song("Song {at + 1}", length, energy) }
   plan
 }
+
+// Two minutes of walking, three of running and two of walking, at 7:30 and 12:00 a kilometer.
+pub fn short_plan(songs: [(Int, Energy)]) -> Plan {
+  var plan = small_plan(songs)
+  plan.workout = Workout { warm_up: 120, rounds: [Round { run: 180, walk: 0 }], cool_down: 120 }
+  plan.paces.run = 450
+  plan
+}

@@ -1,5 +1,5 @@
-import test_tabs { css }
-import ../rules/helpers { small_plan }
+import test_tabs { css, role }
+import ../rules/helpers { short_plan, small_plan }
 import ./pages { ask_for, clip_times, clip_titles, open_with, three_songs }
 
 with test_tabs
@@ -45,4 +45,24 @@ test "the rings fill as far as their figures say" {
   tab = open_with(small_plan([(120, :calm), (270, :lively)]))
   expect tab.attribute(css(".score:first-child .filled"), "stroke-dasharray") == "50 100"
   expect tab.attribute(css(".score:last-child .filled"), "stroke-dasharray") == "75 100"
+}
+
+test "the end of the last song is no song change, to the score, the timeline or the card" {
+  (length, lively) = each((175, "97%"), (180, "100%"))
+  tab = open_with(short_plan([(120, :calm), (length, :lively)]))
+  expect tab.texts(css(".score b")) == ["1 of 2", lively]
+  expect tab.texts(css(".leg")) == ["Walk 2:00", "Run 3:00", "Walk 2:00"]
+  expect tab.is_visible(role(:img, "Song change at 2:00"))
+  expect tab.is_visible(role(:img, "No song change at 5:00"))
+  expect tab.texts(css(".pocket li"))[2..]
+    == ["3:30 Turn 0.37 km out", "5:00 Walk by your watch", "7:00 Home 0.73 km in all"]
+}
+
+test "the same song's end is a song change once another follows it" {
+  tab = open_with(short_plan([(120, :calm), (175, :lively), (240, :calm)]))
+  expect tab.texts(css(".score b")) == ["2 of 2", "100%"]
+  expect tab.texts(css(".leg")) == ["Walk 2:00", "Run 2:55 −5s", "Walk 2:00"]
+  expect tab.is_visible(role(:img, "Song change at 4:55"))
+  expect tab.texts(css(".pocket li"))[2..]
+    == ["3:28 Turn 0.36 km out", "4:55 Walk Song 3 0:00–4:00", "6:55 Home 0.72 km in all"]
 }
