@@ -2,7 +2,7 @@
 import messages
 import unicode
 import ./clock
-import ./outing { Leg, Outing, Play, is_playing }
+import ./outing { Leg, Outing, Play, is_playing, is_song_change }
 import ./song { Song }
 
 pub table Call | label: Str {
@@ -47,6 +47,13 @@ pub fn cues(outing: Outing) -> List<Cue> {
   claim every cue in result {
     if cue.song is not none {
       any play in heard { starts_song(cue, play) }
+    }
+  }
+
+  // A switch's line names a song if there's a song change, and otherwise she goes by her watch.
+  claim every cue in result {
+    if cue.second > 0 and (cue.call == :run or cue.call == :walk) {
+      (cue.song is not none) == is_song_change(outing.plays, cue.second)
     }
   }
 

@@ -124,7 +124,7 @@ test "by the card, no run is longer than she entered, and no walk is shorter" (e
   }
 }
 
-test "by the card, each interval ends with the nearest song that's in reach" (entries: Entries) {
+test "by the card, each interval ends on the nearest song change in reach" (entries: Entries) {
   done = joined(read_card(card.as_text(Outing(entries.plan()))).gaits)
   music = entries.music()
   var start = 0
@@ -132,7 +132,7 @@ test "by the card, each interval ends with the nearest song that's in reach" (en
     step = if wanted.gait == :run { -1 } else { 1 }
     lengths = List
       .filled_by(entries.leeway + 1, eased => wanted.seconds + step * eased)
-      .filter(length => 4 * length >= 3 * wanted.seconds)
+      .filter(length => 4 * length >= 3 * wanted.seconds and start + length < music.size)
     cued = lengths.first_where(length => music.get(start + length - 1) != music.get(start + length))
     expect done[at].seconds == (cued else wanted.seconds)
     start += done[at].seconds
@@ -184,7 +184,8 @@ test "by ear alone, the headline has her turn at the right second" (entries: Ent
 
 test "the scores, the readout and the timeline agree with the card" (entries: Entries) {
   trip = Outing(entries.plan())
-  (gaits, music) = (read_card(card.as_text(trip)).gaits, entries.music())
+  reading = read_card(card.as_text(trip))
+  (gaits, music) = (reading.gaits, entries.music())
   var counted = fit.Fit {}
   for second, gait in gaits {
     place = music.get(second)
@@ -197,7 +198,7 @@ test "the scores, the readout and the timeline agree with the card" (entries: En
     }
 
     if second > 0 and gait != gaits[second - 1] {
-      is_cued = place != music.get(second - 1)
+      is_cued = reading.songs.any(song => song.0 == second)
       expect trip.is_cued(second) == is_cued
       counted.switches += 1
       if is_cued { counted.cued += 1 }

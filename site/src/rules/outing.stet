@@ -19,6 +19,10 @@ pub type Outing {
   claim route.is_halfway(@fitted, @paces, @turn)
   claim 0 <= @turn <= total_time(@fitted)
   claim are_back_to_back(@plays)
+  // An interval is only nudged in order to end on a song change.
+  claim every at in 0..@entered.size {
+    @fitted[at] == @entered[at] or is_song_change(@plays, total_time(@fitted[..at + 1]))
+  }
 
 // A song's place on the clock.
 pub data Play { song: Song, start: Int, end: Int }
@@ -37,6 +41,11 @@ spec fn are_back_to_back(plays: [Play]) -> Bool {
 }
 
 pub spec fn is_playing(play: Play, second: Int) -> Bool { play.start <= second < play.end }
+
+// One song ends and another starts. Silence is no cue, since it could as well be a flat battery.
+pub spec fn is_song_change(plays: [Play], second: Int) -> Bool {
+  plays.any(play => play.end == second) and plays.any(play => play.start == second)
+}
 
 pub fn Outing.new(plan: Plan) -> Outing {
   claim result.plays.map(play => play.song) == plan.songs
@@ -130,7 +139,11 @@ pub fn Outing.leg_at(self, second: Int) -> Leg? {
 }
 
 // Whether she'll hear a song end at this second.
-pub fn Outing.is_cued(self, second: Int) -> Bool { @plays.any(play => play.end == second) }
+pub fn Outing.is_cued(self, second: Int) -> Bool {
+  claim result == is_song_change(@plays, second)
+
+  @plays.any(play => play.end == second)
+}
 
 // The songs that start before she's home. The rest are spares.
 pub fn Outing.heard(self) -> List<Play> {

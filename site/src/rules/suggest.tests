@@ -1,4 +1,4 @@
-import ./helpers { small_plan }
+import ./helpers { short_plan, small_plan }
 import ./nudge { Leeway }
 import ./outing { Outing }
 import ./samples { Preset, first_plan }
@@ -86,4 +86,15 @@ test "the search looks for a fit that has a song at the turn, and doesn't just g
   plan = small_plan([(100, :lively), (150, :calm), (120, :steady)])
   songs = improve(plan, :order_and_fades, 1, tries: 300).songs
   expect songs.map(song => (song.id, song.played.to)) == [(2, 150), (1, 100), (3, 120)]
+}
+
+type Tunes = List<(u8, Energy)> where 1 <= it.size <= 5
+
+fn plan_with(tunes: Tunes) -> Plan {
+  short_plan(tunes.map(((seconds, energy)) => (Int(seconds) + 60, energy)))
+}
+
+test "no suggestion trims the last song, whose end cues nothing" (tunes: Tunes, freedom: Freedom) {
+  songs = improve(plan_with(tunes), freedom, 1, tries: 100).songs
+  expect songs.last()?.played.seconds() == songs.last()?.length
 }
