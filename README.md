@@ -68,6 +68,14 @@ whole second. It's proved that:
 The proofs stop at the values that `rules/` hands to the views, and are about calls that return.
 Nothing proves that the page never panics, or what it draws.
 
+**The score, the timeline and the card agree on which switches have a song change.** That's a second
+at which one song ends and another starts. The end of the last song isn't one, since silence could as
+well be a flat battery, and no suggestion trims that song to meet a switch. It's proved that:
+
+- The timeline is told of a song change at just those seconds, and the card's line for a switch has a
+  song at just those (`outing.stet`, `card.stet`).
+- An interval that's nudged ends on one (`outing.stet`).
+
 ## Other rules
 
 - A suggestion may give up some lively running for a better fit overall.

@@ -83,6 +83,13 @@ pub fn cues(outing: Outing) -> List<Cue> {
     by_second.get(play.start) is some(cue) and starts_song(cue, play) and found.has(cue)
   }
 
+  prove every leg in legs { leg.start < outing.duration() }
+  prove every cue in found {
+    if cue.call == :run or cue.call == :walk {
+      cue.second < outing.duration() and by_second.get(cue.second) == cue
+    }
+  }
+
   found
 }
 
@@ -97,6 +104,7 @@ fn starts_by_second(legs: [Leg], plays: [Play]) -> Map<Int, Cue> {
   }
 
   claim lists_legs(result, legs) and lists_songs(result, plays)
+  claim every second, cue in result { cue.second == second }
 
   var by_second = Map<Int, Cue>()
   for at, leg in legs {

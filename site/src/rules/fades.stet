@@ -17,9 +17,14 @@ type Cursor { now: Int = 0, index: Int = 0, start: Int = 0 }
 pub fn choose(slots: [Slot], intervals: [Interval], leeway: Leeway) -> List<Sound> {
   var sounds = List<Sound>(), cursor = Cursor {}
   for at, slot in slots {
-    next_shortest = slots.get(at + 1)?.shortest
-    after = end_on_switch(cursor, slot, intervals, leeway)
-      else end_between_switches(cursor, slot, intervals, next_shortest)
+    // The end of the last song cues nothing, so it's never trimmed.
+    after = if slots.get(at + 1) is some(next) {
+      end_on_switch(cursor, slot, intervals, leeway)
+        else end_between_switches(cursor, slot, intervals, next.shortest)
+    } else {
+      cursor.after(slot.longest, intervals)
+    }
+
     sounds.push(Sound { energy: slot.energy, seconds: after.now - cursor.now })
     cursor = after
   }
@@ -50,13 +55,12 @@ fn end_between_switches(
   cursor: Cursor,
   slot: Slot,
   intervals: [Interval],
-  next_shortest: Int?,
+  next_shortest: Int,
 ) -> Cursor {
   whole = cursor.after(slot.longest, intervals)
-  needed = next_shortest else return whole
   if whole.index >= intervals.size - 1 { return whole }
   to_switch = whole.start + intervals[whole.index].seconds - cursor.now
-  room = max(needed, min(room_for_next, to_switch / 2))
+  room = max(next_shortest, min(room_for_next, to_switch / 2))
   cursor.after((to_switch - room).clamp(slot.shortest, slot.longest), intervals)
 }
 

@@ -13,16 +13,16 @@ test "songs end on switches, but the last one is left to finish" {
 }
 
 test "a song that nearly fills an interval leaves more than a scrap for the next" {
-  expect lengths([slot(10, 290), slot(10, 200)]) == [210, 90]
-  expect lengths([slot(10, 290), slot(120, 200)]) == [180, 120]
+  expect lengths([slot(10, 290), slot(10, 200), slot(10, 200)]) == [210, 90, 200]
+  expect lengths([slot(10, 290), slot(120, 200), slot(10, 200)]) == [180, 120, 200]
   expect lengths([slot(10, 290)]) == [290]
 }
 
 test "leeway is used for a song that can't end on time" {
-  expect lengths([slot(305, 400), slot(10, 52), slot(10, 200)]) == [305, 52, 90]
+  expect lengths([slot(305, 400), slot(10, 52), slot(10, 200), slot(10, 200)]) == [305, 52, 90, 200]
 }
 
 test "a song plays through a switch if it's told to, or if its kept part is too long" {
-  expect lengths([slot(10, 400, passes: 1)]) == [360]
-  expect lengths([slot(10, 300), slot(61, 200)]) == [300, 150]
+  expect lengths([slot(10, 400, passes: 1), slot(10, 200)]) == [360, 200]
+  expect lengths([slot(10, 300), slot(61, 200), slot(10, 200)]) == [300, 150, 200]
 }

@@ -31,7 +31,7 @@ table cost_of_second(gait: Gait, energy: Energy) -> Int {
 // All that matters about a song here.
 pub data Sound { energy: Energy, seconds: Int }
 
-// `switches` counts the changes between running and walking, and `cued` those at which a song ends.
+// `switches` counts the changes between running and walking, and `cued` those on a song change.
 // The rest, but for the cost, are in seconds.
 pub data Fit {
   switches: Int = 0,
@@ -48,7 +48,8 @@ pub fn of(plan: Plan) -> Fit {
 }
 
 pub fn measure(entered: [Interval], sounds: [Sound], leeway: Leeway, paces: Paces) -> Fit {
-  changes = ends(sounds)
+  song_ends = ends(sounds)
+  changes = nudge.song_changes(song_ends)
   fitted = nudge.to_music(entered, changes, leeway)
   var fit = Fit {}, now = 0
   for at, interval in fitted {
@@ -59,7 +60,7 @@ pub fn measure(entered: [Interval], sounds: [Sound], leeway: Leeway, paces: Pace
   }
 
   for at, sound in sounds {
-    if changes[at] >= now { break }
+    if song_ends[at] >= now { break }
     fit.cost += cost_of_song_change + max(0, satisfying_play - sound.seconds) * cost_of_scrap_second
   }
 

@@ -210,7 +210,7 @@ test "the scores, the readout and the timeline agree with the card" (entries: En
 }
 
 test "the timeline reaches home when every walk takes all of its leeway" {
-  trip = Outing(Plan { ..small_plan([(150, :calm), (750, :calm)]), leeway: 30 })
+  trip = Outing(Plan { ..small_plan([(150, :calm), (750, :calm), (100, :calm)]), leeway: 30 })
   expect trip.legs().map(leg => leg.nudge) == [30, 0, 30]
   expect trip.duration() < Scale(trip.entered, 30).seconds
 }

@@ -1,6 +1,6 @@
 // Moves the switches between running and walking by a few seconds, onto song changes. This is the
 // only code through which the music affects the workout.
-import ./workout { Interval }
+import ./workout { Interval, total_time }
 
 // How many seconds the runner lets an interval give to the music.
 pub type Leeway = Int where 0 <= it <= 30
@@ -25,7 +25,12 @@ pub spec fn is_close(fitted: Interval, entered: Interval, leeway: Int) -> Bool {
     and 4 * fitted.seconds >= 3 * entered.seconds
 }
 
-// `changes` has the seconds at which songs end.
+// Given the seconds at which the songs end, in order, returns those at which another one starts.
+pub fn song_changes(ends: [Int]) -> List<Int> {
+  if ends.is_empty() { [] } else { ends[..ends.size - 1] }
+}
+
+// `changes` has the seconds at which one song ends and another starts.
 pub fn to_music(entered: [Interval], changes: [Int], leeway: Leeway) -> List<Interval> {
   claim result.size == entered.size
 
@@ -35,8 +40,15 @@ pub fn to_music(entered: [Interval], changes: [Int], leeway: Leeway) -> List<Int
   // Nor is her training whittled away to suit the songs.
   claim every at in 0..entered.size { is_close(result[at], entered[at], leeway) }
 
+  // An interval only changes in order to end on a song change.
+  claim every at, interval in result {
+    interval == entered[at] or changes.has(total_time(result[..at + 1]))
+  }
+
   var fitted = List<Interval>(), start = 0
   for interval in entered {
+    invariant start == total_time(fitted)
+
     nudged = end_on_change(interval, start, changes, leeway)
     start += nudged.seconds
     fitted.push(nudged)
@@ -48,6 +60,7 @@ pub fn to_music(entered: [Interval], changes: [Int], leeway: Leeway) -> List<Int
 // Ends an interval on the nearest change that it's allowed to, or leaves it alone if there's none.
 fn end_on_change(interval: Interval, start: Int, changes: [Int], leeway: Leeway) -> Interval {
   claim is_no_harder(result, interval) and is_close(result, interval, leeway)
+  claim result == interval or changes.has(start + result.seconds)
 
   (shortest, longest) = limits(interval, leeway)
   in_reach = changes.filter(change => shortest <= change - start <= longest)

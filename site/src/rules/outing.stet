@@ -56,7 +56,7 @@ pub fn Outing.new(plan: Plan) -> Outing {
 
   entered = plan.workout.intervals()
   plays = one_after_another(plan.songs)
-  fitted = nudge.to_music(entered, plays.map(play => play.end), plan.leeway)
+  fitted = nudge.to_music(entered, changes_in(plays), plan.leeway)
   Outing { entered, fitted, paces: plan.paces, turn: route.turnaround(fitted, plan.paces), plays }
 }
 
@@ -71,6 +71,13 @@ fn one_after_another(songs: [Song]) -> List<Play> {
   }
 
   plays
+}
+
+fn changes_in(plays: [Play]) -> List<Int> {
+  proved require are_back_to_back(plays)
+  claim every second: Int { result.has(second) == is_song_change(plays, second) }
+
+  nudge.song_changes(plays.map(play => play.end))
 }
 
 pub fn Outing.legs(self) -> List<Leg> {
@@ -138,11 +145,11 @@ pub fn Outing.leg_at(self, second: Int) -> Leg? {
   @legs().first_where(leg => leg.start <= second < leg.end)
 }
 
-// Whether she'll hear a song end at this second.
+// Whether she'll hear a song change at this second.
 pub fn Outing.is_cued(self, second: Int) -> Bool {
   claim result == is_song_change(@plays, second)
 
-  @plays.any(play => play.end == second)
+  changes_in(@plays).has(second)
 }
 
 // The songs that start before she's home. The rest are spares.

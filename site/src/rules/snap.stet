@@ -6,9 +6,9 @@ import ./plan { Plan }
 pub fn to_switch(plan: Plan, id: Int, seconds: Int, within: Int) -> Int {
   place = plan.songs.find_where(song => song.id == id) else return seconds
 
-  // This song and the later ones are left out, or their nudges would move the target as she drags.
-  earlier = Outing(Plan { ..plan, songs: plan.songs[..place] })
-  start = earlier.plays.last()?.end else 0
+  // With this song last, neither it nor a later one nudges the target away as she drags.
+  earlier = Outing(Plan { ..plan, songs: plan.songs[..place + 1] })
+  start = earlier.plays[place].start
   near = earlier.legs().map(leg => leg.end - start).filter(it => (it - seconds).abs() <= within)
   near.min_by(it => (it - seconds).abs()) else seconds
 }

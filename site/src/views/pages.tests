@@ -60,7 +60,7 @@ pub fn nudging_songs() -> Plan {
 // The second song fills the last 20 seconds of the last run. If it's any longer, the run ends with
 // the first song instead, at 7:40, and the second is a spare.
 pub fn nearly_spare() -> Plan {
-  var made = Plan { ..small_plan([(460, :calm), (200, :lively)]), leeway: 30 }
+  var made = Plan { ..small_plan([(460, :calm), (200, :lively), (200, :calm)]), leeway: 30 }
   made.workout = Workout { warm_up: 120, rounds: [Round { run: 360, walk: 0 }], cool_down: 0 }
   made.songs[1].fade_out_at(20)
   made

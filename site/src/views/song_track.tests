@@ -1,6 +1,8 @@
 import test_tabs { BrowserTab, css, open_tab, wait }
+import ../rules/helpers { short_plan }
+import ../rules/samples { Preset }
 import ./pages {
-  clip_times, clip_titles, nearly_spare, open_with, second_song_trimmed, three_songs,
+  clip_times, clip_titles, enter, nearly_spare, open_with, second_song_trimmed, three_songs,
 }
 
 with test_tabs
@@ -91,4 +93,27 @@ test "a drag that turns its own song into a spare is still saved" {
   expect clip_titles(tab) == ["Song 1"] and tab.is_visible("Turn 4:20")
   tab.reload()
   expect clip_titles(tab) == ["Song 1"] and tab.is_visible("Turn 4:20")
+}
+
+// The first run is from 5:00 to 6:00, and the first song, which is open, fades out at 4:54.
+fn open_first_steps() -> BrowserTab {
+  var plan = short_plan([(400, :calm), (400, :lively), (1400, :calm)])
+  plan.workout = Preset.first_steps.workout()
+  plan.change_song(1, song => song.fade_out_at(294))
+  tab = open_with(plan)
+  tab.resize(1280, 1200)
+  tab.click(css(".song .title", text: "Song 1"))
+  tab
+}
+
+test "a fade snaps to a switch that the song before it has nudged" {
+  tab = open_first_steps()
+  enter(tab, "Fade out at", "5:08")
+  expect tab.texts(css(".leg"))[..2] == ["Walk 5:08 +8s", "Run 1:00"]
+  switch_x = tab.bounding_box(css(".leg:first-child")).width / 308.0 * 368.0
+  tab.point_at("Fade-out of Song 2", 13.0, 40.0)
+  tab.pointer_down()
+  tab.point_at(css(".clips"), switch_x - 1.0, 40.0)
+  tab.pointer_up()
+  expect clip_times(tab)[1] == "1:00"
 }

@@ -35,7 +35,7 @@ test "each pace moves the turn" {
 }
 
 test "without leeway, the intervals go back to what she entered" {
-  tab = open_with(small_plan([(128, :calm)]))
+  tab = open_with(small_plan([(128, :calm), (400, :lively)]))
   expect tab.texts(css(".leg"))[0] == "Walk 2:08 +8s" and tab.value("Warm-up walk") == "2:00"
   tab.type("Leeway", "None: keep my intervals exact")
   expect tab.texts(css(".leg"))[0] == "Walk 2:00"
