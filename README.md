@@ -72,8 +72,8 @@ Nothing proves that the page never panics, or what it draws.
 at which one song ends and another starts. The end of the last song isn't one, since silence could as
 well be a flat battery, and no suggestion trims that song to meet a switch. It's proved that:
 
-- The timeline is told of a song change at just those seconds, and the card's line for a switch has a
-  song at just those (`outing.stet`, `card.stet`).
+- The score counts a switch, the timeline is told to mark it, and its line on the card has a song,
+  if and only if it falls on a song change (`fit.stet`, `outing.stet`, `card.stet`).
 - An interval that's nudged ends on one (`outing.stet`).
 
 ## Other rules

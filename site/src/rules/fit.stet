@@ -1,10 +1,11 @@
 // Measures how well some music suits a workout. The page shows these figures, and the search for a
 // suggestion tries to lower their cost.
 import ./nudge { Leeway }
+import ./outing { Outing, changes_in, is_song_change }
 import ./plan { Plan }
 import ./route { Paces }
 import ./song { Energy }
-import ./workout { Gait, Interval }
+import ./workout { Gait, Interval, total_time }
 
 // A cost of 1 is as bad as one second of walking to a steady song.
 const cost_of_missed_switch = 240
@@ -42,25 +43,50 @@ pub data Fit {
   cost: Int = 0,
 }
 
-pub fn of(plan: Plan) -> Fit {
-  sounds = plan.songs.map(song => Sound { energy: song.energy, seconds: song.played.seconds() })
-  measure(plan.workout.intervals(), sounds, plan.leeway, plan.paces)
+spec fn cued_switches(trip: Outing) -> Int {
+  range_list(1, trip.fitted.size)
+    .count(at => is_song_change(trip.plays, total_time(trip.fitted[..at])))
 }
 
+pub fn of(plan: Plan) -> Fit {
+  // The score counts the same song changes as the timeline and the card.
+  claim result.cued == cued_switches(Outing(plan))
+
+  trip = Outing(plan)
+  sounds = plan.songs.map(song => Sound { energy: song.energy, seconds: song.played.seconds() })
+  tally(trip.entered, trip.fitted, sounds, changes_in(trip.plays), trip.paces)
+}
+
+// The same, for music that the search is trying out.
 pub fn measure(entered: [Interval], sounds: [Sound], leeway: Leeway, paces: Paces) -> Fit {
-  song_ends = ends(sounds)
-  changes = nudge.song_changes(song_ends)
-  fitted = nudge.to_music(entered, changes, leeway)
+  changes = nudge.song_changes(ends(sounds))
+  tally(entered, nudge.to_music(entered, changes, leeway), sounds, changes, paces)
+}
+
+fn tally(
+  entered: [Interval],
+  fitted: [Interval],
+  sounds: [Sound],
+  changes: [Int],
+  paces: Paces,
+) -> Fit {
+  claim result.cued == range_list(1, fitted.size).count(at => changes.has(total_time(fitted[..at])))
+
   var fit = Fit {}, now = 0
   for at, interval in fitted {
+    invariant now == total_time(fitted[..at])
+    invariant fit.cued == range_list(1, at).count(done => changes.has(total_time(fitted[..done])))
+
     if at > 0 { fit.add_switch(changes.has(now)) }
     fit.add_interval(interval, now, sounds)
     fit.cost += (interval.seconds - entered[at].seconds).abs() * cost_of_nudged_second
     now += interval.seconds
   }
 
-  for at, sound in sounds {
-    if song_ends[at] >= now { break }
+  var music_end = 0
+  for sound in sounds {
+    music_end += sound.seconds
+    if music_end >= now { break }
     fit.cost += cost_of_song_change + max(0, satisfying_play - sound.seconds) * cost_of_scrap_second
   }
 

@@ -73,7 +73,7 @@ fn one_after_another(songs: [Song]) -> List<Play> {
   plays
 }
 
-fn changes_in(plays: [Play]) -> List<Int> {
+pub fn changes_in(plays: [Play]) -> List<Int> {
   proved require are_back_to_back(plays)
   claim every second: Int { result.has(second) == is_song_change(plays, second) }
 
