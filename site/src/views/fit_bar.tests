@@ -1,5 +1,6 @@
 import test_tabs { css, role }
 import ../rules/helpers { short_plan, small_plan }
+import ../rules/workout { Round, Workout }
 import ./pages { ask_for, clip_times, clip_titles, open_with, three_songs }
 
 with test_tabs
@@ -65,4 +66,31 @@ test "the same song's end is a song change once another follows it" {
   expect tab.is_visible(role(:img, "Song change at 4:55"))
   expect tab.texts(css(".pocket li"))[2..]
     == ["3:28 Turn 0.36 km out", "4:55 Walk Song 3 0:00–4:00", "6:55 Home 0.72 km in all"]
+}
+
+test "songs that just last the trip still play whole after a suggestion" {
+  tab = open_with(short_plan([(240, :calm), (180, :lively)]))
+  ask_for(tab, each("Suggest a fit", "Fit fades only"))
+  expect clip_times(tab).sorted() == ["3:00", "4:00"]
+  expect tab.texts(css(".advice"))
+    == ["You have 3 intervals and 2 songs. Add more to cue every switch."]
+}
+
+test "music that stops early stops no earlier after a suggestion" {
+  var plan = short_plan([(240, :calm), (210, :lively)])
+  plan.workout.cool_down = 180
+  tab = open_with(plan)
+  advice = "The music stops 0:30 before you're home. Add a song, or trim less."
+  expect tab.is_visible(advice)
+  ask_for(tab, each("Suggest a fit", "Fit fades only"))
+  expect tab.is_visible(advice)
+}
+
+test "a suggestion finds the best fit that lasts, when trimming to each switch wouldn't" {
+  var plan = short_plan([(240, :lively), (180, :calm), (180, :calm)])
+  plan.workout = Workout { warm_up: 180, rounds: [Round { run: 120, walk: 0 }], cool_down: 240 }
+  tab = open_with(plan)
+  expect tab.texts(css(".score b")) == ["0 of 2", "50%"]
+  ask_for(tab, "Suggest a fit")
+  expect tab.texts(css(".score b"))[1] == "100%" and tab.count(css(".advice")) == 0
 }
