@@ -152,6 +152,18 @@ pub fn Outing.is_cued(self, second: Int) -> Bool {
   changes_in(@plays).has(second)
 }
 
+// How long she goes without music before she's home.
+pub fn Outing.silence(self) -> Int {
+  // Those are the last seconds of the trip, and a song is playing in all the others.
+  spec home = total_time(@fitted)
+  claim 0 <= result <= home
+  claim every second in 0..home {
+    (second < home - result) == any play in @plays { is_playing(play, second) }
+  }
+
+  max(0, @duration() - (@plays.last()?.end else 0))
+}
+
 // The songs that start before she's home. The rest are spares.
 pub fn Outing.heard(self) -> List<Play> {
   claim result == @plays.filter(play => play.start < total_time(@fitted))

@@ -29,6 +29,9 @@ pub fn improve(plan: Plan, freedom: Freedom, seed: u64, tries: Size = usual_trie
   // If her card names a song to turn on, it still names one afterward.
   claim if turns_to_music(Outing(plan)) { turns_to_music(Outing(result)) }
 
+  // She never has more silence before she's home than she had.
+  claim Outing(result).silence() <= Outing(plan).silence()
+
   wishes = search.find_wishes(plan, freedom, seed, tries)
   suggested = Plan { ..plan, songs: arrange(plan.songs, wishes, freedom) }
   if turns_to_music(Outing(plan)) and not turns_to_music(Outing(suggested)) { return plan }

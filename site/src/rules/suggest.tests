@@ -98,3 +98,48 @@ test "no suggestion trims the last song, whose end cues nothing" (tunes: Tunes, 
   songs = improve(plan_with(tunes), freedom, 1, tries: 100).songs
   expect songs.last()?.played.seconds() == songs.last()?.length
 }
+
+fn silent_seconds(plan: Plan) -> Int {
+  trip = Outing(plan)
+  List.filled_by(trip.duration(), second => second).count(second => trip.play_at(second) is none)
+}
+
+test "no suggestion adds silence, whatever she had trimmed" (
+  tunes: Tunes,
+  trim: u8,
+  freedom: Freedom,
+) {
+  var plan = plan_with(tunes)
+  plan.change_song(1, song => song.fade_in_at(trim))
+  expect silent_seconds(improve(plan, freedom, 1, tries: 100)) <= silent_seconds(plan)
+}
+
+// Every way to play the songs from this place on, each of them whole or as far as a switch.
+fn plain_fits(plan: Plan, freedom: Freedom, place: Size = 0) -> List<Plan> {
+  if place == plan.songs.size { return [plan] }
+  start = plan.songs[..place].sum(song => song.played.seconds())
+  last_choice = if freedom == :fades_only { place } else { plan.songs.size - 1 }
+  var fits = List<Plan>()
+  for next in plan.songs[place..last_choice + 1] {
+    for seconds in [next.length, 120 - start, 300 - start] {
+      if not (next.shortest() <= seconds <= next.length) { continue }
+      var tried = copy plan
+      tried.move_song(next.id, place)
+      tried.change_song(next.id, song => song.fade_out_at(seconds))
+      fits += plain_fits(tried, freedom, place: place + 1)
+    }
+  }
+
+  fits
+}
+
+test "a suggestion is as good as any plain fit that adds no silence" (
+  tunes: [(u8, Energy); 3],
+  freedom: Freedom,
+) {
+  plan = plan_with(tunes)
+  (before, after) = (fit.of(plan), fit.of(improve(plan, freedom, 1, tries: 3000)))
+  for plain in plain_fits(plan, freedom).map(it => fit.of(it)) {
+    if plain.silence <= before.silence { expect after.cost <= plain.cost }
+  }
+}
