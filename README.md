@@ -68,6 +68,14 @@ whole second. It's proved that:
 The proofs stop at the values that `rules/` hands to the views, and are about calls that return.
 Nothing proves that the page never panics, or what it draws.
 
+**A suggestion never gives her more silence before she's home than she had.** So music that lasted
+still lasts, even if fewer switches are cued. The search seeks the best fit within that rule. It's
+proved that:
+
+- The silence is just those seconds before she's home in which no song plays (`outing.stet`).
+- Neither kind of suggestion adds to it. That's checked on every call, and a fit that fails is
+  dropped (`suggest.stet`).
+
 **The score, the timeline and the card agree on which switches have a song change.** That's a second
 at which one song ends and another starts. The end of the last song isn't one, since silence could as
 well be a flat battery, and no suggestion trims that song to meet a switch. It's proved that:
@@ -96,7 +104,8 @@ well be a flat battery, and no suggestion trims that song to meet a switch. It's
 
 - That a switch does move onto a song change when one is in reach.
 - That no other second is nearer to halfway than the turn.
-- That suggestions are good. They come from a random search, which may miss the best fit.
+- That suggestions are good. They come from a random search, which may miss the best fit. For three
+  songs, it's compared with each order in which they play whole or to a switch and add no silence.
 - The copied card's text, the scores, the marks at the switches, the preview's readout and the
   timeline's scale. `journey.tests` follows the copied card a second at a time for generated plans,
   and holds it to the three rules, and those figures to it.

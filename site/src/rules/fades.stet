@@ -8,8 +8,19 @@ import ./workout { Interval }
 const room_for_next = 90
 
 // A song as the search sees it. `passes` is how many switches it plays through that it could have
-// ended on, which makes a short playlist go further.
-pub data Slot { id: Int, energy: Energy, shortest: Int, longest: Int, passes: Int = 0 }
+// ended on, which makes a short playlist go further. One that `is_whole` isn't trimmed at all.
+pub data Slot {
+  id: Int,
+  energy: Energy,
+  shortest: Int,
+  longest: Int,
+  passes: Int = 0,
+  is_whole: Bool = false,
+}
+
+fn Slot.least(self) -> Int {
+  if @is_whole { @longest } else { @shortest }
+}
 
 // How far the music has got. `now` is in the interval at `index`, which began at `start`.
 type Cursor { now: Int = 0, index: Int = 0, start: Int = 0 }
@@ -20,7 +31,7 @@ pub fn choose(slots: [Slot], intervals: [Interval], leeway: Leeway) -> List<Soun
     // The end of the last song cues nothing, so it's never trimmed.
     after = if slots.get(at + 1) is some(next) {
       end_on_switch(cursor, slot, intervals, leeway)
-        else end_between_switches(cursor, slot, intervals, next.shortest)
+        else end_between_switches(cursor, slot, intervals, next.least())
     } else {
       cursor.after(slot.longest, intervals)
     }
@@ -32,12 +43,25 @@ pub fn choose(slots: [Slot], intervals: [Interval], leeway: Leeway) -> List<Soun
   sounds
 }
 
+// Undoes up to this many seconds of trimming, and returns whether it undid any. It starts from the
+// end, so that the earlier cues stay in place.
+pub fn give_back(edit sounds: List<Sound>, slots: [Slot], seconds: Int) -> Bool {
+  var lacking = seconds
+  for at, slot in reverse slots {
+    given = min(lacking, slot.longest - sounds[at].seconds)
+    sounds[at].seconds += given
+    lacking -= given
+  }
+
+  lacking < seconds
+}
+
 // The end of the last interval isn't a switch, so the song that brings her home is left to finish.
 fn end_on_switch(cursor: Cursor, slot: Slot, intervals: [Interval], leeway: Leeway) -> Cursor? {
   var start = cursor.start, passes = slot.passes
   for index in cursor.index..intervals.size - 1 {
     due = start + intervals[index].seconds
-    end = due.clamp(cursor.now + slot.shortest, cursor.now + slot.longest)
+    end = due.clamp(cursor.now + slot.least(), cursor.now + slot.longest)
     (shortest, longest) = nudge.limits(intervals[index], leeway)
     if end - start < shortest { break }
     if end - start <= longest {
@@ -61,7 +85,7 @@ fn end_between_switches(
   if whole.index >= intervals.size - 1 { return whole }
   to_switch = whole.start + intervals[whole.index].seconds - cursor.now
   room = max(next_shortest, min(room_for_next, to_switch / 2))
-  cursor.after((to_switch - room).clamp(slot.shortest, slot.longest), intervals)
+  cursor.after((to_switch - room).clamp(slot.least(), slot.longest), intervals)
 }
 
 fn Cursor.after(self, seconds: Int, intervals: [Interval]) -> Cursor {

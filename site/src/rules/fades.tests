@@ -26,3 +26,17 @@ test "a song plays through a switch if it's told to, or if its kept part is too 
   expect lengths([slot(10, 400, passes: 1), slot(10, 200)]) == [360, 200]
   expect lengths([slot(10, 300), slot(61, 200), slot(10, 200)]) == [300, 150, 200]
 }
+
+test "a whole song isn't trimmed, and the one before it leaves room" {
+  whole = Slot { ..slot(10, 200), is_whole: true }
+  expect lengths([slot(10, 290), whole, whole, slot(10, 50)]) == [100, 200, 200, 50]
+}
+
+test "trims are given back from the last one, and no song outlasts its length" {
+  slots = List.filled(3, slot(10, 400))
+  var sounds = [300, 60, 400].map(seconds => Sound { energy: :calm, seconds })
+  expect give_back(edit sounds, slots, 350)
+  expect sounds.map(sound => sound.seconds) == [310, 400, 400]
+  expect give_back(edit sounds, slots, 350)
+  expect not give_back(edit sounds, slots, 1)
+}

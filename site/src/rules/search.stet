@@ -1,7 +1,7 @@
 // Looks for the order and the fade points that cost least. Nothing here is proved, or needs to be.
 import random { Rng }
 import ./fades { Slot }
-import ./fit
+import ./fit { Sound }
 import ./nudge { Leeway }
 import ./plan { Plan }
 import ./route { Paces }
@@ -15,12 +15,21 @@ const most_comparisons = 20_000_000
 // At first the search accepts a step that costs this much more, to get out of dead ends.
 const first_tolerance = 400
 
+// More silence than she had is never suggested, so it outweighs every other cost.
+const cost_of_added_silence = 1_000_000_000
+
 pub type Freedom = order_and_fades | fades_only
 
 // Where a song should come, and how long it should play.
 pub data Wish { place: Int, seconds: Int }
 
-type Search { intervals: List<Interval>, leeway: Leeway, paces: Paces, freedom: Freedom }
+type Search {
+  intervals: List<Interval>,
+  leeway: Leeway,
+  paces: Paces,
+  freedom: Freedom,
+  most_silence: Int,
+}
 
 // Returns a wish for each song's id.
 pub fn find_wishes(plan: Plan, freedom: Freedom, seed: u64, tries: Size) -> Map<Int, Wish> {
@@ -28,18 +37,37 @@ pub fn find_wishes(plan: Plan, freedom: Freedom, seed: u64, tries: Size) -> Map<
   intervals = plan.workout.intervals()
   if intervals.is_empty() or plan.songs.is_empty() { return wishes }
 
-  search = Search { intervals, leeway: plan.leeway, paces: plan.paces, freedom }
+  search = Search {
+    intervals,
+    leeway: plan.leeway,
+    paces: plan.paces,
+    freedom,
+    most_silence: fit.of(plan).silence,
+  }
+
   affordable = min(tries, most_comparisons / (intervals.size * plan.songs.size))
   slots = search.refine(search.first_guess(plan.songs), seed, affordable)
-  for place, sound in fades.choose(slots, intervals, plan.leeway) {
+  for place, sound in search.try_out(slots).sounds {
     wishes[slots[place].id] = Wish { place, seconds: sound.seconds }
   }
 
   wishes
 }
 
-fn Search.cost(self, slots: [Slot]) -> Int {
-  fit.measure(@intervals, fades.choose(slots, @intervals, @leeway), @leeway, @paces).cost
+type Trial { sounds: List<Sound>, cost: Int, tries: Int }
+
+// Chooses the fades, and then takes back those that would add to her silence. That changes the
+// nudges, which may bring her home later, so it can take a few tries.
+fn Search.try_out(self, slots: [Slot]) -> Trial {
+  var sounds = fades.choose(slots, @intervals, @leeway), tries = 0
+  loop {
+    tries += 1
+    found = fit.measure(@intervals, sounds, @leeway, @paces)
+    if found.silence <= @most_silence { return Trial { sounds, cost: found.cost, tries } }
+    if not fades.give_back(edit sounds, slots, found.silence - @most_silence) {
+      return Trial { sounds, cost: found.cost + cost_of_added_silence, tries }
+    }
+  }
 }
 
 // A few more switches than a song of this length would usually span.
@@ -47,12 +75,13 @@ fn Search.most_passes(self, length: Int) -> Int {
   length * @intervals.size / workout.duration(@intervals) + 2
 }
 
-// Her own order, with every song playing through the same number of switches.
+// Her own order, with every song playing through the same number of switches, or else whole.
 fn Search.first_guess(self, songs: [Song]) -> List<Slot> {
   usual_length = songs.sum(song => song.length) / songs.size
-  guesses =
+  var guesses =
     List.filled_by(@most_passes(usual_length), passes => songs.map(song => slot_for(song, passes)))
-  guesses.min_by(guess => @cost(guess)) else panic("there are at least two guesses")
+  guesses.push(songs.map(song => Slot { ..slot_for(song, 0), is_whole: true }))
+  guesses.min_by(guess => @try_out(guess).cost) else panic("there are at least two guesses")
 }
 
 fn slot_for(song: Song, passes: Int) -> Slot {
@@ -62,13 +91,15 @@ fn slot_for(song: Song, passes: Int) -> Slot {
 // Makes small changes at random, and grows steadily fussier about which ones it keeps.
 fn Search.refine(self, first: List<Slot>, seed: u64, tries: Int) -> List<Slot> {
   var rng = random.new(seed)
-  var current = first, current_cost = @cost(first)
+  var current = first, current_cost = @try_out(first).cost
   var best = current, best_cost = current_cost
-  for left in reverse 0..tries {
+  var left = tries
+  while left > 0 {
     candidate = @vary(current, edit rng)
-    candidate_cost = @cost(candidate)
-    if candidate_cost > current_cost + rng.below(1 + first_tolerance * left / tries) { continue }
-    (current, current_cost) = (candidate, candidate_cost)
+    trial = @try_out(candidate)
+    left = max(0, left - trial.tries)
+    if trial.cost > current_cost + rng.below(1 + first_tolerance * left / tries) { continue }
+    (current, current_cost) = (candidate, trial.cost)
     if current_cost < best_cost { (best, best_cost) = (current, current_cost) }
   }
 
@@ -77,6 +108,7 @@ fn Search.refine(self, first: List<Slot>, seed: u64, tries: Int) -> List<Slot> {
 
 fn Search.vary(self, take slots: List<Slot>, edit rng: Rng) -> List<Slot> {
   (one, other) = (rng.below(slots.size), rng.below(slots.size))
+  slots[one].is_whole = rng.below(8) == 0
   if @freedom == :fades_only or rng.below(4) == 0 {
     slots[one].passes = rng.below(@most_passes(slots[one].longest) + 1)
   }
