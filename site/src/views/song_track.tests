@@ -117,3 +117,13 @@ test "a fade snaps to a switch that the song before it has nudged" {
   tab.pointer_up()
   expect clip_times(tab)[1] == "1:00"
 }
+
+test "a click on a fade's handle that slips a pixel leaves the fade alone" {
+  tab = open_first_steps()
+  (x, y) = each((7.0, 40.0), (8.0, 41.0))
+  tab.point_at("Fade-out of Song 1", 8.0, 40.0)
+  tab.pointer_down()
+  tab.point_at("Fade-out of Song 1", x, y)
+  tab.pointer_up()
+  expect clip_times(tab)[0] == "4:54" and tab.is_disabled("Undo")
+}
