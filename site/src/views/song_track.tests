@@ -127,3 +127,53 @@ test "a click on a fade's handle that slips a pixel leaves the fade alone" {
   tab.pointer_up()
   expect clip_times(tab)[0] == "4:54" and tab.is_disabled("Undo")
 }
+
+type Handle = on_timeline | in_editor
+
+// Presses a handle of the fade at 4:54, this far off its middle, and returns where on the page.
+fn press(tab: BrowserTab, handle: Handle, off_middle: F64 = 0.0) -> (F64, F64) {
+  box = tab.bounding_box(if handle == :in_editor { css(".fades") } else { "Fade-out of Song 1" })
+  middle = if handle == :in_editor {
+    24.0 + (box.width - 32.0) * 294.0 / 400.0
+  } else {
+    box.width / 2.0
+  }
+
+  whole = tab.bounding_box(css("main"))
+  (x, y) = (box.x - whole.x + middle + off_middle, box.y - whole.y + box.height / 2.0)
+  tab.point_at(css("main"), x.round(), y)
+  tab.pointer_down()
+  (x.round(), y)
+}
+
+test "on any fade's handle, nothing changes until the pointer has gone 4 pixels sideways" {
+  set_time_limit(2m)
+  tab = open_first_steps()
+  (x, y) = press(tab, each(Handle.on_timeline, Handle.in_editor), off_middle: each(-4.0, 4.0))
+  for (across, down) in [(0.0, 30.0), (1.0, 0.0), (-3.0, -2.0), (3.0, 60.0)] {
+    tab.point_at(css("main"), x + across, y + down)
+    expect clip_times(tab)[0] == "4:54"
+  }
+
+  tab.pointer_up()
+  expect tab.value("Fade-out second") == "294" and tab.is_disabled("Undo")
+  tab.press("left")
+  expect clip_times(tab)[0] == "4:53"
+}
+
+test "from 4 pixels on it's a drag, even if the pointer comes back" {
+  set_time_limit(2m)
+  tab = open_first_steps()
+  (handle, across, far, back) = each(
+    (Handle.on_timeline, 4.0, "5:00", "5:00"),
+    (Handle.on_timeline, -4.0, "4:48", "5:00"),
+    (Handle.in_editor, 4.0, "4:55", "4:54"),
+    (Handle.in_editor, -4.0, "4:53", "4:54"),
+  )
+  (x, y) = press(tab, handle)
+  tab.point_at(css("main"), x + across, y)
+  expect clip_times(tab)[0] == far
+  tab.point_at(css("main"), x, y)
+  tab.pointer_up()
+  expect clip_times(tab)[0] == back
+}
