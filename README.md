@@ -93,6 +93,8 @@ well be a flat battery, and no suggestion trims that song to meet a switch. It's
 - "Keep" only means that no fade cuts the part, and a suggestion doesn't favor such songs. In "Your
   songs", each song with a kept part that ends after she's home says "You'll be home before a kept
   part ends". That includes spares. A part that ends just as she's home gets no note.
+- A press on a fade's handle changes nothing until the pointer has gone 4 pixels sideways. From then
+  on it's a drag. That goes for the timeline, and for the thumbs in a song's editor.
 - "90" is ninety minutes, and a pace of "7.50" is 7:50.
 
 ## Limits

@@ -6,6 +6,7 @@ import ../rules/song { Energy, Song, SongLength, longest_song, shortest_play }
 import ../state/editor
 import ../state/selection
 import ./keeps { KeptParts, WholeSong }
+import ./song_track { least_drag_pixels }
 import ./time_field { TimeField }
 
 pub view SongEditor(item: Song) {
@@ -102,8 +103,12 @@ view FadeFields(item: Song) {
 
 fn played_range(item: Song) -> Range { Range { low: item.played.from, high: item.played.to } }
 
+// A press on the slider that hasn't become a drag. One on its track moves a thumb before any slip.
+type Click { client_x: F64, has_slipped: Bool = false }
+
 view FadeSlider(item: Song) {
   var thumbs = played_range(item)
+  var click: Click? = none
 
   task follow_song {
     restart on item.played
@@ -111,14 +116,28 @@ view FadeSlider(item: Song) {
     @thumbs = played_range(item)
   }
 
-  fn slide() {
-    editor.try_song(item.id, song => {
-      song.fade_in_at(@thumbs.low)
-      song.fade_out_at(@thumbs.high)
-    })
+  fn follow_pointer(event: PointerEvent) {
+    held = @click.take() else return
+    if (event.client_x - held.client_x).abs() < least_drag_pixels {
+      @click = Click { ..held, has_slipped: true }
+    }
+  }
 
-    // A thumb that was pushed into a kept part goes back to its edge.
+  fn slide() {
+    if @click?.has_slipped != true {
+      editor.try_song(item.id, song => {
+        song.fade_in_at(@thumbs.low)
+        song.fade_out_at(@thumbs.high)
+      })
+    }
+
+    // A thumb that slipped, or was pushed into a kept part, goes back to its fade.
     @thumbs = played_range(selection.selected else return)
+  }
+
+  fn cancel() {
+    @click = none
+    editor.abandon()
   }
 
   <range_slider.Slider
@@ -130,6 +149,9 @@ view FadeSlider(item: Song) {
     value={edit @thumbs}
     on.input={slide()}
     on.change={editor.settle()}
-    on.pointercancel={editor.abandon()}
+    on.pointerdown={if event.button == 0 { @click = Click { client_x: event.client_x } }}
+    on.pointermove={follow_pointer(event)}
+    on.pointerup={@click = none}
+    on.pointercancel={cancel()}
   />
 }

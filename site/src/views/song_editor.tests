@@ -77,3 +77,16 @@ test "after an interrupted slide, what's shown is what's saved" {
   tab.reload()
   expect clip_times(tab) == shown
 }
+
+test "a click on the slider's track brings a thumb there, even if it then slips" {
+  tab = open_second_song()
+  slider = css(".fades")
+  box = tab.bounding_box(slider)
+  x = 24.0 + (box.width - 32.0) * 0.75
+  tab.point_at(slider, x, box.height / 2.0)
+  tab.pointer_down()
+  tab.point_at(slider, x + 3.0, box.height / 2.0)
+  tab.pointer_up()
+  tab.reload()
+  expect clip_times(tab)[1] == "5:00"
+}

@@ -11,8 +11,11 @@ import ./wave { Wave }
 
 const snap_pixels = 7.0
 
+// A press on a fade's handle is only a click until the pointer has gone this far sideways.
+pub const least_drag_pixels = 4.0
+
 // Where a fade-out's handle was pressed, and how long its song played then.
-type Grip { client_x: F64, seconds: Int, seconds_per_pixel: F64 }
+type Grip { client_x: F64, seconds: Int, seconds_per_pixel: F64, is_drag: Bool = false }
 
 pub view SongTrack(across: Scale) {
   live songs = editor.trip.heard().map(play => play.song)
@@ -71,6 +74,8 @@ view FadeHandle(item: Song, across: Scale) {
 
   fn follow(event: PointerEvent) {
     held = @grip else return
+    if not held.is_drag and (event.client_x - held.client_x).abs() < least_drag_pixels { return }
+    @grip = Grip { ..held, is_drag: true }
     dragged = held.seconds + held.to_seconds(event.client_x - held.client_x)
     seconds = snap.to_switch(editor.current, item.id, dragged, held.to_seconds(snap_pixels))
     editor.try_song(item.id, song => song.fade_out_at(song.played.from + seconds))
