@@ -1,7 +1,7 @@
 import test_tabs { css }
 import ../rules/helpers { small_plan }
 import ../rules/song { Energy }
-import ./pages { open_with, three_songs }
+import ./pages { clip_times, open_with, three_songs }
 
 with test_tabs
 
@@ -25,4 +25,17 @@ test "a list that would overfill the playlist is refused" {
   tab.type("One song on each line", "A 1:00\nB 1:00")
   tab.click("Add these songs")
   expect tab.is_visible("There's only room for 1 more.")
+}
+
+test "a list that's copied from the web is read with its dashes and no-break spaces" {
+  tab = open_with(small_plan([]))
+  tab.click("Paste a list")
+  tab.type(
+    "One song on each line",
+    "Tin Roof – 3:24\nTitanium – 4:05 – lively\nLow Tide—2:00—calm\nNight – Day\u{a0}3:10",
+  )
+  tab.click("Add these songs")
+  expect tab.texts(css(".song .title")) == ["Tin Roof", "Titanium", "Low Tide", "Night – Day"]
+  expect clip_times(tab) == ["3:24", "4:05", "2:00", "3:10"]
+  expect tab.texts(css(".song .energy")) == ["Steady", "Lively", "Calm", "Steady"]
 }
