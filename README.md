@@ -95,6 +95,8 @@ well be a flat battery, and no suggestion trims that song to meet a switch. It's
   part ends". That includes spares. A part that ends just as she's home gets no note.
 - A press on a fade's handle changes nothing until the pointer has gone 4 pixels sideways. From then
   on it's a drag. That goes for the timeline, and for the thumbs in a song's editor.
+- In a pasted list, the title, length and energy are separated by spaces, no-break spaces, tabs,
+  commas, semicolons, bars, hyphens, en dashes or em dashes. Inside a title they stay.
 - "90" is ninety minutes, and a pace of "7.50" is 7:50.
 
 ## Limits

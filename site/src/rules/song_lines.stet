@@ -1,4 +1,5 @@
 // Reads a pasted list of songs, with a line for each such as "Tin Roof 3:24 lively".
+import unicode
 import ./clock
 import ./song { Energy, SongLength }
 
@@ -6,7 +7,8 @@ pub data SongLine { title: Text, length: SongLength, energy: Energy }
 
 pub data UnreadableLine { number: Int }
 
-const separators = ascii_set(" \t,;|-")
+// Lists on the web have the last three: an en dash, an em dash and a no-break space.
+const separators = " \t,;|-–—\u{a0}".char_list()
 
 pub fn read(text: Str) -> List<SongLine> {
   var songs = List<SongLine>()
@@ -27,16 +29,19 @@ fn read_line(line: Str) -> SongLine? {
   // Without a colon, the number is likelier to be the end of the title, as in "Highway 12".
   if title.is_blank() or not time.has(':') { return none }
   length = try SongLength.of(try clock.read(time))
-  SongLine { title: title.trim(), length, energy: energy else :steady }
+  SongLine { title: unicode.trim(title), length, energy: energy else :steady }
 }
 
 fn split_last_word(text: Str) -> (Str, Str) {
   trimmed = trim_separators(text)
-  start = (trimmed.bytes.find_last_where(byte => separators.has(byte)) else -1) + 1
-  (trim_separators(trimmed[..start]), trimmed[start..])
+  before = trim_end_while(trimmed, char => not separators.has(char))
+  (trim_separators(before), trimmed[before.size..])
 }
 
-fn trim_separators(text: Str) -> Str {
-  last = text.bytes.find_last_where(byte => not separators.has(byte)) else return ""
-  text[..last + 1]
+fn trim_separators(text: Str) -> Str { trim_end_while(text, char => separators.has(char)) }
+
+fn trim_end_while(text: Str, is_unwanted: fn(Char) -> Bool) -> Str {
+  var kept = text, rest = text
+  while rest.next_back() is some(char) and is_unwanted(char) { kept = rest }
+  kept
 }

@@ -4,6 +4,7 @@ test "lines may be typed, or come from a spreadsheet" {
     "Tin Roof,3:24,Lively",
     " Tin Roof\t3:24\tLIVELY\r\n",
     "Tin Roof - 3:24 - lively",
+    "\u{a0}Tin Roof\u{a0}3:24\u{a0}lively\u{a0}\n\u{a0}",
   )
   expect read(line) == [SongLine { title: "Tin Roof", length: 204, energy: :lively }]
 }
