@@ -1,7 +1,7 @@
 import test_tabs { css }
 import ../rules/helpers { small_plan }
-import ../rules/song { Energy }
-import ./pages { clip_times, open_with, three_songs }
+import ../rules/song { Energy, Part }
+import ./pages { clip_times, enter, open_with, three_songs }
 
 with test_tabs
 
@@ -38,4 +38,24 @@ test "a list that's copied from the web is read with its dashes and no-break spa
   expect tab.texts(css(".song .title")) == ["Tin Roof", "Titanium", "Low Tide", "Night – Day"]
   expect clip_times(tab) == ["3:24", "4:05", "2:00", "3:10"]
   expect tab.texts(css(".song .energy")) == ["Steady", "Lively", "Calm", "Steady"]
+}
+
+test "adding a song again, by pasting or by the form, leaves the first with its kept part" {
+  var plan = small_plan([])
+  plan.add_song("Tin Roof", 204, :lively)
+  plan.change_song(1, song => song.keep(Part { from: 60, to: 90 }))
+  tab = open_with(plan)
+  is_pasted = each(true, false)
+  if is_pasted {
+    tab.click("Paste a list")
+    tab.type("One song on each line", "Tin Roof 3:24 lively")
+    tab.click("Add these songs")
+  } else {
+    tab.type("New song's title", "Tin Roof")
+    enter(tab, "New song's length", "3:24")
+  }
+
+  expect tab.texts(css(".song .title")) == ["Tin Roof", "Tin Roof"]
+  tab.click(css(".songs > li:first-child .title"))
+  expect tab.texts(css(".kept-part")) == ["1:00–1:30"]
 }
