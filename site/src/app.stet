@@ -10,13 +10,17 @@ import ./views/fit_bar { FitBar }
 import ./views/keeps { StopKeeping }
 import ./views/pocket_card { PocketCard }
 import ./views/song_editor { SongEditor }
-import ./views/song_list { SongList }
+import ./views/song_list { RemoveAll, RemoveSong, SongList }
 import ./views/timeline { Timeline }
 import ./views/trip { Trip }
 import ./views/workout_form { WorkoutForm }
 
 // A kept part is only released by its "Stop keeping" button.
 claim never uses Song.release except [StopKeeping]
+
+// A song is only removed by a button that says so.
+claim never uses Plan.remove_song except [RemoveSong]
+claim never uses Plan.remove_all_songs except [RemoveAll]
 
 // Nor can an edit drop a song's kept parts by making the song afresh.
 claim never uses Song.new except [Plan.add_song]

@@ -27,7 +27,7 @@ test "Undo can't erase what another tab did" {
 test "a double click on a button that removes something does just what one click does" {
   button = each("Stop keeping 1:00–2:30", "Remove round 1", "Remove Song 1")
   var plan = three_songs()
-  plan.songs[1].keep(Part { from: 200, to: 220 })
+  plan.change_song(2, song => song.keep(Part { from: 200, to: 220 }))
   plan.workout.rounds.push(Round { run: 60, walk: 90 })
   tab = open_with(plan)
   tab.click(css(".song .title", text: "Song 2"))

@@ -20,8 +20,8 @@ test "a spare song isn't on the card" {
 
 test "if the song at the turn has played before, the card says which time to turn on" {
   var plan = small_plan([(100, :calm), (200, :lively), (100, :calm), (600, :calm)])
-  plan.songs[2].title = each("Song 1", "song 1")
-  plan.songs[3].title = "Song 1"
+  plan.change_song(3, song => song.title = each("Song 1", "song 1"))
+  plan.change_song(4, song => song.title = "Song 1")
   expect headline(Outing(plan)).2 == "1:00 after it comes on the 2nd time, at 6:00 on your watch."
 }
 

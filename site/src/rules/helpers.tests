@@ -1,3 +1,4 @@
+import ./nudge { Leeway }
 import ./plan { Plan }
 import ./route { Paces }
 import ./song { Energy }
@@ -8,9 +9,9 @@ pub fn walk(seconds: Int) -> Interval { Interval { gait: :walk, seconds } }
 
 // Two minutes of walking, six of running and six of walking, which come to 1.67 km. It has a song
 // for each length and energy that's given, named "Song 1", "Song 2" and so on.
-pub fn small_plan(songs: [(Int, Energy)]) -> Plan {
+pub fn small_plan(songs: [(Int, Energy)], leeway: Leeway = 10) -> Plan {
   workout = Workout { warm_up: 120, rounds: [Round { run: 360, walk: 60 }], cool_down: 300 }
-  var plan = Plan { workout, paces: Paces { run: 360, walk: 720 }, leeway: 10, songs: [] }
+  var plan = Plan(workout, Paces { run: 360, walk: 720 }, leeway)
   for at, (length, energy) in songs { plan.add_song("Song {at + 1}", length, energy) }
   plan
 }

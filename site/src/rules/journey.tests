@@ -33,7 +33,7 @@ data Entries {
 fn Entries.plan(self) -> Plan {
   rounds = @rounds.map(((run, walk, repeats)) => Round { run: run + 10, walk, repeats })
   entered = Workout { warm_up: @warm_up, rounds, cool_down: @cool_down }
-  var made = Plan { workout: entered, paces: @paces, leeway: @leeway, songs: [] }
+  var made = Plan(entered, @paces, @leeway)
   for at, tune in @tunes {
     kept = Part { from: tune.intro, to: tune.intro + tune.middle + 10 }
     made.add_song("Song{at}", kept.to + tune.outro, tune.energy)
@@ -173,7 +173,10 @@ test "the card's fades spare each kept part, and it names the song at the turn" 
 
 test "by ear alone, the headline has her turn at the right second" (entries: Entries, titles: Few) {
   var plan = entries.plan()
-  for at in 0..plan.songs.size { plan.songs[at].title = "Song{at % titles}" }
+  for at in 0..plan.songs.size {
+    plan.change_song(at + 1, song => song.title = "Song{at % titles}")
+  }
+
   text = card.as_text(Outing(plan))
   title = text.lines()[0].strip_prefix("Turn around during ") else return
   (reading, detail) = (read_card(text), text.lines()[1])
@@ -210,7 +213,7 @@ test "the scores, the readout and the timeline agree with the card" (entries: En
 }
 
 test "the timeline reaches home when every walk takes all of its leeway" {
-  trip = Outing(Plan { ..small_plan([(150, :calm), (750, :calm), (100, :calm)]), leeway: 30 })
+  trip = Outing(small_plan([(150, :calm), (750, :calm), (100, :calm)], leeway: 30))
   expect trip.legs().map(leg => leg.nudge) == [30, 0, 30]
   expect trip.duration() < Scale(trip.entered, 30).seconds
 }

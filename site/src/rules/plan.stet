@@ -2,13 +2,24 @@
 import json { Json }
 import ./nudge { Leeway }
 import ./route { Paces }
-import ./song { Energy, Song, SongLength }
+import ./song { Energy, Song, SongLength, as_entered }
 import ./workout { Workout }
 
 pub const most_songs = 60
 
-pub data Plan { workout: Workout, paces: Paces, leeway: Leeway, songs: List<Song> }
+// Other files change the songs only through the methods here.
+pub type Plan {
+  pub workout: Workout,
+  pub paces: Paces,
+  pub leeway: Leeway,
+  pub readonly songs: List<Song>,
+}
+
 pub Plan is Json
+
+pub fn Plan.new(workout: Workout, paces: Paces, leeway: Leeway) -> Plan {
+  Plan { workout, paces, leeway, songs: [] }
+}
 
 // Reads a saved plan, which may have been edited by hand.
 pub fn from_saved(text: Str) -> Plan? {
@@ -56,6 +67,15 @@ pub fn Plan.remove_song(edit self, id: Int) {
   claim @songs == (old @songs).filter(song => song.id != id)
 
   @songs.retain(song => song.id != id)
+}
+
+pub fn Plan.remove_all_songs(edit self) { @songs.clear() }
+
+// The same songs, in another order or with other fades.
+pub fn Plan.rearranged(self, take songs: List<Song>) -> Plan {
+  proved require is_permutation(songs.map(as_entered), @songs.map(as_entered))
+
+  Plan { ..self, songs }
 }
 
 // Like `change_song`, this does nothing if the song has gone, as when another tab removed it.

@@ -30,7 +30,7 @@ fn round(run: RunTime, walk: WalkTime, repeats: Repeats) -> Round { Round { run,
 
 pub fn first_plan() -> Plan {
   workout = Preset.building_up.workout()
-  var plan = Plan { workout, paces: Paces { run: 450, walk: 720 }, leeway: 10, songs: [] }
+  var plan = Plan(workout, Paces { run: 450, walk: 720 }, 10)
   plan.add_song("Neon Shoelaces", 204, :lively)
   plan.add_song("Porch Light", 188, :calm)
   plan.add_song("Slow Tide", 221, :calm)

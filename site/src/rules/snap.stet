@@ -1,14 +1,20 @@
 // Draws a dragged fade-out onto a switch that's near it, since no hand can hit the exact second.
-import ./outing { Outing }
+import ./nudge
+import ./outing { Outing, changes_in }
 import ./plan { Plan }
 
 // Given how long she has dragged this song to be, returns how long it should play.
 pub fn to_switch(plan: Plan, id: Int, seconds: Int, within: Int) -> Int {
-  place = plan.songs.find_where(song => song.id == id) else return seconds
+  trip = Outing(plan)
+  start = trip.plays.first_where(play => play.song.id == id)?.start else return seconds
 
-  // With this song last, neither it nor a later one nudges the target away as she drags.
-  earlier = Outing(Plan { ..plan, songs: plan.songs[..place + 1] })
-  start = earlier.plays[place].start
-  near = earlier.legs().map(leg => leg.end - start).filter(it => (it - seconds).abs() <= within)
+  // The later changes are left out, or their nudges would move the target as she drags.
+  earlier = changes_in(trip.plays).filter(change => change <= start)
+  var near = List<Int>(), end = 0
+  for interval in nudge.to_music(trip.entered, earlier, plan.leeway) {
+    end += interval.seconds
+    if (end - start - seconds).abs() <= within { near.push(end - start) }
+  }
+
   near.min_by(it => (it - seconds).abs()) else seconds
 }

@@ -33,7 +33,7 @@ pub fn improve(plan: Plan, freedom: Freedom, seed: u64, tries: Size = usual_trie
   claim Outing(result).silence() <= Outing(plan).silence()
 
   wishes = search.find_wishes(plan, freedom, seed, tries)
-  suggested = Plan { ..plan, songs: arrange(plan.songs, wishes, freedom) }
+  suggested = plan.rearranged(arrange(plan.songs, wishes, freedom))
   if turns_to_music(Outing(plan)) and not turns_to_music(Outing(suggested)) { return plan }
   if Outing(suggested).silence() > Outing(plan).silence() { return plan }
   if fit.of(suggested).cost < fit.of(plan).cost { suggested } else { plan }

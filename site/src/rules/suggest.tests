@@ -19,18 +19,17 @@ test "the lively song is moved under the run, unless the order has to stay" {
 }
 
 test "with fewer songs than intervals, the music still lasts until she's home" {
-  plan = Plan { ..first_plan(), workout: Preset.first_steps.workout() }
+  var plan = first_plan()
+  plan.workout = Preset.first_steps.workout()
   found = fit.of(improve(plan, :order_and_fades, 1))
   expect found.silence == 0 and found.cued >= 9
 }
 
 test "a plan that can't be bettered is left alone" {
   perfect = small_plan([(120, :calm), (360, :lively), (360, :calm)])
-  plan = each(perfect, small_plan([]), Plan {
-    ..perfect,
-    workout: workout.Workout { warm_up: 0, rounds: [], cool_down: 0 },
-  })
-
+  var idle = copy perfect
+  idle.workout = workout.Workout { warm_up: 0, rounds: [], cool_down: 0 }
+  plan = each(perfect, small_plan([]), idle)
   expect improve(plan, :order_and_fades, 1, tries: 300) == plan
 }
 
@@ -40,11 +39,12 @@ test "any playlist keeps its kept parts, and makes no workout harder" (
   leeway: Leeway,
   freedom: Freedom,
 ) {
-  var plan = Plan { ..small_plan([]), workout: preset.workout(), leeway }
+  var plan = small_plan([], leeway: leeway)
+  plan.workout = preset.workout()
   for at, (from, seconds, energy) in songs {
     kept = Part { from, to: Int(from) + seconds + 1 }
     plan.add_song("Song", kept.to + 30, energy)
-    plan.songs[at].keep(kept)
+    plan.change_song(at + 1, song => song.keep(kept))
   }
 
   improved = improve(plan, freedom, 1, tries: 20)

@@ -11,7 +11,7 @@ with test_tabs
 test "a tab that was asleep doesn't erase a part that another tab kept meanwhile" {
   tab = open_with(three_songs())
   var newer = three_songs()
-  newer.songs[0].keep(Part { from: 150, to: 180 })
+  newer.change_song(1, song => song.keep(Part { from: 150, to: 180 }))
   tab.store(:local, "plan", json.encode(newer), is_heard: false)
   enter(tab, "Running pace", "7:00")
   tab.reload()
@@ -70,7 +70,7 @@ test "no edit replaces a plan that this tab hasn't shown, and the tab catches up
 
   // The other tab has removed the round, and its songs are new ones with the old ids.
   var newer = small_plan([(100, :steady), (200, :steady)])
-  newer.songs[1].keep(Part { from: 160, to: 200 })
+  newer.change_song(2, song => song.keep(Part { from: 160, to: 200 }))
   newer.workout.rounds.clear()
   tab.store(:local, "plan", json.encode(newer), is_heard: false)
 

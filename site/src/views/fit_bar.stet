@@ -17,7 +17,7 @@ action apply_suggestion(freedom: Freedom) {
   if suggested == editor.current {
     toasts.show("No better fit was found, so nothing has changed.")
   } else {
-    editor.change(plan => plan.songs = copy suggested.songs)
+    editor.change(plan => plan = copy suggested)
   }
 }
 

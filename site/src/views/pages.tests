@@ -17,7 +17,7 @@ pub fn open_with(saved: Plan) -> BrowserTab {
 // Only the second is lively, and it's kept from 1:00 to 2:30.
 pub fn three_songs() -> Plan {
   var made = small_plan([(200, :calm), (400, :lively), (400, :calm)])
-  made.songs[1].keep(Part { from: 60, to: 150 })
+  made.change_song(2, song => song.keep(Part { from: 60, to: 150 }))
   made
 }
 
@@ -44,8 +44,8 @@ pub fn open_second_song() -> BrowserTab {
 // The same three songs, with the second playing from 0:40 to 5:00.
 pub fn second_song_trimmed() -> Plan {
   var made = three_songs()
-  made.songs[1].fade_in_at(40)
-  made.songs[1].fade_out_at(300)
+  made.change_song(2, song => song.fade_in_at(40))
+  made.change_song(2, song => song.fade_out_at(300))
   made
 }
 
@@ -53,15 +53,15 @@ pub fn second_song_trimmed() -> Plan {
 // 0:50 to 6:40.
 pub fn nudging_songs() -> Plan {
   var made = small_plan([(128, :calm), (400, :lively), (400, :calm)])
-  made.songs[1].fade_in_at(50)
+  made.change_song(2, song => song.fade_in_at(50))
   made
 }
 
 // The second song fills the last 20 seconds of the last run. If it's any longer, the run ends with
 // the first song instead, at 7:40, and the second is a spare.
 pub fn nearly_spare() -> Plan {
-  var made = Plan { ..small_plan([(460, :calm), (200, :lively), (200, :calm)]), leeway: 30 }
+  var made = small_plan([(460, :calm), (200, :lively), (200, :calm)], leeway: 30)
   made.workout = Workout { warm_up: 120, rounds: [Round { run: 360, walk: 0 }], cool_down: 0 }
-  made.songs[1].fade_out_at(20)
+  made.change_song(2, song => song.fade_out_at(20))
   made
 }

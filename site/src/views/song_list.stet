@@ -4,6 +4,7 @@ import extra/sortable { Sortable }
 import ../rules/clock
 import ../rules/outing { Play }
 import ../rules/samples
+import ../rules/song { Song }
 import ../state/editor
 import ../state/selection
 import ./add_song { AddSong }
@@ -17,13 +18,7 @@ pub view SongList() {
       <h2>"Your songs"</h2>
       <div class="row">
         <PasteSongs/>
-        <button
-          class="ghost small"
-          disabled={@plays.is_empty()}
-          on.click={editor.change(plan => plan.songs.clear())}
-        >
-          "Remove all"
-        </button>
+        <RemoveAll/>
       </div>
     </div>
     if @plays.is_empty() {
@@ -56,12 +51,26 @@ view SongRow(play: Play) {
     <span class="starts">
       if is_spare { "spare" } else { "at {clock.show(play.start)}" }
     </span>
-    <button
-      class="ghost icon small"
-      aria-label="Remove {item.title}"
-      on.click={editor.change(plan => plan.remove_song(item.id))}
-    >
-      <Icon name={icons.x}/>
-    </button>
+    <RemoveSong item={item}/>
   </div>
+}
+
+pub view RemoveSong(item: Song) {
+  <button
+    class="ghost icon small"
+    aria-label="Remove {item.title}"
+    on.click={editor.change(plan => plan.remove_song(item.id))}
+  >
+    <Icon name={icons.x}/>
+  </button>
+}
+
+pub view RemoveAll() {
+  <button
+    class="ghost small"
+    disabled={editor.current.songs.is_empty()}
+    on.click={editor.change(plan => plan.remove_all_songs())}
+  >
+    "Remove all"
+  </button>
 }
