@@ -41,9 +41,12 @@ a little early or a walk a little late. It's proved that:
 - Every kept part of every song lies between that song's fade points, whatever has been done to it.
   A fade that's allowed goes just where it's asked to (`song.stet`).
 - No edit to a song drops a kept part, except releasing it, which leaves the other parts and the
-  fades alone (`song.stet`). The compiler checks that only a "Stop keeping" button releases one,
-  and that only adding a song makes a fresh one (`app.stet`). Undo can still take a mark back, and a
-  song that's removed or replaced takes its marks.
+  fades alone (`song.stet`).
+- A kept part goes only by "Stop keeping", by Undo or Redo, or by her removing its song. Every other
+  edit that a view makes, such as adding songs, leaves a song for each id that the plan had, with all
+  its kept parts. For a drag, that's checked on every call (`editor.stet`). The compiler checks that
+  no view writes `Plan.songs`, that only those buttons release or remove, and that only adding a song
+  makes a fresh one (`app.stet`).
 - Moving a song puts it where it's asked to go, and loses, changes and reorders no other. Adding,
   removing or editing one leaves the songs with other ids alone, and a new song's id is unused.
   When a saved plan is read, each of its songs has its own id (`plan.stet`).

@@ -15,6 +15,9 @@ import ./views/timeline { Timeline }
 import ./views/trip { Trip }
 import ./views/workout_form { WorkoutForm }
 
+// Every edit has to keep her songs and kept parts, but for those of these three buttons.
+claim never uses editor.discard except [StopKeeping, RemoveSong, RemoveAll]
+
 // A kept part is only released by its "Stop keeping" button.
 claim never uses Song.release except [StopKeeping]
 

@@ -49,6 +49,13 @@ fn have_usable_ids(songs: [Song]) -> Bool {
 
 pub fn Plan.song(self, id: Int) -> Song? { @songs.first_where(song => song.id == id) }
 
+// Whether it still has each song of an earlier plan, with each of that song's kept parts.
+pub fn Plan.has_all_of(self, earlier: Plan) -> Bool {
+  earlier.songs.all(
+    was => @songs.any(now => now.id == was.id and was.keeps.all(keep => now.keeps.has(keep)))
+  )
+}
+
 pub fn Plan.add_song(edit self, title: Str, length: SongLength, energy: Energy) {
   claim identical(self, Plan { ..old self, songs: @songs })
   claim @songs.last() is some(added)
@@ -75,7 +82,7 @@ pub fn Plan.remove_all_songs(edit self) { @songs.clear() }
 pub fn Plan.rearranged(self, take songs: List<Song>) -> Plan {
   proved require is_permutation(songs.map(as_entered), @songs.map(as_entered))
 
-  Plan { ..self, songs }
+  Plan { ..copy self, songs }
 }
 
 // Like `change_song`, this does nothing if the song has gone, as when another tab removed it.

@@ -1,4 +1,4 @@
-// The plan that's being edited. Every edit goes through `change`, which saves it as one undo step.
+// The plan that's being edited. Every edit goes through `change` or `discard`, as one undo step.
 import storage
 import extra/undo { History }
 import widgets/toasts
@@ -28,12 +28,31 @@ pub live can_redo = @history.can_redo()
 // Returns false if the edit was refused, because another tab has changed the plan.
 pub fn change(make_change: fn(edit Plan)) -> ignorable Bool {
   if not begin_edit() { return false }
+  save(edited(@saved.value, make_change))
+  true
+}
+
+fn edited(before: Plan, make_change: fn(edit Plan)) -> Plan {
+  // No song or kept part is lost. This is proved of each edit that any view makes.
+  claim result.has_all_of(before)
+
+  var changed = copy before
+  make_change(edit changed)
+  changed
+}
+
+// Makes an edit that takes away songs or a kept part. app.stet says which views may.
+pub fn discard(make_change: fn(edit Plan)) {
+  if not begin_edit() { return }
   var changed = copy @saved.value
   make_change(edit changed)
-  if changed == @saved.value { return true }
+  save(changed)
+}
+
+fn save(changed: Plan) {
+  if changed == @saved.value { return }
   @history.record(@saved.value)
   @saved.set(changed)
-  true
 }
 
 pub fn step_back() {
@@ -61,7 +80,10 @@ pub fn try_song(id: Int, make_change: fn(edit Song)) {
 
 pub fn settle() {
   tried = @draft.take() else return
-  change(plan => plan = copy tried)
+  change(plan => {
+    if not tried.has_all_of(plan) { panic("a drag can't take away a song or a kept part") }
+    plan = copy tried
+  })
 }
 
 pub fn abandon() { @draft = none }

@@ -13,11 +13,11 @@ action apply_suggestion(freedom: Freedom) {
 
   // The search holds up the page for a moment, so let the buttons show that they're busy first.
   await sleep(30ms)
-  suggested = suggest.improve(editor.current, freedom, u64(Random.below(1_000_000)))
-  if suggested == editor.current {
+  seed = u64(Random.below(1_000_000))
+  before = copy editor.current
+  if not editor.change(plan => plan = suggest.improve(plan, freedom, seed)) { return }
+  if editor.current == before {
     toasts.show("No better fit was found, so nothing has changed.")
-  } else {
-    editor.change(plan => plan = copy suggested)
   }
 }
 

@@ -67,7 +67,7 @@ pub view StopKeeping(id: Int, keep: Part) {
   <button
     class="small kept-part"
     aria-label="Stop keeping {keep.show()}"
-    on.click={editor.change_song(id, song => song.release(keep))}
+    on.click={editor.discard(plan => plan.change_song(id, song => song.release(keep)))}
   >
     <Icon name={icons.lock}/>{keep.show()}<Icon name={icons.x}/>
   </button>

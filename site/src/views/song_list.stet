@@ -59,7 +59,7 @@ pub view RemoveSong(item: Song) {
   <button
     class="ghost icon small"
     aria-label="Remove {item.title}"
-    on.click={editor.change(plan => plan.remove_song(item.id))}
+    on.click={editor.discard(plan => plan.remove_song(item.id))}
   >
     <Icon name={icons.x}/>
   </button>
@@ -69,7 +69,7 @@ pub view RemoveAll() {
   <button
     class="ghost small"
     disabled={editor.current.songs.is_empty()}
-    on.click={editor.change(plan => plan.remove_all_songs())}
+    on.click={editor.discard(plan => plan.remove_all_songs())}
   >
     "Remove all"
   </button>
