@@ -95,7 +95,8 @@ well be a flat battery, and no suggestion trims that song to meet a switch. It's
   the card, and not run whenever she hears one.
 - "Keep" only means that no fade cuts the part, and a suggestion doesn't favor such songs. In "Your
   songs", each song with a kept part that ends after she's home says "You'll be home before a kept
-  part ends". That includes spares. A part that ends just as she's home gets no note.
+  part ends". That includes spares. A part that ends just as she's home gets no note. Which
+  songs have such a part is proved (`outing.stet`), and drawing the note is tested.
 - A press on a fade's handle changes nothing until the pointer has gone 4 pixels sideways. From then
   on it's a drag. That goes for the timeline, and for the thumbs in a song's editor.
 - In a pasted list, the title, length and energy are separated by spaces, no-break spaces, tabs,

@@ -172,6 +172,22 @@ pub fn Outing.heard(self) -> List<Play> {
   @plays.filter(play => play.start < home)
 }
 
+// Whether she'll be home before one of this song's kept parts ends.
+pub fn Outing.misses_kept_part(self, play: Play) -> Bool {
+  // If not, every second that she marked plays while she's still out.
+  spec home = total_time(@fitted)
+  claim (not result) == every keep in play.song.keeps {
+    every second in keep.from..keep.to { play.start + second - play.song.played.from < home }
+  }
+
+  // She's told of any kept part in a spare, and of none in a song that she hears to its end.
+  claim if play.start >= home { result == not play.song.keeps.is_empty() }
+  claim if @plays.has(play) and play.end <= home { not result }
+
+  reached = play.song.played.from + @duration() - play.start
+  play.song.keeps.any(keep => keep.to > reached)
+}
+
 pub fn Outing.title_at(self, second: Int) -> Text { @play_at(second)?.song.title else "No music" }
 
 // The share of the whole distance that she has covered, from 0 to 1.

@@ -1,4 +1,5 @@
 import ./helpers { small_plan }
+import ./song { Part }
 
 test "with no music, the workout is as it was entered" {
   outing = Outing(small_plan([]))
@@ -19,4 +20,14 @@ test "the turn allows for the nudges" {
 test "a turn that falls on a change has the song that's starting" {
   outing = Outing(small_plan([(360, :calm), (100, :lively)]))
   expect outing.play_at(outing.turn)?.song.id == 2
+}
+
+test "a kept part is missed if it ends after the nudged trip, whatever else is kept" {
+  // She's home at 13:58, which is 6:00 into the third song.
+  var plan = small_plan([(128, :calm), (350, :lively), (400, :calm)])
+  to = each(360, 361)
+  plan.change_song(3, song => song.keep(Part { from: 300, to }))
+  plan.change_song(3, song => song.keep(Part { from: 0, to: 10 }))
+  outing = Outing(plan)
+  expect outing.misses_kept_part(outing.plays[2]) == (to == 361)
 }

@@ -52,6 +52,9 @@ view SongRow(play: Play) {
       if is_spare { "spare" } else { "at {clock.show(play.start)}" }
     </span>
     <RemoveSong item={item}/>
+    if editor.trip.misses_kept_part(play) {
+      <p class="missed hint">"You'll be home before a kept part ends"</p>
+    }
   </div>
 }
 

@@ -1,7 +1,7 @@
-import test_tabs { css, open_tab }
-import ../rules/helpers { small_plan }
-import ../rules/song { Energy }
-import ./pages { clip_times, clip_titles, open_with, three_songs }
+import test_tabs { BrowserTab, css, open_tab }
+import ../rules/helpers { short_plan, small_plan }
+import ../rules/song { Energy, Part }
+import ./pages { clip_times, clip_titles, enter, open_with, three_songs }
 
 with test_tabs
 
@@ -57,4 +57,35 @@ test "the sample's songs are said to be made up" {
   expect tab.is_visible(notice)
   tab.click("Remove all")
   expect not tab.is_visible(notice)
+}
+
+// She's home at 7:00. The third song's kept part ends at 7:01, and the fourth song is a spare.
+fn open_with_late_parts() -> BrowserTab {
+  var plan = short_plan([(120, :calm), (180, :lively), (240, :calm), (200, :calm)])
+  plan.change_song(3, song => song.fade_in_at(30))
+  plan.change_song(3, song => song.keep(Part { from: 100, to: 151 }))
+  plan.change_song(4, song => song.keep(Part { from: 10, to: 20 }))
+  open_with(plan)
+}
+
+fn noted_songs(tab: BrowserTab) -> List<Text> { tab.texts(css(".song:has(.missed) .title")) }
+
+test "a song says so if she'll be home before a kept part ends, and that follows each edit" {
+  tab = open_with_late_parts()
+  expect tab.texts(css(".missed")) == List.filled(2, "You'll be home before a kept part ends")
+  expect noted_songs(tab) == ["Song 3", "Song 4"]
+  tab.click(css(".song .title", text: "Song 3"))
+  enter(tab, "Fade in at", "0:31")
+  expect noted_songs(tab) == ["Song 4"]
+  tab.click("Undo")
+  expect noted_songs(tab) == ["Song 3", "Song 4"]
+  enter(tab, "Cool-down walk", "3:50")
+  expect noted_songs(tab) == []
+}
+
+test "the note about a kept part fits on a phone" {
+  tab = open_with_late_parts()
+  tab.resize(320, 740)
+  expect not tab.overflows_horizontally(css("html"))
+  expect not tab.overflows_horizontally(css(".spare .missed"))
 }
