@@ -68,9 +68,6 @@ whole second. It's proved that:
   headline names the song that's playing at the turn, with the time on her watch and since the song
   came on. If the music has run out, it gives the time instead (`card.stet`, `clock.stet`).
 
-The proofs stop at the values that `rules/` hands to the views, and are about calls that return.
-Nothing proves that the page never panics, or what it draws.
-
 **A suggestion never gives her more silence before she's home than she had.** So music that lasted
 still lasts, even if fewer switches are cued. The search seeks the best fit within that rule. It's
 proved that:
@@ -86,6 +83,9 @@ well be a flat battery, and no suggestion trims that song to meet a switch. It's
 - The score counts a switch, the timeline is told to mark it, and its line on the card has a song,
   if and only if it falls on a song change (`fit.stet`, `outing.stet`, `card.stet`).
 - An interval that's nudged ends on one (`outing.stet`).
+
+But for the one on edits, the proofs stop at the values that `rules/` hands to the views. They're
+about calls that return. Nothing proves that the page never panics, or what it draws.
 
 ## Other rules
 
@@ -111,12 +111,13 @@ well be a flat battery, and no suggestion trims that song to meet a switch. It's
 ## What's only tested
 
 - That a switch does move onto a song change when one is in reach.
+- That a suggestion leaves the last song whole.
 - That no other second is nearer to halfway than the turn.
 - That suggestions are good. They come from a random search, which may miss the best fit. For three
   songs, it's compared with each order in which they play whole or to a switch and add no silence.
-- The copied card's text, the scores, the marks at the switches, the preview's readout and the
-  timeline's scale. `journey.tests` follows the copied card a second at a time for generated plans,
-  and holds it to the three rules, and those figures to it.
+- The copied card's text, the number of switches, the lively share, the silence that the page
+  reports, the preview's readout and the timeline's scale. `journey.tests` follows the copied card a
+  second at a time for generated plans, and holds it to the brief's three rules, and those figures to it.
 - That the card says which time to turn on, if the song at the turn has played before.
 - That each control makes the edit that it should, the reading of times and pasted lists, that a
   saved plan comes back whole, Undo, and two tabs that edit at once or miss each other's saves.
