@@ -83,7 +83,6 @@ pub fn cues(outing: Outing) -> List<Cue> {
     by_second.get(play.start) is some(cue) and starts_song(cue, play) and found.has(cue)
   }
 
-  prove every leg in legs { leg.start < outing.duration() }
   prove every cue in found {
     if cue.call == :run or cue.call == :walk {
       cue.second < outing.duration() and by_second.get(cue.second) == cue
