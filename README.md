@@ -103,6 +103,41 @@ about calls that return. Nothing proves that the page never panics, or what it d
   commas, semicolons, bars, hyphens, en dashes or em dashes. Inside a title they stay.
 - "90" is ninety minutes, and a pace of "7.50" is 7:50.
 
+## Her files
+
+- "Add music files" takes several at once, as one step of Undo. A file's title is its name without
+  the extension, and its length is rounded down to a second. It goes to the first song of that title,
+  in any case, that has no file, or else becomes a new steady song. A song's editor can choose or
+  replace its file, whatever the name.
+- The song takes the file's length, as when she corrects one, and she can no longer type another.
+- A file is refused, with its name and the reason, if it's unreadable, is outside 0:10 to 60:00, would
+  be a 61st song, can't be stored, or would cut a kept part. The rest are still added.
+- Files stay in her browser, and follow their songs through renaming, suggestions, Undo and reloads.
+  Those that no song uses are deleted as the page opens, unless a tab that's still open has had them,
+  since its Undo could bring them back. None is deleted while the saved plan can't be read.
+- Once any song has a file, each one without says "No file". So does one whose file the browser has
+  lost. That song is then like any other without a file: it takes a file of its title, or a typed length.
+
+## The mix
+
+- "Save the mix" shows its length and size, and downloads one WAV (44,100 Hz, 16-bit stereo) of the plan
+  as it was when she pressed. It has progress and Cancel. An empty workout, or a mix over 75:00, is refused.
+- Each song on the card plays at its time there, from its fade-in to its fade-out, even past her door.
+  Spares are left out. The mix ends when the music and the calls have both finished.
+- A trimmed end fades evenly over the 2 seconds inside it, or over less, to stay out of a kept part. An
+  untrimmed end has no fade.
+- She's told which songs on the card have no file, and may go ahead. They're silence of the same length.
+- Each Run, Walk, Turn and Home on the card gets a call that starts on its second, at a third of full
+  volume. While any lasts, the music drops to a quarter, even in a kept part. Calls that overlap sound
+  together. She can hear each one beside "Save the mix".
+
+| Call | Sound | Lasts |
+|-|-|-|
+| Run | three beeps at 880 Hz | 1 second |
+| Walk | one tone at 440 Hz | 1 second |
+| Turn | six beeps at 1,320 Hz | 3 seconds |
+| Home | one tone at 660 Hz | 2 seconds |
+
 ## Limits
 
 - A reload loses text that's typed but not yet entered.
