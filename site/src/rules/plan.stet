@@ -1,8 +1,10 @@
 // All that the runner has entered. This is what's saved, and what Undo steps through.
 import json { Json }
+import unicode
 import ./nudge { Leeway }
 import ./route { Paces }
-import ./song { Energy, Song, SongLength, as_entered }
+import ./song { Energy, FileKey, Song, SongLength, as_entered }
+import ./song_file { Refusal, SongFile }
 import ./workout { Workout }
 
 pub const most_songs = 60
@@ -67,6 +69,66 @@ pub fn Plan.add_song(edit self, title: Str, length: SongLength, energy: Energy) 
 
   id = (@songs.map(song => song.id).max() else 0) + 1
   @songs.push(Song(id, title, length, energy))
+}
+
+// Gives a file to the first song of its title that has none, or else adds it as a new song.
+// Returns the reason if it's refused.
+pub fn Plan.add_file(edit self, file: SongFile, lost: [FileKey]) -> Refusal? {
+  claim identical(self, Plan { ..old self, songs: @songs })
+  claim if result is not none { identical(self, old self) }
+
+  // Adding a file never loses a song or a kept part.
+  claim @has_all_of(old self)
+
+  spec found = (old @songs).find_where(song => awaits_file(song, file.title, lost))
+  claim if found is some(at) {
+    @songs.size == old @songs.size
+      and (result is none) == (old @songs)[at].can_have_length(file.length)
+      and (result is not none or took_file(@songs[at], (old @songs)[at], file))
+      and every other, song in old @songs { other == at or @songs[other] == song }
+  }
+
+  claim if found is none { (result is none) == (old @songs.size < most_songs) }
+  claim if found is none and result is none {
+    @songs.last() is some(added)
+      and @songs == old @songs + [added]
+      and took_file(added, Song(added.id, file.title, file.length, :steady), file)
+  }
+
+  if @songs.find_where(song => awaits_file(song, file.title, lost)) is some(at) {
+    return @give_file(at, file)
+  }
+
+  if @songs.size >= most_songs { return :no_room }
+  @add_song(file.title, file.length, :steady)
+  @give_file(@songs.size - 1, file)
+}
+
+// Gives a file to this song, whatever its name, in place of any that the song had.
+pub fn Plan.choose_file(edit self, id: Int, file: SongFile) -> Refusal? {
+  claim @has_all_of(old self)
+  claim if result is not none { identical(self, old self) }
+  claim @songs.size == old @songs.size
+  claim every at, song in old @songs {
+    @songs[at] == song or (song.id == id and took_file(@songs[at], song, file))
+  }
+
+  at = @songs.find_where(song => song.id == id) else return :song_has_gone
+  @give_file(at, file)
+}
+
+fn awaits_file(song: Song, title: Str, lost: [FileKey]) -> Bool {
+  not song.has_file(lost) and unicode.name_key(song.title) == unicode.name_key(title)
+}
+
+spec fn took_file(now: Song, was: Song, file: SongFile) -> Bool {
+  as_entered(now) == (was.id, was.title, was.energy, file.length, was.keeps, some(file.key))
+}
+
+fn Plan.give_file(edit self, at: Int, file: SongFile) -> Refusal? {
+  if not @songs[at].can_have_length(file.length) { return :cuts_kept_part }
+  @songs[at].set_length(file.length, file: file.key)
+  none
 }
 
 pub fn Plan.remove_song(edit self, id: Int) {

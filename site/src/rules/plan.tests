@@ -1,5 +1,6 @@
 import ./helpers { small_plan }
 import ./samples { first_plan }
+import ./song { Part }
 
 test "songs are moved and removed by id, and one that has gone is ignored" {
   var plan = small_plan([(100, :calm), (100, :calm), (100, :calm)])
@@ -29,4 +30,51 @@ test "saved ids are only changed if they have to be, since another tab may have 
   expect from_saved(json.encode(plan)) == plan
   spoiled = json.encode(first_plan()).replace(`"id":3,`, `"id":` + "{each(2, Int.max_value())},")
   expect from_saved(spoiled) == first_plan()
+}
+
+fn file_of(title: Str, length: SongLength, key: Str = "new") -> SongFile {
+  SongFile { key, title, length }
+}
+
+test "a file goes to the first song of its title that has none, or whose file is lost" {
+  var plan = small_plan([])
+  for title in ["Été", "Other", "ÉTÉ"] { plan.add_song(title, 45, :lively) }
+  for key in ["a", "b", "c"] {
+    expect plan.add_file(file_of("été", 42, key: key), []) is none
+  }
+
+  expect plan.add_file(file_of("Été", 50, key: "d"), ["b", "c"]) is none
+  expect plan.songs.map(song => "{song.title} {song.played.show()} {song.file else "-"}")
+    == ["Été 0:00–0:42 a", "Other 0:00–0:45 -", "ÉTÉ 0:00–0:50 d", "été 0:00–0:42 c"]
+  expect plan.songs.map(song => song.energy) == [:lively, :lively, :lively, :steady]
+}
+
+test "a file may end with a kept part, but not inside it, and doesn't go to another song instead" {
+  var plan = small_plan([(45, :lively)])
+  plan.add_song("Song 1", 45, :calm)
+  plan.change_song(1, song => song.keep(Part { from: 30, to: 40 }))
+  before = copy plan
+  expect plan.add_file(file_of("Song 1", 39), []) == :cuts_kept_part
+  expect plan.choose_file(1, file_of("Any", 39)) == :cuts_kept_part
+  expect plan.choose_file(3, file_of("Any", 39)) == :song_has_gone
+  expect plan == before
+  expect plan.choose_file(1, file_of("Any", 40)) is none
+  expect plan.songs[0].title == "Song 1" and plan.songs[0].played == Part { from: 0, to: 40 }
+}
+
+test "a full playlist takes a file for one of its songs, but no new song" {
+  var plan = small_plan(List.filled(60, (45, Energy.calm)))
+  expect plan.add_file(file_of("Song 61", 45), []) == :no_room
+  expect plan.add_file(file_of("Song 60", 45), []) is none
+  expect plan.songs.size == 60
+}
+
+test "a plan without files is saved as it always was, and one with them comes back whole" {
+  saved = `{"workout":{"warm_up":20,"rounds":[],"cool_down":0},"paces":{"run":450,"walk":720},`
+    + `"leeway":0,"songs":[{"id":1,"title":"A","energy":"calm","length":20,`
+    + `"played":{"from":0,"to":20},"keeps":[]}]}`
+  var plan = from_saved(saved) else panic("an old plan still opens")
+  expect json.encode(plan) == saved
+  expect plan.add_file(file_of("A", 30), []) is none
+  expect from_saved(json.encode(plan)) == plan
 }

@@ -24,6 +24,9 @@ pub fn Part.seconds(self) -> Int { @to - @from }
 
 pub fn Part.show(self) -> Text { "{clock.show(@from)}–{clock.show(@to)}" }
 
+// Names a stored file. Each file that she adds gets a new one, since titles change and ids are reused.
+pub type FileKey = Text
+
 pub type Song {
   pub readonly id: Int,
   pub title: Text,
@@ -31,6 +34,7 @@ pub type Song {
   pub readonly length: SongLength,
   pub readonly played: Part,
   pub readonly keeps: List<Part>,
+  pub readonly file: FileKey? = none,
 }
   // No song is trimmed inside a part that's marked to keep, and no such part is left out.
   claim every keep in @keeps { @played.from <= keep.from and keep.to <= @played.to }
@@ -40,6 +44,8 @@ pub type Song {
   claim every method except [release] {
     every keep in old @keeps { @keeps.has(keep) }
   }
+  // Its file stays with it, and a file's length is the only one that it has.
+  claim every method except [set_length] { @file == old @file and @length == old @length }
 
 pub Song is Json
 
@@ -49,6 +55,7 @@ pub fn Song.new(id: Int, title: Str, length: SongLength, energy: Energy) -> Song
     and result.energy == energy
     and result.length == length
   claim result.keeps.is_empty() and result.played.from == 0 and result.played.to == length
+  claim result.file is none
 
   Song { id, title, energy, length, played: Part { from: 0, to: length }, keeps: [] }
 }
@@ -56,8 +63,8 @@ pub fn Song.new(id: Int, title: Str, length: SongLength, energy: Energy) -> Song
 pub fn Song.with_id(self, id: Int) -> Song { Song { ..self, id } }
 
 // Everything about a song that trimming has to leave alone.
-pub spec fn as_entered(song: Song) -> (Int, Text, Energy, Int, List<Part>) {
-  (song.id, song.title, song.energy, song.length, song.keeps)
+pub spec fn as_entered(song: Song) -> (Int, Text, Energy, Int, List<Part>, FileKey?) {
+  (song.id, song.title, song.energy, song.length, song.keeps, song.file)
 }
 
 // Whether these fade points are in the song, far enough apart, and outside its kept parts.
@@ -137,13 +144,18 @@ pub fn Song.release(edit self, part: Part) {
 
 pub fn Song.can_have_length(self, length: SongLength) -> Bool { @last_kept() <= length }
 
-// Corrects the song's length. One that played to its end still does.
-pub fn Song.set_length(edit self, length: SongLength) {
+// `lost` has the files that the browser no longer has.
+pub fn Song.has_file(self, lost: [FileKey]) -> Bool { @file is some(key) and not lost.has(key) }
+
+// Corrects the song's length, to that of its new file or to one that she typed. One that played to
+// its end still does.
+pub fn Song.set_length(edit self, length: SongLength, file: FileKey? = none) {
   require @can_have_length(length)
-  claim @length == length and @keeps == old @keeps
+  claim @length == length and @file == file and @keeps == old @keeps
   claim identical((@id, @title, @energy), old (@id, @title, @energy))
 
   to = if @played.to == @length { length } else { min(@played.to, length) }
   @played = Part { from: min(@played.from, to - shortest_play), to }
   @length = length
+  @file = file
 }

@@ -1,0 +1,32 @@
+// What a music file comes to as a song, and why one may be refused.
+import unicode
+import ./song { FileKey, SongLength }
+
+// Every file is decoded to this many frames a second. A frame is one sample for each ear.
+pub const frame_rate = 44_100
+
+pub data SongFile { key: FileKey, title: Text, length: SongLength }
+
+pub table Refusal | reason: Str {
+  unreadable      | "This browser can't read it as music."
+  too_short       | "It's shorter than 0:10."
+  too_long        | "It's longer than 60:00."
+  no_room         | "A playlist holds 60 songs."
+  not_stored      | "This browser couldn't store it."
+  cuts_kept_part  | "It's so short that it would cut a kept part."
+  song_has_gone   | "Its song has been removed."
+}
+
+// A file's name without its extension, or the whole name if that would leave nothing.
+pub fn title_of(name: Str) -> Text {
+  stem = unicode.trim(name.cut_last('.').0)
+  if stem.is_empty() { name } else { stem }
+}
+
+// Rounds down to a second. A browser can drop a frame as it converts from another rate, which would
+// make a file of just 30 seconds at 48,000 Hz into 0:29, so one frame is allowed for.
+pub fn length_of(frames: Int) -> SongLength {
+  seconds = (frames + 1) / frame_rate
+  SongLength.of(seconds)
+    else fail if seconds < song.shortest_play { Refusal.too_short } else { Refusal.too_long }
+}
