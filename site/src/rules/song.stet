@@ -24,7 +24,8 @@ pub fn Part.seconds(self) -> Int { @to - @from }
 
 pub fn Part.show(self) -> Text { "{clock.show(@from)}–{clock.show(@to)}" }
 
-// Names a stored file. Each file that she adds gets a new one, since titles change and ids are reused.
+// Names a stored file. Each file that she adds gets a new one, since titles change and ids are
+// reused.
 pub type FileKey = Text
 
 pub type Song {

@@ -7,6 +7,7 @@ import ../rules/samples
 import ../rules/song { Song }
 import ../state/editor
 import ../state/selection
+import ./add_files { AddFiles }
 import ./add_song { AddSong }
 import ./paste_songs { PasteSongs }
 
@@ -37,6 +38,7 @@ pub view SongList() {
     >
       view row(play) { <SongRow play={play}/> }
     </Sortable>
+    <AddFiles/>
     <AddSong/>
   </section>
 }

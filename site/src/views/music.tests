@@ -1,0 +1,54 @@
+// What the page tests of files and of the mix share.
+import test_tabs { BrowserTab, becomes_true, css }
+import ../rules/plan { Plan, from_saved }
+import ../rules/route { Paces }
+import ../rules/workout { Round, Workout }
+
+// A WAV file, made without the page's own writer. `level` is given the frame and the channel.
+pub fn wav_of(frames: Int, rate: Int, channels: Int, level: fn(Int, Int) -> Int) -> List<u8> {
+  size = frames * channels * 2
+  var bytes = List<u8>()
+  bytes.extend("RIFF")
+  bytes.put_le32(u32(36 + size))
+  bytes.extend("WAVEfmt ")
+  for word in [16, 1 + channels * 65_536, rate, rate * channels * 2, channels * 2 + 16 * 65_536] {
+    bytes.put_le32(u32(word))
+  }
+
+  bytes.extend("data")
+  bytes.put_le32(u32(size))
+  for frame in 0..frames {
+    for channel in 0..channels { bytes.put_le16(u16.wrap(level(frame, channel))) }
+  }
+
+  bytes
+}
+
+// A small file that lasts this many tenths of a second.
+pub fn hum(tenths: Int) -> List<u8> { wav_of(tenths * 800, 8000, 1, (_, _) => 1000) }
+
+pub fn add_files(tab: BrowserTab, files: [(Text, List<u8>)]) {
+  for (name, bytes) in files { tab.add_file(name, "audio/wav", bytes) }
+  tab.drop_files(css(".drop-zone"), files.map(((name, _)) => name[..]))
+  expect becomes_true(1m, () => tab.count(css(".reading")) == 0)
+}
+
+// She walks 0:20, runs 0:30 and walks 0:20, with no leeway and no songs.
+pub fn brief_plan() -> Plan {
+  workout = Workout { warm_up: 20, rounds: [Round { run: 30, walk: 20 }], cool_down: 0 }
+  Plan(workout, Paces { run: 450, walk: 720 }, 0)
+}
+
+pub fn saved_plan(tab: BrowserTab) -> Plan {
+  from_saved(tab.stored(:local, "plan") else "") else panic("no plan is saved")
+}
+
+// Each saved song, as in "Tin Roof 0:00–0:30 of 30 steady".
+pub fn saved_songs(tab: BrowserTab) -> List<Text> {
+  saved_plan(tab).songs.map(it => "{it.title} {it.played.show()} of {it.length} {it.energy.name}")
+}
+
+// Where the file of the song at this place is stored.
+pub fn file_key(tab: BrowserTab, at: Int) -> Text {
+  "song/{saved_plan(tab).songs[at].file else panic("that song has no file")}"
+}
