@@ -52,5 +52,6 @@ pub fn first_plan() -> Plan {
 // Whether there are songs, and all of them come from the first plan. One with a file is real.
 pub fn are_made_up(songs: [Song]) -> Bool {
   made_up = first_plan().songs
-  not songs.is_empty() and songs.all(song => song.file is none and made_up.any(sample => sample.title == song.title))
+  not songs.is_empty()
+    and songs.all(song => song.file is none and made_up.any(sample => sample.title == song.title))
 }

@@ -1,5 +1,6 @@
 // Takes in the files that she chooses: reads each one, stores it, and gives it to a song.
 import browser
+import widgets/toasts
 import ../rules/song_file { Refusal, SongFile }
 import ./decoder
 import ./editor
@@ -22,7 +23,7 @@ pub action add_files(files: List<File>) {
     @reading = "Reading {at + 1} of {files.size}: {name}"
     {
       measured = await measure(file)
-      if trial.add_file(measured, []) is some(refusal) { fail refusal }
+      if trial.add_file(measured, shelf.lost) is some(refusal) { fail refusal }
       stored.push((name, await store(file, measured)))
     } catch refusal {
       @refused.push(Refused { name, refusal })
@@ -33,7 +34,7 @@ pub action add_files(files: List<File>) {
   var late = List<Refused>()
   editor.change(plan => {
     for (name, file) in stored {
-      if plan.add_file(file, []) is some(refusal) { late.push(Refused { name, refusal }) }
+      if plan.add_file(file, shelf.lost) is some(refusal) { late.push(Refused { name, refusal }) }
     }
   })
 
@@ -41,6 +42,28 @@ pub action add_files(files: List<File>) {
 }
 
 pub fn forget_refusals() { @refused.clear() }
+
+// Gives a file to one song, in place of any that it has.
+pub action choose_file(id: Int, file: File) {
+  restart if running for id
+
+  await race(() => await give(id, file), () => await refuse_once_removed(id)) catch refusal {
+    toasts.show("{Files.name(file)} wasn't added. {refusal.reason}", kind: :warning, duration: 15s)
+  }
+}
+
+fn give(id: Int, file: File) {
+  stored = await store(file, await measure(file))
+  var refusal: Refusal? = none
+  editor.change(plan => refusal = plan.choose_file(id, stored))
+  if refusal is some(why) { fail why }
+}
+
+// A removed song's id may be given to a new one, which mustn't get its file.
+fn refuse_once_removed(id: Int) {
+  await until editor.current.song(id) is none
+  fail Refusal.song_has_gone
+}
 
 // It has no key until it's stored.
 fn measure(file: File) -> SongFile {

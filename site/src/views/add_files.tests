@@ -1,4 +1,4 @@
-import test_tabs { BrowserTab, css, wait }
+import test_tabs { BrowserTab, css }
 import ../rules/song { Part }
 import ./music { add_files, brief_plan, file_key, hum, saved_plan, saved_songs, wav_of }
 import ./pages { open_with }

@@ -33,6 +33,13 @@ pub fn add_files(tab: BrowserTab, files: [(Text, List<u8>)]) {
   expect becomes_true(1m, () => tab.count(css(".reading")) == 0)
 }
 
+// Chooses a file for the song that's open.
+pub fn choose_file(tab: BrowserTab, button: Str, name: Str, bytes: [u8]) {
+  tab.add_file(name, "audio/wav", bytes)
+  tab.type(button, name)
+  expect becomes_true(1m, () => tab.count(css("[aria-busy=true]")) == 0)
+}
+
 // She walks 0:20, runs 0:30 and walks 0:20, with no leeway and no songs.
 pub fn brief_plan() -> Plan {
   workout = Workout { warm_up: 20, rounds: [Round { run: 30, walk: 20 }], cool_down: 0 }

@@ -1,10 +1,14 @@
 // The song that's open: its details, its fade points and its kept parts.
+import icons { Icon }
+import uploads
 import widgets/range_slider { Range }
 import widgets/toasts
 import ../rules/clock
 import ../rules/song { Energy, Song, SongLength, longest_song, shortest_play }
 import ../state/editor
+import ../state/intake
 import ../state/selection
+import ../state/shelf
 import ./keeps { KeptParts, WholeSong }
 import ./song_track { least_drag_pixels }
 import ./time_field { TimeField }
@@ -19,6 +23,7 @@ pub view SongEditor(item: Song) {
     <div class="fields">
       <Details item={item}/>
       <FadeFields item={item}/>
+      <ChooseFile item={item}/>
       <button on.click={selection.clear()}>"Done"</button>
     </div>
     <div>
@@ -36,6 +41,8 @@ view Details(item: Song) {
   }
 
   fn set_length(length: SongLength) {
+    // Its file may have arrived while she was typing.
+    if editor.current.song(item.id)?.has_file(shelf.lost) == true { return }
     if not item.can_have_length(length) {
       return toasts.show("That would cut a kept part. Stop keeping it first.", kind: :warning)
     }
@@ -59,9 +66,21 @@ view Details(item: Song) {
       seconds={item.length}
       least={shortest_play}
       most={longest_song}
+      disabled={item.has_file(shelf.lost)}
       on.set={set_length(value)}
     />
   </label>
+}
+
+view ChooseFile(item: Song) {
+  <uploads.FileButton
+    multiple={false}
+    aria-busy={intake.choose_file.running_for(item.id)}
+    on.files={for file in value { intake.choose_file(item.id, file) }}
+  >
+    <Icon name={icons.file_music}/>
+    if item.has_file(shelf.lost) { "Replace its file" } else { "Choose its file" }
+  </uploads.FileButton>
 }
 
 view FadeFields(item: Song) {

@@ -19,4 +19,4 @@ section { outline: none }
 }
 
 .starts { color: var(--muted-foreground); font-size: 0.78rem; font-variant-numeric: tabular-nums; text-align: right; white-space: nowrap }
-.missed { grid-column: 1 / -1; margin: -0.4rem 0 0.2rem }
+.missed, .no-file { grid-column: 1 / -1; margin: -0.4rem 0 0.2rem }

@@ -7,6 +7,7 @@ import ../rules/samples
 import ../rules/song { Song }
 import ../state/editor
 import ../state/selection
+import ../state/shelf
 import ./add_files { AddFiles }
 import ./add_song { AddSong }
 import ./paste_songs { PasteSongs }
@@ -54,6 +55,7 @@ view SongRow(play: Play) {
       if is_spare { "spare" } else { "at {clock.show(play.start)}" }
     </span>
     <RemoveSong item={item}/>
+    if shelf.is_noted_as_fileless(item) { <p class="no-file hint">"No file"</p> }
     if editor.trip.misses_kept_part(play) {
       <p class="missed hint">"You'll be home before a kept part ends"</p>
     }

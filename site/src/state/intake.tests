@@ -1,0 +1,34 @@
+import test_tabs { BrowserTab, css }
+import ../rules/song { Part }
+import ../views/music { brief_plan, choose_file, file_key, hum, saved_songs }
+import ../views/pages { open_with }
+
+with test_tabs
+
+fn open_tin_roof() -> BrowserTab {
+  var plan = brief_plan()
+  plan.add_song("Tin Roof", 45, :lively)
+  plan.change_song(1, song => song.keep(Part { from: 10, to: 20 }))
+  tab = open_with(plan)
+  tab.click(css(".song .title"))
+  tab
+}
+
+test "a song's editor chooses and replaces its file, whose length can't be typed over" {
+  tab = open_tin_roof()
+  expect tab.is_enabled("Length")
+  choose_file(tab, "Choose its file", "track01.wav", hum(305))
+  expect saved_songs(tab) == ["Tin Roof 0:00–0:30 of 30 lively"]
+  expect tab.value("Length") == "0:30" and tab.is_disabled("Length")
+  choose_file(tab, "Replace its file", "track02.wav", hum(500))
+  expect tab.value("Length") == "0:50" and tab.stored_file(file_key(tab, 0))?.body == hum(500)
+  tab.click("Undo")
+  expect tab.value("Length") == "0:30" and tab.stored_file(file_key(tab, 0))?.body == hum(305)
+}
+
+test "a chosen file that would cut a kept part is refused, with its name and the reason" {
+  tab = open_tin_roof()
+  choose_file(tab, "Choose its file", "track01.wav", hum(199))
+  expect tab.is_visible("track01.wav wasn't added. It's so short that it would cut a kept part.")
+  expect tab.is_disabled("Undo")
+}

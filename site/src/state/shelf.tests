@@ -1,0 +1,49 @@
+import test_tabs { BrowserTab, css, wait }
+import ../views/music { add_files, brief_plan, file_key, hum, saved_plan }
+import ../views/pages { ask_for, enter, open_with }
+
+with test_tabs
+
+fn open_with_typed(titles: [Str]) -> BrowserTab {
+  var plan = brief_plan()
+  for title in titles { plan.add_song(title, 45, :calm) }
+  open_with(plan)
+}
+
+fn fileless(tab: BrowserTab) -> List<Text> { tab.texts(css(".song:has(.no-file) .title")) }
+
+test "once any song has a file, each one without says so" {
+  tab = open_with_typed(["A", "B", "C"])
+  expect fileless(tab) == []
+  add_files(tab, [("b.wav", hum(200))])
+  expect fileless(tab) == ["A", "C"] and tab.texts(css(".no-file")) == ["No file", "No file"]
+  tab.click("Undo")
+  expect fileless(tab) == []
+}
+
+test "a file follows its song through renaming, a suggestion and a reload" {
+  tab = open_with_typed(["A", "B"])
+  add_files(tab, [("A.wav", hum(600)), ("B.wav", hum(200))])
+  tab.click(css(".song .title", text: "A"))
+  enter(tab, "Title", "B")
+  ask_for(tab, "Suggest a fit")
+  tab.reload()
+  songs = saved_plan(tab).songs
+  expect songs.any(song => song.played.seconds() < song.length) and fileless(tab) == []
+  for at, song in songs {
+    expect tab.stored_file(file_key(tab, at))?.body == hum(if song.id == 1 { 600 } else { 200 })
+  }
+}
+
+test "a song whose file is lost says so, and takes a file of its title or a typed length" {
+  tab = open_with_typed([])
+  add_files(tab, [("A.wav", hum(200)), ("B.wav", hum(200)), ("C.wav", hum(200))])
+  for at in 1..3 { tab.store_file(file_key(tab, at), none) }
+  if each(false, true) { tab.reload() }
+  wait(1s)
+  expect fileless(tab) == ["B", "C"]
+  add_files(tab, [("B.wav", hum(300))])
+  tab.click(css(".song .title", text: "C"))
+  enter(tab, "Length", "0:40")
+  expect saved_plan(tab).songs.map(song => song.length) == [20, 30, 40] and fileless(tab) == ["C"]
+}
