@@ -5,7 +5,7 @@ import widgets/toasts
 import ../rules/outing { Outing }
 import ../rules/plan { Plan, from_saved }
 import ../rules/samples
-import ../rules/song { Song }
+import ../rules/song { FileKey, Song }
 
 var history = History<Plan>.new(max_steps: 200)
 
@@ -87,6 +87,12 @@ pub fn settle() {
 }
 
 pub fn abandon() { @draft = none }
+
+// Whether the plan that was saved last, by any tab, has this file. One that can't be read may.
+pub fn may_use(key: FileKey) -> Bool {
+  @saved.read_again()
+  @saved.is_unreadable or @saved.value.songs.any(song => song.file == key)
+}
 
 // A control that's removed during its drag never hears the drag end, so these listen for that too.
 task settle_on_release {

@@ -1,4 +1,5 @@
 // Her music files, which are kept in the browser apart from the plan. A song has only a file's key.
+import browser
 import page
 import storage
 import ../rules/song { FileKey, Song }
@@ -20,6 +21,7 @@ pub fn is_noted_as_fileless(item: Song) -> Bool {
 // Returns none if the browser couldn't store it.
 pub fn store(file: File) -> FileKey? {
   key = page.uuid()
+  hold(key)
   if await Storage.set_file("{prefix}{key}", file) { key } else { none }
 }
 
@@ -27,6 +29,7 @@ task follow_plan {
   run while not @in_use.is_empty()
   restart on @in_use
 
+  for key in @in_use { hold(key) }
   find_lost()
 }
 
@@ -37,4 +40,34 @@ action find_lost() {
   named = copy @in_use
   stored = await Storage.files(prefix) else return
   @lost = named.filter(key => not stored.any(((name, _)) => name == "{prefix}{key}"))
+}
+
+// Until this tab closes, no tab deletes the file, since Undo or a mix may still need it.
+action hold(key: FileKey) {
+  skip if running for key
+
+  if not window.supports("LockManager") { return }
+  _ = await navigator.locks.request("{prefix}{key}", LockOptions(mode: :shared), _ => {
+    await until false
+  }) catch _ {}
+}
+
+task delete_unused {
+  stored = await Storage.files(prefix) else return
+  for (name, _) in stored {
+    key = name.strip_prefix(prefix) else continue
+    if not window.supports("LockManager") {
+      await delete_if_unused(key)
+      continue
+    }
+
+    // If the browser refuses the lock, the file waits for another visit.
+    _ = await navigator.locks.request(name, LockOptions(if_available: true), lock => {
+      if lock is not none { await delete_if_unused(key) }
+    }) catch _ {}
+  }
+}
+
+fn delete_if_unused(key: FileKey) {
+  if not editor.may_use(key) { _ = await Storage.set_file("{prefix}{key}", none) }
 }
