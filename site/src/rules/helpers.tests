@@ -23,3 +23,20 @@ pub fn short_plan(songs: [(Int, Energy)]) -> Plan {
   plan.paces.run = 450
   plan
 }
+
+// She walks 0:20, runs 0:30 and walks 0:20, with no leeway. Her songs are steady, and are named
+// "A", "B" and so on.
+pub fn brief_plan(lengths: [Int] = []) -> Plan {
+  workout = Workout { warm_up: 20, rounds: [Round { run: 30, walk: 20 }], cool_down: 0 }
+  var plan = Plan(workout, Paces { run: 450, walk: 720 }, 0)
+  for at, length in lengths { plan.add_song("{Char(u8(65 + at))}", length, :steady) }
+  plan
+}
+
+// A lasts 0:20, B plays from 0:10 to 0:40 of its 1:00, C lasts 0:30, and D is a spare.
+pub fn four_songs() -> Plan {
+  var plan = brief_plan(lengths: [20, 60, 30, 30])
+  plan.change_song(2, song => song.fade_in_at(10))
+  plan.change_song(2, song => song.fade_out_at(40))
+  plan
+}

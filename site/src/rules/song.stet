@@ -92,6 +92,42 @@ fn Song.last_kept(self) -> Int {
 // The fewest seconds that it can be trimmed to.
 pub fn Song.shortest(self) -> Int { max(shortest_play, @last_kept() - @first_kept()) }
 
+// A fade lasts two seconds at most, so on each whole second a song's volume is in halves.
+pub type Halves = Int where 0 <= it <= 2
+
+// Its volume as it reaches this second of its file.
+pub fn Song.volume_at(self, second: Int) -> Halves {
+  require @played.from <= second <= @played.to
+  spec since = second - @played.from
+  spec until_end = @played.to - second
+  claim every keep in @keeps {
+    if keep.from <= second <= keep.to { result == 2 }
+  }
+
+  // Only the two seconds inside a trimmed end are faded, and they are unless they're kept.
+  claim if (@played.from == 0 or since >= 2) and (@played.to == @length or until_end >= 2) {
+    result == 2
+  }
+
+  claim if @played.from > 0 and since < 2 and every keep in @keeps { second < keep.from } {
+    result == since
+  }
+
+  claim if @played.to < @length and until_end < 2 and every keep in @keeps { keep.to < second } {
+    result == until_end
+  }
+
+  if @played.from > 0 and second < min(@played.from + 2, @first_kept()) {
+    return second - @played.from
+  }
+
+  if @played.to < @length and second > max(@played.to - 2, @last_kept()) {
+    return @played.to - second
+  }
+
+  2
+}
+
 // Moves the fade-in as near to this second as it may go.
 pub fn Song.fade_in_at(edit self, second: Int) {
   claim as_entered(self) == as_entered(old self) and @played.to == old @played.to

@@ -1,6 +1,7 @@
 import test_tabs { BrowserTab, css }
+import ../rules/helpers { brief_plan }
 import ../rules/song { Part }
-import ../views/music { brief_plan, choose_file, file_key, hum, saved_songs }
+import ../views/music { choose_file, file_key, hum, saved_songs }
 import ../views/pages { open_with }
 
 with test_tabs

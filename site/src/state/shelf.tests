@@ -1,5 +1,6 @@
 import test_tabs { BrowserTab, becomes_true, css, open_tab, wait }
-import ../views/music { add_files, brief_plan, file_key, hum, saved_plan }
+import ../rules/helpers { brief_plan }
+import ../views/music { add_files, file_key, hum, saved_plan }
 import ../views/pages { ask_for, enter, open_with }
 
 with test_tabs

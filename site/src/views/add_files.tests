@@ -1,6 +1,7 @@
 import test_tabs { BrowserTab, css }
+import ../rules/helpers { brief_plan }
 import ../rules/song { Part }
-import ./music { add_files, brief_plan, file_key, hum, saved_plan, saved_songs, wav_of }
+import ./music { add_files, file_key, hum, saved_plan, saved_songs, wav_of }
 import ./pages { open_with }
 
 with test_tabs

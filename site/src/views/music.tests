@@ -1,8 +1,6 @@
 // What the page tests of files and of the mix share.
 import test_tabs { BrowserTab, becomes_true, css }
 import ../rules/plan { Plan, from_saved }
-import ../rules/route { Paces }
-import ../rules/workout { Round, Workout }
 
 // A WAV file, made without the page's own writer. `level` is given the frame and the channel.
 pub fn wav_of(frames: Int, rate: Int, channels: Int, level: fn(Int, Int) -> Int) -> List<u8> {
@@ -38,12 +36,6 @@ pub fn choose_file(tab: BrowserTab, button: Str, name: Str, bytes: [u8]) {
   tab.add_file(name, "audio/wav", bytes)
   tab.type(button, name)
   expect becomes_true(1m, () => tab.count(css("[aria-busy=true]")) == 0)
-}
-
-// She walks 0:20, runs 0:30 and walks 0:20, with no leeway and no songs.
-pub fn brief_plan() -> Plan {
-  workout = Workout { warm_up: 20, rounds: [Round { run: 30, walk: 20 }], cool_down: 0 }
-  Plan(workout, Paces { run: 450, walk: 720 }, 0)
 }
 
 pub fn saved_plan(tab: BrowserTab) -> Plan {
