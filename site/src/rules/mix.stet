@@ -16,7 +16,7 @@ pub type Mix {
 pub data Called { second: Int, call: Call }
 
 // One second of the mix.
-pub data Second { music: Music?, calls: List<Sounding>, follows_call: Bool }
+pub data Second { music: Music?, calls: List<Sounding>, follows_call: Bool, precedes_call: Bool }
 
 // One second of a song's file, whose volume goes evenly from the first figure to the last.
 pub data Music { file: FileKey?, second: Int, first_volume: Halves, last_volume: Halves }
@@ -68,11 +68,13 @@ pub fn Mix.songs(self) -> List<Song> { @trip.heard().map(play => play.song) }
 pub fn Mix.at(self, second: Int) -> Second {
   claim result.music == @music_at(second) and result.calls == @calls_at(second)
   claim result.follows_call == not @calls_at(second - 1).is_empty()
+  claim result.precedes_call == not @calls_at(second + 1).is_empty()
 
   Second {
     music: @music_at(second),
     calls: @calls_at(second),
     follows_call: not @calls_at(second - 1).is_empty(),
+    precedes_call: not @calls_at(second + 1).is_empty(),
   }
 }
 
