@@ -1,4 +1,5 @@
 import icons { Icon }
+import widgets/dialog
 import widgets/shortcuts
 import widgets/toasts
 import widgets/tooltips
@@ -8,6 +9,7 @@ import ./state/editor
 import ./state/selection
 import ./views/fit_bar { FitBar }
 import ./views/keeps { StopKeeping }
+import ./views/mix_bar { MixBar }
 import ./views/pocket_card { PocketCard }
 import ./views/song_editor { SongEditor }
 import ./views/song_list { RemoveAll, RemoveSong, SongList }
@@ -56,11 +58,13 @@ view Page() {
       <Timeline/>
       if selection.selected is some(item) { <SongEditor key={item.id} item={item}/> }
     </section>
+    <MixBar/>
     <div class="desk">
       <WorkoutForm/>
       <SongList/>
       <PocketCard/>
     </div>
+    <dialog.ConfirmDialog/>
     <toasts.ToastList/>
     <tooltips.Tooltips/>
   </main>

@@ -7,3 +7,25 @@ pub fn decode(file: File) -> AudioBuffer? {
   bytes = await file.array_buffer() catch _ { return none }
   await OfflineAudioContext(2, 1, frame_rate).decode_audio_data(bytes) catch _ { return none }
 }
+
+// Like `decode`, but surround sound is folded into two channels.
+pub fn decode_for_two_ears(file: File) -> AudioBuffer? {
+  sound = try await decode(file)
+  if sound.number_of_channels <= 2 { return sound }
+  context = OfflineAudioContext(2, sound.length, frame_rate)
+  source = AudioBufferSourceNode(context, buffer: sound)
+  source.connect(context.destination)
+  source.start()
+  await context.start_rendering() catch _ { return none }
+}
+
+// One second for the left ear and for the right. A mono file is in both.
+pub fn second_of(sound: AudioBuffer, second: Int) -> (List<F32>, List<F32>) {
+  (channel_of(sound, 0, second), channel_of(sound, sound.number_of_channels - 1, second))
+}
+
+fn channel_of(sound: AudioBuffer, channel: Int, second: Int) -> List<F32> {
+  samples = Float32Array(frame_rate)
+  sound.copy_from_channel(samples, channel, buffer_offset: second * frame_rate)
+  samples.list()
+}

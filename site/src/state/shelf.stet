@@ -7,8 +7,11 @@ import ./editor
 
 const prefix = "song/"
 
-// The files that a song names, but that the browser no longer has.
-pub var lost = List<FileKey>()
+var missing = List<FileKey>()
+var unreadable = List<FileKey>()
+
+// The files that a song names, but that the browser no longer has, or can no longer read.
+pub live lost: List<FileKey> = @missing + @unreadable
 
 live in_use: List<FileKey> = editor.current.songs.filter_map(song => song.file).sorted()
 live _other_tabs = storage.watch(prefix, on.outside_change: find_lost())
@@ -25,6 +28,18 @@ pub fn store(file: File) -> FileKey? {
   if await Storage.set_file("{prefix}{key}", file) { key } else { none }
 }
 
+pub fn fetch(key: FileKey) -> File? {
+  if @unreadable.has(key) { return none }
+  if await Storage.get_file("{prefix}{key}") is :found(file) { return file }
+
+  // A browser gives no warning when it clears a site's files.
+  find_lost()
+  none
+}
+
+// It counts as lost until the page is reloaded, when it gets another chance.
+pub fn give_up_on(key: FileKey) { @unreadable.push(key) }
+
 task follow_plan {
   run while not @in_use.is_empty()
   restart on @in_use
@@ -39,7 +54,7 @@ action find_lost() {
   // A file is stored before a song names it, so these were all stored before the listing.
   named = copy @in_use
   stored = await Storage.files(prefix) else return
-  @lost = named.filter(key => not stored.any(((name, _)) => name == "{prefix}{key}"))
+  @missing = named.filter(key => not stored.any(((name, _)) => name == "{prefix}{key}"))
 }
 
 // Until this tab closes, no tab deletes the file, since Undo or a mix may still need it.

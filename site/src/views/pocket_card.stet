@@ -36,7 +36,7 @@ pub view PocketCard() {
       <Card/>
     }
     <p class="hint">
-      "This page plays no music. Give each song the start and stop times on the right, in a player that has those settings."
+      "The mix follows this card. To use another player instead, give each song the start and stop times on the right."
     </p>
   </section>
 }
