@@ -32,3 +32,8 @@ pub fn sample(call: Call, frame: Int) -> Int {
   wave = (tau * F64(tone.hertz * into) / F64(frame_rate)).sin()
   (wave * ease * F64(loudness)).round().to_int_clamped(-loudness, loudness)
 }
+
+// The same samples as in the mix, on the browser's scale of -1 to 1.
+pub fn whole(call: Call) -> List<F32> {
+  List.filled_by(of(call).seconds * frame_rate, frame => F32(sample(call, frame)) / 32_768.0)
+}

@@ -7,6 +7,7 @@ test "each call has its beeps, its pitch and its length, at a third of full volu
   )
   expect of(call).seconds == seconds
   wave = List.filled_by(seconds * 44_100, frame => sample(call, frame))
+  expect whole(call).map(level => (level * 32_768.0).to_int() else 0) == wave
   expect 10_900 <= (wave.max() else 0) <= 10_923
 
   // In pieces of ten milliseconds, it starts and ends with sound, and stops between beeps.

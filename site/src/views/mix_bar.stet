@@ -1,9 +1,11 @@
 // Saves the workout as one file to run to.
 import icons { Icon }
+import ../rules/card { Call }
 import ../rules/clock
 import ../rules/mix { Refusal, longest_mix }
 import ../rules/wav
 import ../state/mixer
+import ../state/speaker
 
 pub view MixBar() {
   live seconds = if mixer.save.running { mixer.seconds } else { mixer.planned.seconds }
@@ -22,6 +24,7 @@ pub view MixBar() {
           "Your songs and the calls, in one file. Press play at your door, and put the phone away."
         </p>
       </div>
+      <HearCalls/>
       <div class="row">
         <p class="mix-size" class.danger={@refusal == :too_long}>{describe(@seconds, @refusal)}</p>
         <button
@@ -43,6 +46,21 @@ pub view MixBar() {
       </div>
     }
   </section>
+}
+
+view HearCalls() {
+  <div class="calls" role="group" aria-label="Hear the calls">
+    <span class="hint">"Hear the calls"</span>
+    for call in [Call.run, :walk, :turn, :home] {
+      <button
+        class="small tone-{call.name}"
+        aria-label="Hear the {call.label} call"
+        on.click={speaker.play(call)}
+      >
+        <Icon name={icons.volume_2}/>{call.label}
+      </button>
+    }
+  </div>
 }
 
 fn describe(seconds: Int, refusal: Refusal?) -> Text {

@@ -208,3 +208,10 @@ test "an empty workout, or a mix over 75:00, is refused with the reason" {
   expect size_shown(tab) == ["Your workout is empty. Add a round to get a mix."]
   expect tab.is_disabled("Save the mix")
 }
+
+test "each call has a button that plays it" {
+  tab = open_with(brief_plan())
+  for label in ["Run", "Walk", "Turn", "Home"] { tab.click("Hear the {label} call") }
+  wait(3s)
+  expect tab.count(css(".toast")) == 0 and tab.downloads().is_empty()
+}
