@@ -62,6 +62,9 @@ h3 { font-size: 0.9rem; font-weight: 700 }
 .hint { color: var(--muted-foreground); font-size: 0.82rem }
 input.time { width: 100%; min-width: 0; font-variant-numeric: tabular-nums }
 
+/* The question names her songs, whose titles may have no spaces. */
+dialog.confirm { overflow-wrap: anywhere }
+
 /* Only the pocket card goes on paper. */
 @media print {
   :root { color-scheme: light }

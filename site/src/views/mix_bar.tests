@@ -6,7 +6,7 @@ import ../rules/samples { Preset }
 import ../rules/song { Part }
 import ../rules/tones
 import ../rules/workout { Round, Workout }
-import ./music { add_files, wav_of }
+import ./music { add_files, file_key, hum, wav_of }
 import ./pages { enter, open_with }
 
 with test_tabs
@@ -214,4 +214,64 @@ test "each call has a button that plays it" {
   for label in ["Run", "Walk", "Turn", "Home"] { tab.click("Hear the {label} call") }
   wait(3s)
   expect tab.count(css(".toast")) == 0 and tab.downloads().is_empty()
+}
+
+// She walks for 0:08, to one song.
+fn open_with_one_file(bytes: [u8], name: Str = "A.wav") -> BrowserTab {
+  var plan = brief_plan()
+  plan.workout = Workout { warm_up: 8, rounds: [], cool_down: 0 }
+  tab = open_with(plan)
+  add_files(tab, [(name, bytes)])
+  tab
+}
+
+test "she's told of a file that the browser has lost, and may go back" {
+  tab = open_with_one_file(hum(100))
+  tab.store_file(file_key(tab, 0), none)
+  tab.click("Save the mix")
+  expect tab.has_text(role(:dialog), "1 song has no file")
+  tab.click("Go back")
+  wait(10s)
+  expect tab.downloads().is_empty() and tab.count(role(:progressbar)) == 0
+}
+
+test "a file that can no longer be read stops the mix, and then counts as lost" {
+  tab = open_with_one_file(hum(100))
+  tab.store_file(file_key(tab, 0), "damaged".bytes)
+  tab.click("Save the mix")
+  expect becomes_true(10s, () => tab.has_text(css(".toast"), "“A” can no longer be read."))
+  expect tab.downloads().is_empty() and tab.is_visible("No file")
+  tab.click("Save the mix")
+  tab.click("Save it anyway")
+  mix = finish(tab)
+  expect seconds_with_calls(mix) == [0, 4, 5, 6, 8, 9] and level(mix, 2.0) == 0
+}
+
+test "a stored file that's shorter than its song moves no call" {
+  tab = open_with_one_file(hum(100))
+  tab.store_file(file_key(tab, 0), hum(25))
+  mix = save(tab)
+  expect seconds_with_calls(mix) == [0, 4, 5, 6, 8, 9] and frames_in(mix) == 10 * rate
+  expect is_near(level(mix, 2.0), 1000) and level(mix, 3.5) == 0
+}
+
+test "the center channel of a surround file, which has the singing, is in both ears" {
+  mix = save(open_with_one_file(wav_of(80_000, 8000, 6, (_, channel) => if channel == 2 {
+    1000
+  } else {
+    0
+  })))
+
+  expect is_near(level(mix, 2.0), 707) and is_near(level(mix, 2.0, ear: 1), 707)
+}
+
+test "files and the mix fit a phone, with long names" {
+  long = "Supercalifragilistic".repeat(6)
+  tab = open_with_one_file(hum(100), name: "{long}.wav")
+  add_files(tab, [("{long}.txt", "notes".bytes)])
+  tab.store_file(file_key(tab, 0), none)
+  tab.click(css(".song .title"))
+  tab.resize(320, 740)
+  tab.click("Save the mix")
+  expect not tab.overflows_horizontally(css("html, dialog, .saving, .refused"))
 }
