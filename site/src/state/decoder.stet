@@ -5,7 +5,13 @@ import ../rules/song_file { frame_rate }
 // Whatever its own rate, the result has the mix's. It's none if the file can't be read as sound.
 pub fn decode(file: File) -> AudioBuffer? {
   bytes = await file.array_buffer() catch _ { return none }
-  await OfflineAudioContext(2, 1, frame_rate).decode_audio_data(bytes) catch _ { return none }
+  context = OfflineAudioContext(2, 1, frame_rate)
+  sound = await context.decode_audio_data(bytes) catch _ { return none }
+
+  // Chromium's collector only counts samples that have been asked for. Without this, reading twenty
+  // songs in a row takes over 2 GB.
+  for channel in 0..sound.number_of_channels { _ = sound.get_channel_data(channel) }
+  sound
 }
 
 // Like `decode`, but surround sound is folded into two channels.
