@@ -147,6 +147,13 @@ async function aSongThatIsRemovedWhileItsFileIsRead() {
   assert.deepEqual([id, title, length, file], [60, 'Typed', 30, undefined])
 }
 
+async function aFileThatLastsForHours() {
+  await choose('.drop-zone', [writeSong('Podcast', 4 * 3600, 0, 3000)])
+  await until('it is refused', () => shows('.refused'))
+  const refusal = await run(`document.querySelector('.refused').innerText`)
+  assert.equal(refusal, "Podcast.wav wasn't added. It's longer than 60:00.")
+}
+
 async function firstStepsWithAnEditMidway() {
   await open({ warm_up: 300, rounds: [{ run: 60, walk: 90, repeats: 8 }], cool_down: 180 })
   await click('Save the mix')
@@ -179,6 +186,7 @@ try {
   await until('the page is open', () => shows('#save-mix'))
   await theLargestMix()
   await aSongThatIsRemovedWhileItsFileIsRead()
+  await aFileThatLastsForHours()
   await firstStepsWithAnEditMidway()
   await eachButtonPlaysItsCall()
 } finally {

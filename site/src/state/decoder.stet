@@ -35,3 +35,19 @@ fn channel_of(sound: AudioBuffer, channel: Int, second: Int) -> List<F32> {
   sound.copy_from_channel(samples, channel, buffer_offset: second * frame_rate)
   samples.list()
 }
+
+// How long the browser's player takes a file to be, without decoding it. That can be an estimate.
+pub fn stated_seconds(file: File) -> F64? {
+  player = document.create_element("audio").as<HTMLAudioElement>() else return none
+  address = URL.create_object_url(file)
+  player.preload = "metadata"
+  player.src = address
+
+  // Some phones load nothing until it's played, and so never answer.
+  await race(
+    () => _ = await player.next_loadedmetadata(),
+    () => await race(() => _ = await player.next_error(), () => await sleep(5s)),
+  )
+  URL.revoke_object_url(address)
+  if player.duration.is_finite() { player.duration } else { none }
+}

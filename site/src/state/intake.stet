@@ -1,6 +1,7 @@
 // Takes in the files that she chooses: reads each one, stores it, and gives it to a song.
 import browser
 import widgets/toasts
+import ../rules/song { longest_song }
 import ../rules/song_file { Refusal, SongFile }
 import ./decoder
 import ./editor
@@ -67,9 +68,15 @@ fn refuse_once_removed(id: Int) {
 
 // It has no key until it's stored.
 fn measure(file: File) -> SongFile {
-  sound = await decoder.decode(file) else fail Refusal.unreadable
+  sound = await decoder.decode(file) else fail await why_unread(file)
   length = song_file.length_of(sound.length)
   SongFile { key: "", title: song_file.title_of(Files.name(file)), length }
+}
+
+// A file that lasts for hours has more samples than the browser will hold.
+fn why_unread(file: File) -> Refusal {
+  seconds = await decoder.stated_seconds(file) else return :unreadable
+  if seconds > F64(longest_song) { :too_long } else { :unreadable }
 }
 
 fn store(file: File, measured: SongFile) -> SongFile {
