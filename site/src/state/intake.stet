@@ -31,6 +31,9 @@ pub action add_files(files: List<File>) {
     }
   }
 
+  // An edit would drop a drag that's under way.
+  await until not editor.is_dragging
+
   // She may have edited the plan meanwhile, so a file can still be refused here.
   var late = List<Refused>()
   editor.change(plan => {
@@ -55,6 +58,7 @@ pub action choose_file(id: Int, file: File) {
 
 fn give(id: Int, file: File) {
   stored = await store(file, await measure(file))
+  await until not editor.is_dragging
   var refusal: Refusal? = none
   editor.change(plan => refusal = plan.choose_file(id, stored))
   if refusal is some(why) { fail why }

@@ -1,4 +1,4 @@
-import test_tabs { BrowserTab, css }
+import test_tabs { BrowserTab, becomes_true, css, wait }
 import ../rules/helpers { brief_plan }
 import ../rules/song { Part }
 import ../views/music { choose_file, file_key, hum, saved_songs }
@@ -32,4 +32,18 @@ test "a chosen file that would cut a kept part is refused, with its name and the
   choose_file(tab, "Choose its file", "track01.wav", hum(199))
   expect tab.is_visible("track01.wav wasn't added. It's so short that it would cut a kept part.")
   expect tab.is_disabled("Undo")
+}
+
+test "a file that's ready during a drag waits for it, so the part that she's marking is kept" {
+  tab = open_tin_roof()
+  tab.add_file("Tin Roof.wav", "audio/wav", hum(450))
+  width = tab.bounding_box(css(".whole-song")).width
+  tab.point_at(css(".whole-song"), width * 30.0 / 45.0, 10.0)
+  tab.pointer_down()
+  tab.point_at(css(".whole-song"), width * 40.0 / 45.0, 10.0)
+  tab.type(each("Add music files", "Choose its file"), "Tin Roof.wav")
+  wait(1s)
+  tab.pointer_up()
+  expect becomes_true(1m, () => tab.is_disabled("Length"))
+  expect tab.texts(css(".kept-part")) == ["0:10–0:20", "0:30–0:40"]
 }
