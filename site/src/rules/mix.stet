@@ -39,6 +39,8 @@ pub fn Mix.new(trip: Outing) -> Mix {
     any cue in cues { cue.second == called.second and cue.call == called.call }
   }
 
+  claim result.calls.size == cues.count(cue => cue.call is not none)
+
   // It ends when the music and the calls have both finished, and no later.
   claim every play in trip.heard() { play.end <= result.seconds }
   claim every called in result.calls { called.end() <= result.seconds }
@@ -106,6 +108,8 @@ fn Mix.music_at(self, second: Int) -> Music? {
         and music.file == play.song.file
         and music.second == play.song.played.from + second - play.start
         and play.song.played.from <= music.second < play.song.played.to
+        and music.first_volume == play.song.volume_at(music.second)
+        and music.last_volume == play.song.volume_at(music.second + 1)
     }
   }
 

@@ -113,6 +113,10 @@ pub fn Plan.choose_file(edit self, id: Int, file: SongFile) -> Refusal? {
     @songs[at] == song or (song.id == id and took_file(@songs[at], song, file))
   }
 
+  // It's only refused if the song has gone, or it would cut a kept part.
+  claim (result is none) == ((old self).song(id)?.can_have_length(file.length) == true)
+  claim if result is none { @songs.any(song => song.id == id and song.file == file.key) }
+
   at = @songs.find_where(song => song.id == id) else return :song_has_gone
   @give_file(at, file)
 }

@@ -45,7 +45,8 @@ pub type Song {
   claim every method except [release] {
     every keep in old @keeps { @keeps.has(keep) }
   }
-  // Its file stays with it, and a file's length is the only one that it has.
+  // It keeps its file, and its length can't be changed without saying which file that's the length
+  // of.
   claim every method except [set_length] { @file == old @file and @length == old @length }
 
 pub Song is Json

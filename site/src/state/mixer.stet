@@ -59,7 +59,8 @@ fn make(pressed: Mix, files: Map<FileKey, File>) -> File {
     if second.music?.file != playing {
       (playing, sound) = (second.music?.file, none)
       if playing is some(key) and files.get(key) is some(file) {
-        sound = await decoder.decode_for_two_ears(file) else fail Mishap.unreadable(song_of(pressed, key))
+        sound =
+          await decoder.decode_for_two_ears(file) else fail Mishap.unreadable(song_of(pressed, key))
       }
     }
 
