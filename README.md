@@ -8,20 +8,22 @@ It's written in Stet, whose pages are experimental. It has only been tried in Ch
     stet run --watch    # serves it at http://127.0.0.1:8080, and needs Node 22.15 or later
     stet prove          # proves the claims
     stet test           # runs the tests, for which it needs Chromium
+    stet test --scripts # also saves the largest mix from the built page
     stet release        # writes the site to site/dist
 
 ## Using it
 
 1. Enter your intervals or pick a ready-made workout, and give your two paces.
-2. Add songs with their lengths and energy, one at a time or as a pasted list.
+2. **Add music files**, and give each song its energy. Or type songs, one at a time or as a pasted list.
 3. Click a song, and drag across its bars to mark any part that you want to keep.
 4. Press **Suggest a fit** for an order and fade points, or **Fit fades only** to keep your order.
    Or do it by hand: drag a song to move it, and its right edge to trim it. Undo takes back the last
    200 edits, until the page is reloaded or another tab changes the plan.
 5. **Preview** the trip, and print or copy the pocket card, which names the song at the turnaround.
+6. **Save the mix**, which has your songs and a call for each run, walk, turn and home. Press play at your door.
 
-The plan is saved in the browser. The page plays no music, so the card lists the fade points to set
-in a player. The bars on a song show only its energy, and aren't its real waveform.
+The plan and the files are kept in the browser. The card also lists the fade points, to set in another
+player. The bars on a song show only its energy, and aren't its real waveform.
 
 ## The rules, and what's proved
 
@@ -84,6 +86,29 @@ well be a flat battery, and no suggestion trims that song to meet a switch. It's
   if and only if it falls on a song change (`fit.stet`, `outing.stet`, `card.stet`).
 - An interval that's nudged ends on one (`outing.stet`).
 
+**The mix calls run, walk, turn and home at the card's seconds, whatever the files are.** It's proved that:
+
+- The mix has a call for each one on the card, at that second, and no other. Each is in every second that
+  it lasts. The mix ends just when they and the card's songs have finished (`mix.stet`).
+- Each second comes to 44,100 samples a channel, whatever the file has. They're its music plus its calls,
+  and under a call the music is never above a quarter of full volume (`wav.stet`). The tones themselves,
+  and joining the seconds into a file, are only tested.
+
+**She hears each song from its own file, and no fade reaches into a kept part.** It's proved that:
+
+- Each second of a song on the card names that song's file and the right second of it, and no other
+  second has music (`mix.stet`). Fetching and decoding that file are only tested.
+- A song is at full volume all through a kept part, and everywhere but the two seconds inside a trimmed
+  end (`song.stet`, `mix.stet`). There the samples are left as they were read, or are a quarter of that
+  under a call, but for the 10 milliseconds on either side of one (`wav.stet`).
+- Trimming, keeping, moving and suggestions leave each song its file (`song.stet`, `plan.stet`, `suggest.stet`).
+
+**Adding a file never loses a song or a kept part.** It's proved that:
+
+- A file that's taken changes only its own song, which keeps its title, energy and kept parts, and one that's
+  refused changes nothing. It goes to the song that "Her files" says, and the plan refuses it only for
+  a kept part, a full playlist or a song that has gone (`plan.stet`).
+
 But for the one on edits, the proofs stop at the values that `rules/` hands to the views. They're
 about calls that return. Nothing proves that the page never panics, or what it draws.
 
@@ -92,7 +117,7 @@ about calls that return. Nothing proves that the page never panics, or what it d
 - A suggestion may give up some lively running for a better fit overall.
 - A suggestion replaces her trims, even on spares. She has kept parts and Undo.
 - **Not every song change is a switch.** A lively song may start during a walk, so she should go by
-  the card, and not run whenever she hears one.
+  the calls or the card, and not run whenever she hears one.
 - "Keep" only means that no fade cuts the part, and a suggestion doesn't favor such songs. In "Your
   songs", each song with a kept part that ends after she's home says "You'll be home before a kept
   part ends". That includes spares. A part that ends just as she's home gets no note. Which
@@ -129,7 +154,9 @@ about calls that return. Nothing proves that the page never panics, or what it d
 - She's told which songs on the card have no file, and may go ahead. They're silence of the same length.
 - Each Run, Walk, Turn and Home on the card gets a call that starts on its second, at a third of full
   volume. While any lasts, the music drops to a quarter, even in a kept part. Calls that overlap sound
-  together. She can hear each one beside "Save the mix".
+  together. She can hear each one beside "Save the mix". Beeps, and the drop, are eased over 10 milliseconds.
+- If a stored file can no longer be read, the mix stops and names the song. The file then counts as lost
+  until the page is reloaded.
 
 | Call | Sound | Lasts |
 |-|-|-|
@@ -142,6 +169,12 @@ about calls that return. Nothing proves that the page never panics, or what it d
 
 - A reload loses text that's typed but not yet entered.
 - A browser that's killed can lose the last minute of saves.
+- The browser decodes a file whole, one at a time. That takes about 40 MB for each minute of it, so a phone
+  may not manage a file of an hour. On a four-core computer, such a file held the page up for a second, and
+  a mix of 75:00 took 35 seconds. The browser also has to hold the mix, which is up to 794 MB.
+- Quadraphonic and 5.1 files are folded into stereo. Other surround files give their first two channels.
+- Without https, tabs can't tell each other which files they hold. A second tab may then delete one that
+  only the first tab's Undo has, and that song would say "No file".
 
 ## What's only tested
 
@@ -156,6 +189,11 @@ about calls that return. Nothing proves that the page never panics, or what it d
 - That the card says which time to turn on, if the song at the turn has played before.
 - That each control makes the edit that it should, the reading of times and pasted lists, that a
   saved plan comes back whole, Undo, and two tabs that edit at once or miss each other's saves.
+- Reading a file's title and length, storing it, noticing that it's lost, and deleting unused ones. The
+  tests use WAV files alone, and leave other formats to the browser.
+- The downloaded mix: its header, its tones, the evenness of a fade, its limit of 75:00, Cancel, and that it's
+  of the plan as it was when she pressed. Page tests read its samples back, and test/largest_mix.mjs does
+  so for 60 files and 75:00.
 - All that the page draws, including the dot's place on the trail and the distances in kilometers.
   Page tests read figures and positions back, and interrupt the drags that trim and keep.
 
@@ -177,14 +215,18 @@ about calls that return. Nothing proves that the page never panics, or what it d
 - If the turn falls exactly on a song change, the card names the song that's starting.
 - Songs with the same title, in any case, are one song to the card, which then says "the 2nd time".
 - "3" means three minutes, and "3.05" means 3:05, for phones whose number pad has no colon.
+- A file that's one sample short of a whole second gets that second, since Chromium drops a sample as it
+  converts from 48,000 Hz. A file named only ".wav" has that as its title.
+- The gaps in a call are as long as its beeps. A megabyte is a million bytes.
 - A plan has up to 8 rounds and 60 songs. Distances are in kilometers.
 
 ## The code
 
-In site/src, `rules/` has the types, functions and claims, `state/` has the plan that's being edited,
-and `views/` draws it. Tests and styles are beside the files that they're for.
+In site/src, `rules/` has the types, functions and claims, `state/` has the plan that's being edited
+and her files, and `views/` draws it. Tests and styles are beside the files that they're for.
 
-It uses Stet's look, icons, extra/sortable, extra/undo, and the widgets dialog, toasts, tooltips,
-shortcuts and range_slider. It leaves out two parts that might seem to fit. extra/data_table is for
+It uses Stet's look, icons, extra/sortable, extra/undo, uploads' button and drop zone, and the widgets dialog, toasts, tooltips,
+shortcuts and range_slider. It leaves out three parts that might seem to fit. uploads' list is for files
+that are each sent to a server, and hers are added together as one edit. extra/data_table is for
 rows to sort and filter, and the card is a short printed list in one order. extra/zoomable enlarges
 both ways and pans by dragging, but the timeline only stretches in time, and a drag there moves a song.
