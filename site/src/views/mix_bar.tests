@@ -275,3 +275,10 @@ test "files and the mix fit a phone, with long names" {
   tab.click("Save the mix")
   expect not tab.overflows_horizontally(css("html, dialog, .saving, .refused"))
 }
+
+test "the mix is finished while she's in another tab" {
+  tab = open_with_one_file(hum(100))
+  tab.click("Save the mix")
+  tab.hide()
+  expect becomes_true(1m, () => tab.downloads().size == 1)
+}
