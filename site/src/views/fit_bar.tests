@@ -1,6 +1,8 @@
-import test_tabs { css, role }
-import ../rules/helpers { short_plan, small_plan }
+import test_tabs { BrowserTab, becomes_true, css, role }
+import ../rules/helpers { brief_plan, short_plan, small_plan }
+import ../rules/song { Energy }
 import ../rules/workout { Round, Workout }
+import ./music { add_files, file_key, hum }
 import ./pages { ask_for, clip_times, clip_titles, open_with, three_songs }
 
 with test_tabs
@@ -93,4 +95,41 @@ test "a suggestion finds the best fit that lasts, when trimming to each switch w
   expect tab.texts(css(".score b")) == ["0 of 2", "50%"]
   ask_for(tab, "Suggest a fit")
   expect tab.texts(css(".score b"))[1] == "100%" and tab.count(css(".advice")) == 0
+}
+
+// She walks 0:20, runs 0:30 and walks 0:20. Only the songs named in `with_files` get their files.
+fn open_with_songs(songs: [(Text, Int, Energy)], with_files: Str) -> BrowserTab {
+  var plan = brief_plan()
+  for (title, length, energy) in songs { plan.add_song(title, length, energy) }
+  tab = open_with(plan)
+  filed = songs.filter(((title, _, _)) => with_files.contains(title))
+  add_files(tab, filed.map(((title, length, _)) => ("{title}.wav", hum(10 * length))))
+  tab
+}
+
+const a: (Text, Int, Energy) = ("A", 50, :steady)
+const b: (Text, Int, Energy) = ("B", 40, :calm)
+const c: (Text, Int, Energy) = ("C", 30, :lively)
+
+fn spares(tab: BrowserTab) -> List<Text> { tab.texts(css(".song.spare .title")) }
+
+test "a spare that has no file, or whose file is lost, isn't put into her mix" {
+  set_time_limit(3m)
+  is_lost = each(false, true)
+  tab = open_with_songs([a, b, c], if is_lost { "ABC" } else { "AB" })
+  if is_lost { tab.store_file(file_key(tab, 2), none) }
+  expect becomes_true(10s, () => tab.is_visible("No file"))
+  ask_for(tab, "Suggest a fit")
+  expect spares(tab) == ["C"]
+
+  tab.click("Save the mix")
+  expect becomes_true(2m, () => tab.downloads().size == 1)
+  mix = tab.downloads()[0].body
+  for second in 0..70 { expect mix.le16(44 + 4 * (second * 44_100 + 22_050)) != 0 }
+}
+
+test "fitting only the fades doesn't trim her files to reach a song that has none" {
+  tab = open_with_songs([a, ("B", 40, :lively), ("C", 30, :calm)], "AB")
+  ask_for(tab, "Fit fades only")
+  expect spares(tab) == ["C"]
 }
