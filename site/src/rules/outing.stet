@@ -3,7 +3,7 @@
 import ./nudge
 import ./plan { Plan }
 import ./route { Paces }
-import ./song { Song }
+import ./song { FileKey, Song }
 import ./workout { Gait, Interval, total_time }
 
 pub type Outing {
@@ -41,6 +41,11 @@ spec fn are_back_to_back(plays: [Play]) -> Bool {
 }
 
 pub spec fn is_playing(play: Play, second: Int) -> Bool { play.start <= second < play.end }
+
+// Her mix has music only where the song that's playing has its file.
+pub spec fn is_music_in_mix(plays: [Play], lost: [FileKey], second: Int) -> Bool {
+  plays.any(play => is_playing(play, second) and play.song.has_file(lost))
+}
 
 // One song ends and another starts. Silence is no cue, since it could as well be a flat battery.
 pub spec fn is_song_change(plays: [Play], second: Int) -> Bool {
@@ -162,6 +167,20 @@ pub fn Outing.silence(self) -> Int {
   }
 
   max(0, @duration() - (@plays.last()?.end else 0))
+}
+
+// How long her mix goes without music before she's home.
+pub fn Outing.mix_silence(self, lost: [FileKey]) -> Int {
+  claim result
+    == range_list(0, total_time(@fitted)).count(second => not is_music_in_mix(@plays, lost, second))
+
+  home = @duration()
+  var silent = @silence()
+  for play in @plays {
+    if not play.song.has_file(lost) { silent += min(play.end, home) - min(play.start, home) }
+  }
+
+  silent
 }
 
 // The songs that start before she's home. The rest are spares.

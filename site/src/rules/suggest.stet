@@ -4,7 +4,7 @@ import ./fit
 import ./outing { Outing, is_playing }
 import ./plan { Plan }
 import ./search { Freedom, Wish }
-import ./song { Song, as_entered }
+import ./song { FileKey, Song, as_entered }
 
 const usual_tries = 30_000
 
@@ -14,8 +14,15 @@ fn turns_to_music(trip: Outing) -> Bool {
   trip.play_at(trip.turn) is not none
 }
 
-// Returns the plan unchanged if it finds nothing better.
-pub fn improve(plan: Plan, freedom: Freedom, seed: u64, tries: Size = usual_tries) -> Plan {
+// Returns the plan unchanged if it finds nothing better. `lost` has the files that the browser
+// no longer has.
+pub fn improve(
+  plan: Plan,
+  lost: [FileKey],
+  freedom: Freedom,
+  seed: u64,
+  tries: Size = usual_tries,
+) -> Plan {
   // Only the songs change, and they're only reordered and trimmed. None is lost or repeated, and
   // each has the same kept parts as before.
   claim result.workout == plan.workout
@@ -31,6 +38,11 @@ pub fn improve(plan: Plan, freedom: Freedom, seed: u64, tries: Size = usual_trie
 
   // She never has more silence before she's home than she had.
   claim Outing(result).silence() <= Outing(plan).silence()
+
+  // Nor does her mix, once she has a file to put in it.
+  claim if plan.songs.any(song => song.has_file(lost)) {
+    Outing(result).mix_silence(lost) <= Outing(plan).mix_silence(lost)
+  }
 
   wishes = search.find_wishes(plan, freedom, seed, tries)
   suggested = plan.rearranged(arrange(plan.songs, wishes, freedom))

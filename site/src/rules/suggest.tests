@@ -1,27 +1,29 @@
-import ./helpers { short_plan, small_plan }
+import ./helpers { brief_plan, short_plan, small_plan }
+import ./mix { Mix }
 import ./nudge { Leeway }
 import ./outing { Outing }
 import ./samples { Preset, first_plan }
 import ./song { Energy, Part }
+import ./song_file { SongFile }
 import ./workout
 
 test "the sample gets a song change at every switch, and lively songs for all its running" {
-  found = fit.of(improve(first_plan(), :order_and_fades, u64(each(0..8))))
+  found = fit.of(improve(first_plan(), [], :order_and_fades, u64(each(0..8))))
   expect (found.cued, found.switches, found.lively_percent(), found.silence) == (8, 8, 100, 0)
 }
 
 test "the lively song is moved under the run, unless the order has to stay" {
   plan = small_plan([(400, :lively), (200, :calm), (400, :calm)])
-  reordered = improve(plan, :order_and_fades, 1, tries: 300).songs
+  reordered = improve(plan, [], :order_and_fades, 1, tries: 300).songs
   expect reordered.map(song => (song.id, song.played.to)) == [(2, 120), (1, 360), (3, 400)]
-  faded = improve(plan, :fades_only, 1, tries: 300).songs
+  faded = improve(plan, [], :fades_only, 1, tries: 300).songs
   expect faded.map(song => song.id) == [1, 2, 3] and faded != plan.songs
 }
 
 test "with fewer songs than intervals, the music still lasts until she's home" {
   var plan = first_plan()
   plan.workout = Preset.first_steps.workout()
-  found = fit.of(improve(plan, :order_and_fades, 1))
+  found = fit.of(improve(plan, [], :order_and_fades, 1))
   expect found.silence == 0 and found.cued >= 9
 }
 
@@ -30,7 +32,7 @@ test "a plan that can't be bettered is left alone" {
   var idle = copy perfect
   idle.workout = workout.Workout { warm_up: 0, rounds: [], cool_down: 0 }
   plan = each(perfect, small_plan([]), idle)
-  expect improve(plan, :order_and_fades, 1, tries: 300) == plan
+  expect improve(plan, [], :order_and_fades, 1, tries: 300) == plan
 }
 
 test "any playlist keeps its kept parts, and makes no workout harder" (
@@ -47,7 +49,7 @@ test "any playlist keeps its kept parts, and makes no workout harder" (
     plan.change_song(at + 1, song => song.keep(kept))
   }
 
-  improved = improve(plan, freedom, 1, tries: 20)
+  improved = improve(plan, [], freedom, 1, tries: 20)
   for before in plan.songs {
     played = improved.song(before.id)?.played else panic("a song was lost")
     expect played.from <= before.keeps[0].from and before.keeps[0].to <= played.to
@@ -64,27 +66,27 @@ test "any playlist keeps its kept parts, and makes no workout harder" (
 test "the largest plan that the page allows is still improved" {
   var plan = small_plan(List.filled_by(60, at => (200 + at, Energy.all[at % 3])))
   plan.workout.rounds = List.filled(8, workout.Round { run: 20, walk: 30, repeats: 30 })
-  expect fit.of(improve(plan, :order_and_fades, 1)).cued > fit.of(plan).cued
+  expect fit.of(improve(plan, [], :order_and_fades, 1)).cued > fit.of(plan).cued
 }
 
 test "with half-minute intervals, songs span many switches and still end on one" {
   var plan = first_plan()
   plan.workout.rounds = [workout.Round { run: 30, walk: 30, repeats: 25 }]
-  found = fit.of(improve(plan, :order_and_fades, 1))
+  found = fit.of(improve(plan, [], :order_and_fades, 1))
   expect found.silence == 0 and found.cued >= 9
 }
 
 test "a suggestion doesn't trim away the song that plays at the turn" {
   // The music lasts 6:20 and the turn is at 6:00. Ending a song as the run starts would take 0:30.
   plan = small_plan([(150, :calm), (230, :lively)])
-  trip = Outing(improve(plan, Freedom.all[each(0..2)], 1, tries: 300))
+  trip = Outing(improve(plan, [], Freedom.all[each(0..2)], 1, tries: 300))
   expect trip.title_at(trip.turn) == "Song 2"
 }
 
 test "the search looks for a fit that has a song at the turn, and doesn't just give up" {
   // The calm song belongs in the warm-up, but trimming it to fit would stop the music at 5:40.
   plan = small_plan([(100, :lively), (150, :calm), (120, :steady)])
-  songs = improve(plan, :order_and_fades, 1, tries: 300).songs
+  songs = improve(plan, [], :order_and_fades, 1, tries: 300).songs
   expect songs.map(song => (song.id, song.played.to)) == [(2, 150), (1, 100), (3, 120)]
 }
 
@@ -95,7 +97,7 @@ fn plan_with(tunes: Tunes) -> Plan {
 }
 
 test "no suggestion trims the last song, whose end cues nothing" (tunes: Tunes, freedom: Freedom) {
-  songs = improve(plan_with(tunes), freedom, 1, tries: 100).songs
+  songs = improve(plan_with(tunes), [], freedom, 1, tries: 100).songs
   expect songs.last()?.played.seconds() == songs.last()?.length
 }
 
@@ -111,7 +113,7 @@ test "no suggestion adds silence, whatever she had trimmed" (
 ) {
   var plan = plan_with(tunes)
   plan.change_song(1, song => song.fade_in_at(trim))
-  expect silent_seconds(improve(plan, freedom, 1, tries: 100)) <= silent_seconds(plan)
+  expect silent_seconds(improve(plan, [], freedom, 1, tries: 100)) <= silent_seconds(plan)
 }
 
 // Every way to play the songs from this place on, each of them whole or as far as a switch.
@@ -138,8 +140,57 @@ test "a suggestion is as good as any plain fit that adds no silence" (
   freedom: Freedom,
 ) {
   plan = plan_with(tunes)
-  (before, after) = (fit.of(plan), fit.of(improve(plan, freedom, 1, tries: 3000)))
+  (before, after) = (fit.of(plan), fit.of(improve(plan, [], freedom, 1, tries: 3000)))
   for plain in plain_fits(plan, freedom).map(it => fit.of(it)) {
     if plain.silence <= before.silence { expect after.cost <= plain.cost }
   }
+}
+
+type Source = filed | typed | gone
+type Brief = Int where 0 <= it <= 50
+data Track { extra: Brief, energy: Energy, source: Source, trim: Brief, kept: Brief }
+type Tracks = List<Track> where 1 <= it.size <= 6
+
+const gone: List<FileKey> = ["gone"]
+
+fn give_file(edit plan: Plan, id: Int, key: Str) {
+  length = plan.song(id)?.length else panic("there's no such song")
+  expect plan.choose_file(id, SongFile { key, title: "", length }) is none
+}
+
+// She's out for 1:10 or so, and her songs last from 0:10 to 1:00.
+fn plan_of(tracks: [Track], leeway: Leeway) -> Plan {
+  var plan = brief_plan()
+  plan.leeway = leeway
+  for at, track in tracks {
+    length = track.extra + 10
+    plan.add_song("Song {at + 1}", length, track.energy)
+    if track.source != :typed { give_file(edit plan, at + 1, track.source.name) }
+    plan.change_song(at + 1, song => {
+      if track.kept > 0 { song.keep(Part { from: 0, to: min(track.kept, length) }) }
+      song.fade_out_at(length - track.trim)
+    })
+  }
+
+  plan
+}
+
+// Listens to the mix itself, a second at a time.
+fn silent_in_mix(plan: Plan) -> Int {
+  mix = Mix(Outing(plan))
+  List
+    .filled_by(mix.trip.duration(), second => mix.at(second).music?.file)
+    .count(file => file != "filed")
+}
+
+test "no suggestion adds silence to her mix, whichever songs have files" (
+  tracks: Tracks,
+  leeway: Leeway,
+  freedom: Freedom,
+) {
+  if tracks.all(track => track.source != :filed) { return }
+  plan = plan_of(tracks, leeway)
+  improved = improve(plan, gone, freedom, 1, tries: 100)
+  expect silent_in_mix(improved) <= silent_in_mix(plan)
+  expect silent_seconds(improved) <= silent_seconds(plan)
 }

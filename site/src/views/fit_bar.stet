@@ -7,6 +7,7 @@ import ../rules/search { Freedom }
 import ../rules/song { Song }
 import ../rules/suggest
 import ../state/editor
+import ../state/shelf
 
 action apply_suggestion(freedom: Freedom) {
   skip if running
@@ -15,7 +16,7 @@ action apply_suggestion(freedom: Freedom) {
   await sleep(30ms)
   seed = u64(Random.below(1_000_000))
   before = copy editor.current
-  if not editor.change(plan => plan = suggest.improve(plan, freedom, seed)) { return }
+  if not editor.change(plan => plan = suggest.improve(plan, shelf.lost, freedom, seed)) { return }
   if editor.current == before {
     toasts.show("No better fit was found, so nothing has changed.")
   }
