@@ -9,6 +9,8 @@ const room_for_next = 90
 
 // A song as the search sees it. `passes` is how many switches it plays through that it could have
 // ended on, which makes a short playlist go further. One that `is_whole` isn't trimmed at all.
+// One that `is_silent` leaves a gap in her mix, which is as small as it can be if it
+// `is_cut_short`.
 pub data Slot {
   id: Int,
   energy: Energy,
@@ -16,6 +18,8 @@ pub data Slot {
   longest: Int,
   passes: Int = 0,
   is_whole: Bool = false,
+  is_silent: Bool = false,
+  is_cut_short: Bool = false,
 }
 
 fn Slot.least(self) -> Int {
@@ -29,11 +33,13 @@ pub fn choose(slots: [Slot], intervals: [Interval], leeway: Leeway) -> List<Soun
   var sounds = List<Sound>(), cursor = Cursor {}
   for at, slot in slots {
     // The end of the last song cues nothing, so it's never trimmed.
-    after = if slots.get(at + 1) is some(next) {
-      end_on_switch(cursor, slot, intervals, leeway)
-        else end_between_switches(cursor, slot, intervals, next.least())
-    } else {
+    after = if at == slots.size - 1 {
       cursor.after(slot.longest, intervals)
+    } else if slot.is_cut_short and cursor.index < intervals.size {
+      cursor.after(slot.shortest, intervals)
+    } else {
+      end_on_switch(cursor, slot, intervals, leeway)
+        else end_between_switches(cursor, slot, intervals, slots[at + 1].least())
     }
 
     sounds.push(Sound { energy: slot.energy, seconds: after.now - cursor.now })
@@ -45,9 +51,15 @@ pub fn choose(slots: [Slot], intervals: [Interval], leeway: Leeway) -> List<Soun
 
 // Undoes up to this many seconds of trimming, and returns whether it undid any. It starts from the
 // end, so that the earlier cues stay in place.
-pub fn give_back(edit sounds: List<Sound>, slots: [Slot], seconds: Int) -> Bool {
+pub fn give_back(
+  edit sounds: List<Sound>,
+  slots: [Slot],
+  seconds: Int,
+  skips_silent: Bool = false,
+) -> Bool {
   var lacking = seconds
   for at, slot in reverse slots {
+    if skips_silent and slot.is_silent { continue }
     given = min(lacking, slot.longest - sounds[at].seconds)
     sounds[at].seconds += given
     lacking -= given

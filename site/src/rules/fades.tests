@@ -40,3 +40,17 @@ test "trims are given back from the last one, and no song outlasts its length" {
   expect give_back(edit sounds, slots, 350)
   expect not give_back(edit sounds, slots, 1)
 }
+
+test "a song that's cut short plays as little as it may, unless it's a spare or the last" {
+  short = Slot { ..slot(25, 400), is_cut_short: true }
+  whole = Slot { ..slot(10, 600), is_whole: true }
+  expect lengths([short, slot(10, 400), short]) == [25, 275, 400]
+  expect lengths([short, whole, short, short]) == [25, 600, 400, 400]
+}
+
+test "trims can be given back to just the songs that she'd hear in the mix" {
+  slots = [slot(10, 400), Slot { ..slot(10, 400), is_silent: true }]
+  var sounds = [300, 60].map(seconds => Sound { energy: :calm, seconds })
+  expect give_back(edit sounds, slots, 150, skips_silent: true)
+  expect sounds.map(sound => sound.seconds) == [400, 60]
+}

@@ -57,10 +57,16 @@ pub fn of(plan: Plan) -> Fit {
   tally(trip.entered, trip.fitted, sounds, changes_in(trip.plays), trip.paces)
 }
 
-// The same, for music that the search is trying out.
-pub fn measure(entered: [Interval], sounds: [Sound], leeway: Leeway, paces: Paces) -> Fit {
+// The same, for music that the search is trying out, along with the intervals as it nudges them.
+pub fn measure(
+  entered: [Interval],
+  sounds: [Sound],
+  leeway: Leeway,
+  paces: Paces,
+) -> (Fit, List<Interval>) {
   changes = nudge.song_changes(ends(sounds))
-  tally(entered, nudge.to_music(entered, changes, leeway), sounds, changes, paces)
+  fitted = nudge.to_music(entered, changes, leeway)
+  (tally(entered, fitted, sounds, changes, paces), fitted)
 }
 
 fn tally(

@@ -19,4 +19,4 @@ test "a lively song costs less under the run than under a walk" {
 }
 
 expect of(small_plan([])).silence == 840
-expect measure([], [], 0, small_plan([]).paces).lively_percent() == 0
+expect measure([], [], 0, small_plan([]).paces).0.lively_percent() == 0

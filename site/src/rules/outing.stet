@@ -171,16 +171,36 @@ pub fn Outing.silence(self) -> Int {
 
 // How long her mix goes without music before she's home.
 pub fn Outing.mix_silence(self, lost: [FileKey]) -> Int {
-  claim result
-    == range_list(0, total_time(@fitted)).count(second => not is_music_in_mix(@plays, lost, second))
+  claim result == silent_until(@plays, lost, total_time(@fitted))
 
   home = @duration()
-  var silent = @silence()
-  for play in @plays {
-    if not play.song.has_file(lost) { silent += min(play.end, home) - min(play.start, home) }
+  var silent = 0, now = 0
+  for at, play in @plays {
+    invariant now == min(home, if at == 0 { 0 } else { @plays[at - 1].end }) and now >= 0
+    invariant silent == silent_until(@plays, lost, now)
+
+    end = min(play.end, home)
+    proof silence_of_stretch(@plays, lost, now, end, play.song.has_file(lost))
+    if not play.song.has_file(lost) { silent += end - now }
+    now = end
   }
 
-  silent
+  proof silence_of_stretch(@plays, lost, now, home, false)
+  silent + home - now
+}
+
+spec fn silent_until(plays: [Play], lost: [FileKey], end: Int) -> Int {
+  range_list(0, end).count(second => not is_music_in_mix(plays, lost, second))
+}
+
+// A stretch that's all music adds no silence, and one that has none adds its whole length.
+proof fn silence_of_stretch(plays: [Play], lost: [FileKey], from: Int, to: Int, is_music: Bool) {
+  require 0 <= from <= to
+  require every second in from..to { is_music_in_mix(plays, lost, second) == is_music }
+  claim silent_until(plays, lost, to)
+    == silent_until(plays, lost, from) + if is_music { 0 } else { to - from }
+
+  if from < to { silence_of_stretch(plays, lost, from, to - 1, is_music) }
 }
 
 // The songs that start before she's home. The rest are spares.

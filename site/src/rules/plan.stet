@@ -51,6 +51,11 @@ fn have_usable_ids(songs: [Song]) -> Bool {
 
 pub fn Plan.song(self, id: Int) -> Song? { @songs.first_where(song => song.id == id) }
 
+// Whether some songs have their files and others don't.
+pub fn Plan.has_only_some_files(self, lost: [FileKey]) -> Bool {
+  @songs.any(song => song.has_file(lost)) and @songs.any(song => not song.has_file(lost))
+}
+
 // Whether it still has each song of an earlier plan, with each of that song's kept parts.
 pub fn Plan.has_all_of(self, earlier: Plan) -> Bool {
   earlier.songs.all(

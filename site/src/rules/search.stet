@@ -2,10 +2,12 @@
 import random { Rng }
 import ./fades { Slot }
 import ./fit { Sound }
+import ./gaps
 import ./nudge { Leeway }
+import ./outing { Outing }
 import ./plan { Plan }
 import ./route { Paces }
-import ./song { Song }
+import ./song { FileKey, Song }
 import ./workout { Interval }
 
 // Each try compares every song with every interval. A very large plan gets fewer tries, so that the
@@ -18,6 +20,9 @@ const first_tolerance = 400
 // More silence than she had is never suggested, so it outweighs every other cost.
 const cost_of_added_silence = 1_000_000_000
 
+// Each second too many in her mix has this cost as well, which leads the search toward fewer.
+const cost_of_excess_second = 10_000_000
+
 pub type Freedom = order_and_fades | fades_only
 
 // Where a song should come, and how long it should play.
@@ -29,24 +34,29 @@ type Search {
   paces: Paces,
   freedom: Freedom,
   most_silence: Int,
+  // This is none if every song has its file, or none does.
+  most_mix_silence: Int?,
 }
 
 // Returns a wish for each song's id.
-pub fn find_wishes(plan: Plan, freedom: Freedom, seed: u64, tries: Size) -> Map<Int, Wish> {
+pub fn find_wishes(plan: Plan, lost: [FileKey], freedom: Freedom, seed: u64, tries: Size) -> Map<Int, Wish> {
   var wishes = Map<Int, Wish>()
   intervals = plan.workout.intervals()
   if intervals.is_empty() or plan.songs.is_empty() { return wishes }
 
+  has_gaps = plan.has_only_some_files(lost)
   search = Search {
     intervals,
     leeway: plan.leeway,
     paces: plan.paces,
     freedom,
     most_silence: fit.of(plan).silence,
+    most_mix_silence: if has_gaps { Outing(plan).mix_silence(lost) } else { none },
   }
 
   affordable = min(tries, most_comparisons / (intervals.size * plan.songs.size))
-  slots = search.refine(search.first_guess(plan.songs), seed, affordable)
+  hers = plan.songs.map(song => slot_for(song, has_gaps and not song.has_file(lost)))
+  slots = search.refine(search.first_guess(hers), seed, affordable)
   for place, sound in search.try_out(slots).sounds {
     wishes[slots[place].id] = Wish { place, seconds: sound.seconds }
   }
@@ -62,10 +72,22 @@ fn Search.try_out(self, slots: [Slot]) -> Trial {
   var sounds = fades.choose(slots, @intervals, @leeway), tries = 0
   loop {
     tries += 1
-    found = fit.measure(@intervals, sounds, @leeway, @paces)
-    if found.silence <= @most_silence { return Trial { sounds, cost: found.cost, tries } }
+    (found, fitted) = fit.measure(@intervals, sounds, @leeway, @paces)
+    var cost = found.cost
+    if @most_mix_silence is some(most) {
+      home = workout.duration(fitted)
+      excess = gaps.beyond(gaps.find(slots, sounds, home), most)
+      if excess.first() is some(gap) {
+        // The files before it play for longer, so as to push it past her door.
+        earlier = slots[..gap.songs_before]
+        if fades.give_back(edit sounds, earlier, home - gap.start, skips_silent: true) { continue }
+        cost += cost_of_added_silence + gaps.total(excess) * cost_of_excess_second
+      }
+    }
+
+    if found.silence <= @most_silence { return Trial { sounds, cost, tries } }
     if not fades.give_back(edit sounds, slots, found.silence - @most_silence) {
-      return Trial { sounds, cost: found.cost + cost_of_added_silence, tries }
+      return Trial { sounds, cost: cost + cost_of_added_silence, tries }
     }
   }
 }
@@ -75,17 +97,19 @@ fn Search.most_passes(self, length: Int) -> Int {
   length * @intervals.size / workout.duration(@intervals) + 2
 }
 
-// Her own order, with every song playing through the same number of switches, or else whole.
-fn Search.first_guess(self, songs: [Song]) -> List<Slot> {
-  usual_length = songs.sum(song => song.length) / songs.size
+// Her own order, with every song playing through the same number of switches, or else whole, or
+// whole but for the silent ones.
+fn Search.first_guess(self, slots: [Slot]) -> List<Slot> {
+  usual_length = slots.sum(slot => slot.longest) / slots.size
   var guesses =
-    List.filled_by(@most_passes(usual_length), passes => songs.map(song => slot_for(song, passes)))
-  guesses.push(songs.map(song => Slot { ..slot_for(song, 0), is_whole: true }))
+    List.filled_by(@most_passes(usual_length), passes => slots.map(slot => Slot { ..slot, passes }))
+  guesses.push(slots.map(slot => Slot { ..slot, is_whole: true }))
+  guesses.push(slots.map(slot => Slot { ..slot, is_whole: true, is_cut_short: slot.is_silent }))
   guesses.min_by(guess => @try_out(guess).cost) else panic("there are at least two guesses")
 }
 
-fn slot_for(song: Song, passes: Int) -> Slot {
-  Slot { id: song.id, energy: song.energy, shortest: song.shortest(), longest: song.length, passes }
+fn slot_for(song: Song, is_silent: Bool) -> Slot {
+  Slot { id: song.id, energy: song.energy, shortest: song.shortest(), longest: song.length, is_silent }
 }
 
 // Makes small changes at random, and grows steadily fussier about which ones it keeps.
@@ -109,6 +133,7 @@ fn Search.refine(self, first: List<Slot>, seed: u64, tries: Int) -> List<Slot> {
 fn Search.vary(self, take slots: List<Slot>, edit rng: Rng) -> List<Slot> {
   (one, other) = (rng.below(slots.size), rng.below(slots.size))
   slots[one].is_whole = rng.below(8) == 0
+  slots[one].is_cut_short = slots[one].is_silent and rng.below(8) == 0
   if @freedom == :fades_only or rng.below(4) == 0 {
     slots[one].passes = rng.below(@most_passes(slots[one].longest) + 1)
   }

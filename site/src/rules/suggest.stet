@@ -14,6 +14,15 @@ fn turns_to_music(trip: Outing) -> Bool {
   trip.play_at(trip.turn) is not none
 }
 
+// Whether a suggestion leaves her the music that she had, on the card and in the mix.
+fn keeps_music(plan: Plan, suggested: Plan, lost: [FileKey]) -> Bool {
+  (before, after) = (Outing(plan), Outing(suggested))
+  if turns_to_music(before) and not turns_to_music(after) { return false }
+  if after.silence() > before.silence() { return false }
+  if not plan.songs.any(song => song.has_file(lost)) { return true }
+  after.mix_silence(lost) <= before.mix_silence(lost)
+}
+
 // Returns the plan unchanged if it finds nothing better. `lost` has the files that the browser
 // no longer has.
 pub fn improve(
@@ -44,10 +53,9 @@ pub fn improve(
     Outing(result).mix_silence(lost) <= Outing(plan).mix_silence(lost)
   }
 
-  wishes = search.find_wishes(plan, freedom, seed, tries)
+  wishes = search.find_wishes(plan, lost, freedom, seed, tries)
   suggested = plan.rearranged(arrange(plan.songs, wishes, freedom))
-  if turns_to_music(Outing(plan)) and not turns_to_music(Outing(suggested)) { return plan }
-  if Outing(suggested).silence() > Outing(plan).silence() { return plan }
+  if not keeps_music(plan, suggested, lost) { return plan }
   if fit.of(suggested).cost < fit.of(plan).cost { suggested } else { plan }
 }
 
