@@ -156,6 +156,24 @@ pub fn Plan.rearranged(self, take songs: List<Song>) -> Plan {
   Plan { ..copy self, songs }
 }
 
+// The songs that have their files, then those that don't, each in her order and played whole.
+pub fn Plan.files_first(self, lost: [FileKey]) -> Plan {
+  spec with_files = @songs.filter(song => song.has_file(lost))
+  spec without_files = @songs.filter(song => not song.has_file(lost))
+  claim identical(result, Plan { ..self, songs: result.songs })
+  claim result.songs.map(as_entered) == (with_files + without_files).map(as_entered)
+  claim is_permutation(result.songs.map(as_entered), @songs.map(as_entered))
+  claim every song in result.songs { song.played.from == 0 and song.played.to == song.length }
+
+  in_order =
+    @songs.filter(song => song.has_file(lost)) + @songs.filter(song => not song.has_file(lost))
+  whole = in_order.map(song => song.lasting(song.length))
+  proof permutation_partition(@songs, song => song.has_file(lost), song => not song.has_file(lost))
+  proof permutation_map(in_order, @songs, as_entered)
+  prove whole.map(as_entered) == in_order.map(as_entered)
+  @rearranged(whole)
+}
+
 // Like `change_song`, this does nothing if the song has gone, as when another tab removed it.
 pub fn Plan.move_song(edit self, id: Int, to: Size) {
   claim identical(self, Plan { ..old self, songs: @songs })

@@ -78,3 +78,14 @@ test "a plan without files is saved as it always was, and one with them comes ba
   expect plan.add_file(file_of("A", 30), []) is none
   expect from_saved(json.encode(plan)) == plan
 }
+
+test "putting her files first keeps her order on each side, and takes back her trims" {
+  var plan = small_plan(List.filled(4, (60, Energy.calm)))
+  for (id, key) in [(1, "lost"), (2, "b"), (4, "d")] {
+    expect plan.choose_file(id, SongFile { key, title: "", length: 60 }) is none
+    plan.change_song(id, song => song.fade_in_at(20))
+  }
+
+  songs = plan.files_first(["lost"]).songs
+  expect songs.map(song => (song.id, song.played.seconds())) == [(2, 60), (4, 60), (1, 60), (3, 60)]
+}

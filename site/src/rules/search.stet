@@ -17,10 +17,10 @@ const most_comparisons = 20_000_000
 // At first the search accepts a step that costs this much more, to get out of dead ends.
 const first_tolerance = 400
 
-// More silence than she had is never suggested, so it outweighs every other cost.
-const cost_of_added_silence = 1_000_000_000
+// A fit that breaks a rule is never suggested, so that outweighs every other cost.
+const cost_of_broken_rule = 1_000_000_000_000_000
 
-// Each second too many in her mix has this cost as well, which leads the search toward fewer.
+// Next comes each second of silence in her mix beyond what's wanted.
 const cost_of_excess_second = 10_000_000
 
 pub type Freedom = order_and_fades | fades_only
@@ -35,7 +35,21 @@ type Search {
   freedom: Freedom,
   most_silence: Int,
   // This is none if every song has its file, or none does.
-  most_mix_silence: Int?,
+  mix: MixLimits?,
+}
+
+// The search holds her mix to `wanted_silence` if it can do that without breaking a rule.
+type MixLimits { most_silence: Int, wanted_silence: Int, has_song_at_turn: Bool }
+
+fn MixLimits.new(plan: Plan, lost: [FileKey], freedom: Freedom) -> MixLimits {
+  trip = Outing(plan)
+  most_silence = trip.mix_silence(lost)
+  wanted_silence = match freedom {
+    :order_and_fades => min(most_silence, Outing(plan.files_first(lost)).mix_silence(lost))
+    :fades_only => most_silence
+  }
+
+  MixLimits { most_silence, wanted_silence, has_song_at_turn: trip.play_at(trip.turn) is not none }
 }
 
 // Returns a wish for each song's id.
@@ -51,7 +65,7 @@ pub fn find_wishes(plan: Plan, lost: [FileKey], freedom: Freedom, seed: u64, tri
     paces: plan.paces,
     freedom,
     most_silence: fit.of(plan).silence,
-    most_mix_silence: if has_gaps { Outing(plan).mix_silence(lost) } else { none },
+    mix: if has_gaps { MixLimits(plan, lost, freedom) } else { none },
   }
 
   affordable = min(tries, most_comparisons / (intervals.size * plan.songs.size))
@@ -74,20 +88,24 @@ fn Search.try_out(self, slots: [Slot]) -> Trial {
     tries += 1
     (found, fitted) = fit.measure(@intervals, sounds, @leeway, @paces)
     var cost = found.cost
-    if @most_mix_silence is some(most) {
+    if @mix is some(limits) {
       home = workout.duration(fitted)
-      excess = gaps.beyond(gaps.find(slots, sounds, home), most)
+      silent = gaps.find(slots, sounds, home)
+      excess = gaps.beyond(silent, limits.wanted_silence)
       if excess.first() is some(gap) {
         // The files before it play for longer, so as to push it past her door.
         earlier = slots[..gap.songs_before]
         if fades.give_back(edit sounds, earlier, home - gap.start, skips_silent: true) { continue }
-        cost += cost_of_added_silence + gaps.total(excess) * cost_of_excess_second
       }
+
+      cost += gaps.total(excess) * cost_of_excess_second
+      loses_turn = limits.has_song_at_turn and found.silence > 0 and home - found.silence <= route.turnaround(fitted, @paces)
+      if loses_turn or gaps.total(silent) > limits.most_silence { cost += cost_of_broken_rule }
     }
 
     if found.silence <= @most_silence { return Trial { sounds, cost, tries } }
     if not fades.give_back(edit sounds, slots, found.silence - @most_silence) {
-      return Trial { sounds, cost: cost + cost_of_added_silence, tries }
+      return Trial { sounds, cost: cost + cost_of_broken_rule, tries }
     }
   }
 }
@@ -98,13 +116,17 @@ fn Search.most_passes(self, length: Int) -> Int {
 }
 
 // Her own order, with every song playing through the same number of switches, or else whole, or
-// whole but for the silent ones.
+// whole but for the silent ones. Each is tried with her files first too, if it may be.
 fn Search.first_guess(self, slots: [Slot]) -> List<Slot> {
   usual_length = slots.sum(slot => slot.longest) / slots.size
   var guesses =
     List.filled_by(@most_passes(usual_length), passes => slots.map(slot => Slot { ..slot, passes }))
   guesses.push(slots.map(slot => Slot { ..slot, is_whole: true }))
   guesses.push(slots.map(slot => Slot { ..slot, is_whole: true, is_cut_short: slot.is_silent }))
+  if @freedom == :order_and_fades and @mix is not none {
+    guesses += guesses.map(guess => guess.sorted_by(slot => slot.is_silent))
+  }
+
   guesses.min_by(guess => @try_out(guess).cost) else panic("there are at least two guesses")
 }
 

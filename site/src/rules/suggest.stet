@@ -53,10 +53,36 @@ pub fn improve(
     Outing(result).mix_silence(lost) <= Outing(plan).mix_silence(lost)
   }
 
+  // "Suggest a fit" leaves no more than if her files came first, unless that would break a rule.
+  spec plain = plan.files_first(lost)
+  claim if freedom == :order_and_fades
+      and plan.has_only_some_files(lost)
+      and keeps_music(plan, plain, lost) {
+    Outing(result).mix_silence(lost) <= Outing(plain).mix_silence(lost)
+  }
+
   wishes = search.find_wishes(plan, lost, freedom, seed, tries)
   suggested = plan.rearranged(arrange(plan.songs, wishes, freedom))
-  if not keeps_music(plan, suggested, lost) { return plan }
-  if fit.of(suggested).cost < fit.of(plan).cost { suggested } else { plan }
+  var choices: List<Plan> = [suggested], wanted: Int? = none
+  if freedom == :order_and_fades and plan.has_only_some_files(lost) {
+    choices.push(plan.files_first(lost))
+    wanted = Outing(choices[1]).mix_silence(lost)
+  }
+
+  var best = copy plan
+  for choice in choices {
+    if keeps_music(plan, choice, lost) and rank(choice, lost, wanted) < rank(best, lost, wanted) {
+      best = choice
+    }
+  }
+
+  best
+}
+
+// Lower is better. A second of silence beyond what's `wanted` in the mix outweighs any fit.
+fn rank(plan: Plan, lost: [FileKey], wanted: Int?) -> (Int, Int) {
+  excess = if wanted is some(most) { max(0, Outing(plan).mix_silence(lost) - most) } else { 0 }
+  (excess, fit.of(plan).cost)
 }
 
 fn arrange(songs: [Song], wishes: Map<Int, Wish>, freedom: Freedom) -> List<Song> {

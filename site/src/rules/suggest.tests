@@ -194,3 +194,27 @@ test "no suggestion adds silence to her mix, whichever songs have files" (
   expect silent_in_mix(improved) <= silent_in_mix(plan)
   expect silent_seconds(improved) <= silent_seconds(plan)
 }
+
+// Her songs with those that have files first, and none of them trimmed.
+fn filed_first(tracks: [Track], leeway: Leeway) -> Plan {
+  in_order = tracks.sorted_by(track => track.source != :filed)
+  plan_of(in_order.map(track => Track { ..track, trim: 0 }), leeway)
+}
+
+fn has_song_at_turn(plan: Plan) -> Bool { Outing(plan).title_at(Outing(plan).turn) != "No music" }
+
+fn is_allowed(before: Plan, after: Plan) -> Bool {
+  silent_seconds(after) <= silent_seconds(before)
+    and silent_in_mix(after) <= silent_in_mix(before)
+    and (has_song_at_turn(after) or not has_song_at_turn(before))
+}
+
+test "a suggested order leaves no more silence in her mix than putting her files first" (
+  tracks: Tracks,
+  leeway: Leeway,
+) {
+  (plan, plain) = (plan_of(tracks, leeway), filed_first(tracks, leeway))
+  if not plan.has_only_some_files(gone) or not is_allowed(plan, plain) { return }
+  improved = improve(plan, gone, :order_and_fades, 1, tries: 100)
+  expect silent_in_mix(improved) <= silent_in_mix(plain)
+}

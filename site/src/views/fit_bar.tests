@@ -1,8 +1,8 @@
-import test_tabs { BrowserTab, becomes_true, css, role }
+import test_tabs { BrowserTab, becomes_true, css, open_tab, role }
 import ../rules/helpers { brief_plan, short_plan, small_plan }
 import ../rules/song { Energy }
 import ../rules/workout { Round, Workout }
-import ./music { add_files, file_key, hum }
+import ./music { add_files, file_key, hum, saved_plan, wav_of }
 import ./pages { ask_for, clip_times, clip_titles, open_with, three_songs }
 
 with test_tabs
@@ -103,7 +103,7 @@ fn open_with_songs(songs: [(Text, Int, Energy)], with_files: Str) -> BrowserTab 
   for (title, length, energy) in songs { plan.add_song(title, length, energy) }
   tab = open_with(plan)
   filed = songs.filter(((title, _, _)) => with_files.contains(title))
-  add_files(tab, filed.map(((title, length, _)) => ("{title}.wav", hum(10 * length))))
+  for (title, length, _) in filed { add_files(tab, [("{title}.wav", hum(10 * length))]) }
   tab
 }
 
@@ -132,4 +132,62 @@ test "fitting only the fades doesn't trim her files to reach a song that has non
   tab = open_with_songs([a, ("B", 40, :lively), ("C", 30, :calm)], "AB")
   ask_for(tab, "Fit fades only")
   expect spares(tab) == ["C"]
+}
+
+// The seconds before 1:10 in which the saved plan has no song with a file.
+fn silence_in_mix(tab: BrowserTab) -> Int {
+  has_file = saved_plan(tab).songs
+    .flat_map(song => List.filled(song.played.seconds(), song.file is not none))
+  70 - has_file[..min(70, has_file.size)].count(it => it)
+}
+
+test "a first song that has no file becomes a spare, unless her order has to stay" {
+  tab = open_with_songs([c, a, b], "AB")
+  expect silence_in_mix(tab) == 30
+  if each(false, true) {
+    ask_for(tab, "Suggest a fit")
+    expect spares(tab) == ["C"] and silence_in_mix(tab) == 0
+  } else {
+    ask_for(tab, "Fit fades only")
+    expect clip_titles(tab)[0] == "C" and silence_in_mix(tab) <= 30
+  }
+}
+
+test "a file that can't last the trip plays whole before she's home" {
+  tab = open_with_songs([c, a], "A")
+  ask_for(tab, "Suggest a fit")
+  expect saved_plan(tab).song(2)?.played.seconds() == 50 and silence_in_mix(tab) == 20
+}
+
+test "if every song has its file, or none does, the lively one goes under the run" {
+  tab = open_with_songs([a, b, c], each("ABC", ""))
+  ask_for(tab, "Suggest a fit")
+  expect clip_titles(tab)[1] == "C" and clip_times(tab)[..2] == ["0:20", "0:30"]
+  expect tab.texts(css(".score b")) == ["2 of 2", "100%"]
+}
+
+test "on a first visit her own files take the place of the made-up songs, in one step of Undo" {
+  set_time_limit(3m)
+  tab = open_tab("/")
+  quiet = wav_of(210 * 3000, 3000, 1, (_, _) => 1000)
+  add_files(tab, List.filled_by(10, at => ("Track {at + 1}.wav", copy quiet)))
+  before = saved_plan(tab)
+  ask_for(tab, "Suggest a fit")
+  made_up = before.songs[..12]
+  expect made_up.all(song => spares(tab).has(song.title))
+  expect made_up.count(song => not song.keeps.is_empty()) == 3
+  for song in before.songs {
+    now = saved_plan(tab).song(song.id) else panic("a song was lost")
+    expect now.keeps == song.keeps and now.file == song.file
+  }
+
+  tab.click("Save the mix")
+  expect becomes_true(
+    10s,
+    () => tab.count(css(".saving")) == 1 and not tab.has_text(css(".saving"), "0:00 of"),
+  )
+  expect tab.count(role(:dialog)) == 0
+  tab.click("Cancel")
+  tab.click("Undo")
+  expect saved_plan(tab) == before and before.songs[0].title == "Neon Shoelaces"
 }
