@@ -31,9 +31,10 @@ type Cursor { now: Int = 0, index: Int = 0, start: Int = 0 }
 
 pub fn choose(slots: [Slot], intervals: [Interval], leeway: Leeway) -> List<Sound> {
   var sounds = List<Sound>(), cursor = Cursor {}
+  last_in_mix = slots.find_last_where(slot => not slot.is_silent)
   for at, slot in slots {
-    // The end of the last song cues nothing, so it's never trimmed.
-    after = if at == slots.size - 1 {
+    // The end of the last song cues nothing, on the card or in the mix, so it's never trimmed.
+    after = if at == slots.size - 1 or at == last_in_mix {
       cursor.after(slot.longest, intervals)
     } else if slot.is_cut_short and cursor.index < intervals.size {
       cursor.after(slot.shortest, intervals)

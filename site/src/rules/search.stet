@@ -2,7 +2,7 @@
 import random { Rng }
 import ./fades { Slot }
 import ./fit { Sound }
-import ./gaps
+import ./gaps { Gap }
 import ./nudge { Leeway }
 import ./outing { Outing }
 import ./plan { Plan }
@@ -38,18 +38,33 @@ type Search {
   mix: MixLimits?,
 }
 
-// The search holds her mix to `wanted_silence` if it can do that without breaking a rule.
-type MixLimits { most_silence: Int, wanted_silence: Int, has_song_at_turn: Bool }
+// What the rules ask of her mix. It's held to `wanted_silence` if that breaks none of the others.
+type MixLimits {
+  most_silence: Int,
+  wanted_silence: Int,
+  needs_song_at_turn: Bool,
+  needs_file_at_turn: Bool,
+}
 
 fn MixLimits.new(plan: Plan, lost: [FileKey], freedom: Freedom) -> MixLimits {
   trip = Outing(plan)
   most_silence = trip.mix_silence(lost)
-  wanted_silence = match freedom {
-    :order_and_fades => min(most_silence, Outing(plan.files_first(lost)).mix_silence(lost))
-    :fades_only => most_silence
+  at_turn = trip.play_at(trip.turn)
+  MixLimits {
+    most_silence,
+    wanted_silence: match freedom {
+      :order_and_fades => min(most_silence, Outing(plan.files_first(lost)).mix_silence(lost))
+      :fades_only => most_silence
+    },
+    needs_song_at_turn: at_turn is not none,
+    needs_file_at_turn: at_turn?.song.has_file(lost) == true,
   }
+}
 
-  MixLimits { most_silence, wanted_silence, has_song_at_turn: trip.play_at(trip.turn) is not none }
+fn MixLimits.allow(self, silent: [Gap], turn: Int, music_end: Int) -> Bool {
+  if @needs_song_at_turn and music_end <= turn { return false }
+  if @needs_file_at_turn and silent.any(gap => gap.start <= turn < gap.end) { return false }
+  gaps.total(silent) <= @most_silence
 }
 
 // Returns a wish for each song's id.
@@ -99,8 +114,7 @@ fn Search.try_out(self, slots: [Slot]) -> Trial {
       }
 
       cost += gaps.total(excess) * cost_of_excess_second
-      loses_turn = limits.has_song_at_turn and found.silence > 0 and home - found.silence <= route.turnaround(fitted, @paces)
-      if loses_turn or gaps.total(silent) > limits.most_silence { cost += cost_of_broken_rule }
+      if not limits.allow(silent, route.turnaround(fitted, @paces), sounds.sum(sound => sound.seconds)) { cost += cost_of_broken_rule }
     }
 
     if found.silence <= @most_silence { return Trial { sounds, cost, tries } }

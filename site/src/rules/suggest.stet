@@ -1,7 +1,7 @@
 // Suggests an order and fade points. The search is free to be clever, or wrong, since all that it
 // returns is a wish for each song's place and length. The songs themselves decide what's allowed.
 import ./fit
-import ./outing { Outing, is_playing }
+import ./outing { Outing, is_music_in_mix, is_playing }
 import ./plan { Plan }
 import ./search { Freedom, Wish }
 import ./song { FileKey, Song, as_entered }
@@ -14,10 +14,17 @@ fn turns_to_music(trip: Outing) -> Bool {
   trip.play_at(trip.turn) is not none
 }
 
+fn turns_to_music_in_mix(trip: Outing, lost: [FileKey]) -> Bool {
+  claim result == is_music_in_mix(trip.plays, lost, trip.turn)
+
+  trip.play_at(trip.turn) is some(play) and play.song.has_file(lost)
+}
+
 // Whether a suggestion leaves her the music that she had, on the card and in the mix.
 fn keeps_music(plan: Plan, suggested: Plan, lost: [FileKey]) -> Bool {
   (before, after) = (Outing(plan), Outing(suggested))
   if turns_to_music(before) and not turns_to_music(after) { return false }
+  if turns_to_music_in_mix(before, lost) and not turns_to_music_in_mix(after, lost) { return false }
   if after.silence() > before.silence() { return false }
   if not plan.songs.any(song => song.has_file(lost)) { return true }
   after.mix_silence(lost) <= before.mix_silence(lost)
@@ -44,6 +51,9 @@ pub fn improve(
 
   // If her card names a song to turn on, it still names one afterward.
   claim if turns_to_music(Outing(plan)) { turns_to_music(Outing(result)) }
+
+  // And if she'd have heard it in her mix, she still hears one.
+  claim if turns_to_music_in_mix(Outing(plan), lost) { turns_to_music_in_mix(Outing(result), lost) }
 
   // She never has more silence before she's home than she had.
   claim Outing(result).silence() <= Outing(plan).silence()

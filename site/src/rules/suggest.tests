@@ -203,10 +203,15 @@ fn filed_first(tracks: [Track], leeway: Leeway) -> Plan {
 
 fn has_song_at_turn(plan: Plan) -> Bool { Outing(plan).title_at(Outing(plan).turn) != "No music" }
 
+fn has_file_at_turn(plan: Plan) -> Bool {
+  Mix(Outing(plan)).at(Outing(plan).turn).music?.file == "filed"
+}
+
 fn is_allowed(before: Plan, after: Plan) -> Bool {
   silent_seconds(after) <= silent_seconds(before)
     and silent_in_mix(after) <= silent_in_mix(before)
     and (has_song_at_turn(after) or not has_song_at_turn(before))
+    and (has_file_at_turn(after) or not has_file_at_turn(before))
 }
 
 test "a suggested order leaves no more silence in her mix than putting her files first" (
@@ -217,4 +222,33 @@ test "a suggested order leaves no more silence in her mix than putting her files
   if not plan.has_only_some_files(gone) or not is_allowed(plan, plain) { return }
   improved = improve(plan, gone, :order_and_fades, 1, tries: 100)
   expect silent_in_mix(improved) <= silent_in_mix(plain)
+}
+
+fn whole(source: Source, length: Int, energy: Energy = :steady) -> Track {
+  Track { extra: length - 10, energy, source, trim: 0, kept: 0 }
+}
+
+test "a suggestion doesn't put a song with no file at the turn, in place of one that she'd hear" {
+  // The best scores would have the first song under the run, from 0:20 to 0:50.
+  plan =
+    plan_of([whole(:typed, 30, :lively), whole(:filed, 20, :calm), whole(:typed, 40, :calm)], 0)
+  improved = improve(plan, gone, Freedom.all[each(0..2)], 1, tries: 300)
+  expect has_file_at_turn(improved) and fit.of(improved).cost <= fit.of(plan).cost
+}
+
+test "no suggestion trims the last song of her mix" (tracks: Tracks, freedom: Freedom) {
+  plan = plan_of(tracks.map(track => Track { ..track, trim: 0 }), 10)
+  songs = improve(plan, gone, freedom, 1, tries: 100).songs
+  for last in [songs.last(), songs.last_where(song => song.has_file(gone))] {
+    expect last?.played.seconds() == last?.length
+  }
+}
+
+test "the song at the turn is kept, even if putting her file first would leave less silence" {
+  // To reach the turn, the file has to start so late that the first walk is nudged longer.
+  tracks = [whole(:typed, 25), whole(:filed, 14), whole(:typed, 28)]
+  (plan, plain) = (plan_of(tracks, 10), filed_first(tracks, 10))
+  expect silent_in_mix(plain) == 56 and not has_file_at_turn(plain)
+  improved = improve(plan, gone, :order_and_fades, 1, tries: 300)
+  expect has_file_at_turn(improved) and silent_in_mix(improved) == 61
 }
