@@ -44,20 +44,23 @@ type MixLimits {
   wanted_silence: Int,
   needs_song_at_turn: Bool,
   needs_file_at_turn: Bool,
+  has_too_few_files: Bool,
 }
 
 fn MixLimits.new(plan: Plan, lost: [FileKey], freedom: Freedom) -> MixLimits {
   trip = Outing(plan)
   most_silence = trip.mix_silence(lost)
   at_turn = trip.play_at(trip.turn)
+  plain_silence = Outing(plan.files_first(lost)).mix_silence(lost)
   MixLimits {
     most_silence,
     wanted_silence: match freedom {
-      :order_and_fades => min(most_silence, Outing(plan.files_first(lost)).mix_silence(lost))
+      :order_and_fades => min(most_silence, plain_silence)
       :fades_only => most_silence
     },
     needs_song_at_turn: at_turn is not none,
     needs_file_at_turn: at_turn?.song.has_file(lost) == true,
+    has_too_few_files: plain_silence > 0,
   }
 }
 
@@ -68,7 +71,13 @@ fn MixLimits.allow(self, silent: [Gap], turn: Int, music_end: Int) -> Bool {
 }
 
 // Returns a wish for each song's id.
-pub fn find_wishes(plan: Plan, lost: [FileKey], freedom: Freedom, seed: u64, tries: Size) -> Map<Int, Wish> {
+pub fn find_wishes(
+  plan: Plan,
+  lost: [FileKey],
+  freedom: Freedom,
+  seed: u64,
+  tries: Size,
+) -> Map<Int, Wish> {
   var wishes = Map<Int, Wish>()
   intervals = plan.workout.intervals()
   if intervals.is_empty() or plan.songs.is_empty() { return wishes }
@@ -114,7 +123,8 @@ fn Search.try_out(self, slots: [Slot]) -> Trial {
       }
 
       cost += gaps.total(excess) * cost_of_excess_second
-      if not limits.allow(silent, route.turnaround(fitted, @paces), sounds.sum(sound => sound.seconds)) { cost += cost_of_broken_rule }
+      (turn, music_end) = (route.turnaround(fitted, @paces), sounds.sum(sound => sound.seconds))
+      if not limits.allow(silent, turn, music_end) { cost += cost_of_broken_rule }
     }
 
     if found.silence <= @most_silence { return Trial { sounds, cost, tries } }
@@ -145,7 +155,13 @@ fn Search.first_guess(self, slots: [Slot]) -> List<Slot> {
 }
 
 fn slot_for(song: Song, is_silent: Bool) -> Slot {
-  Slot { id: song.id, energy: song.energy, shortest: song.shortest(), longest: song.length, is_silent }
+  Slot {
+    id: song.id,
+    energy: song.energy,
+    shortest: song.shortest(),
+    longest: song.length,
+    is_silent,
+  }
 }
 
 // Makes small changes at random, and grows steadily fussier about which ones it keeps.
@@ -155,7 +171,10 @@ fn Search.refine(self, first: List<Slot>, seed: u64, tries: Int) -> List<Slot> {
   var best = current, best_cost = current_cost
   var left = tries
   while left > 0 {
-    candidate = @vary(current, edit rng)
+    var candidate = @vary(current, edit rng)
+
+    // The rules for her mix can bar every single change, and still allow two at once.
+    if @mix is not none and rng.below(4) == 0 { candidate = @vary(candidate, edit rng) }
     trial = @try_out(candidate)
     left = max(0, left - trial.tries)
     if trial.cost > current_cost + rng.below(1 + first_tolerance * left / tries) { continue }
@@ -168,7 +187,10 @@ fn Search.refine(self, first: List<Slot>, seed: u64, tries: Int) -> List<Slot> {
 
 fn Search.vary(self, take slots: List<Slot>, edit rng: Rng) -> List<Slot> {
   (one, other) = (rng.below(slots.size), rng.below(slots.size))
-  slots[one].is_whole = rng.below(8) == 0
+
+  // If her files can't last the trip, trimming one nearly always adds silence.
+  is_usually_whole = @mix?.has_too_few_files == true and not slots[one].is_silent
+  slots[one].is_whole = (rng.below(8) == 0) != is_usually_whole
   slots[one].is_cut_short = slots[one].is_silent and rng.below(8) == 0
   if @freedom == :fades_only or rng.below(4) == 0 {
     slots[one].passes = rng.below(@most_passes(slots[one].longest) + 1)

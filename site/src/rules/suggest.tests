@@ -121,9 +121,10 @@ fn plain_fits(plan: Plan, freedom: Freedom, place: Size = 0) -> List<Plan> {
   if place == plan.songs.size { return [plan] }
   start = plan.songs[..place].sum(song => song.played.seconds())
   last_choice = if freedom == :fades_only { place } else { plan.songs.size - 1 }
+  [first, second, _] = plan.workout.intervals().map(it => it.seconds) else panic("it has one run")
   var fits = List<Plan>()
   for next in plan.songs[place..last_choice + 1] {
-    for seconds in [next.length, 120 - start, 300 - start] {
+    for seconds in [next.length, first - start, first + second - start] {
       if not (next.shortest() <= seconds <= next.length) { continue }
       var tried = copy plan
       tried.move_song(next.id, place)
@@ -236,12 +237,15 @@ test "a suggestion doesn't put a song with no file at the turn, in place of one 
   expect has_file_at_turn(improved) and fit.of(improved).cost <= fit.of(plan).cost
 }
 
+fn are_last_songs_whole(plan: Plan) -> Bool {
+  [plan.songs.last(), plan.songs.last_where(song => song.has_file(gone))].all(
+    last => last?.played.seconds() == last?.length
+  )
+}
+
 test "no suggestion trims the last song of her mix" (tracks: Tracks, freedom: Freedom) {
   plan = plan_of(tracks.map(track => Track { ..track, trim: 0 }), 10)
-  songs = improve(plan, gone, freedom, 1, tries: 100).songs
-  for last in [songs.last(), songs.last_where(song => song.has_file(gone))] {
-    expect last?.played.seconds() == last?.length
-  }
+  expect are_last_songs_whole(improve(plan, gone, freedom, 1, tries: 100))
 }
 
 test "the song at the turn is kept, even if putting her file first would leave less silence" {
@@ -251,4 +255,67 @@ test "the song at the turn is kept, even if putting her file first would leave l
   expect silent_in_mix(plain) == 56 and not has_file_at_turn(plain)
   improved = improve(plan, gone, :order_and_fades, 1, tries: 300)
   expect has_file_at_turn(improved) and silent_in_mix(improved) == 61
+}
+
+test "with only some files, a suggestion is as good as any plain fit that keeps the rules" (
+  tracks: [Track; 3],
+  freedom: Freedom,
+) {
+  plan = plan_of(tracks, 0)
+  if not plan.has_only_some_files(gone) { return }
+  most = silent_in_mix(if freedom == :fades_only { plan } else { filed_first(tracks, 0) })
+  cost = fit.of(improve(plan, gone, freedom, 1)).cost
+  for plain in plain_fits(plan, freedom) {
+    is_rival =
+      are_last_songs_whole(plain) and is_allowed(plan, plain) and silent_in_mix(plain) <= most
+    if is_rival { expect cost <= fit.of(plain).cost }
+  }
+}
+
+test "the search finds a better order that no single change leads to" {
+  // Her file is at the turn if it follows the first song and 0:19 of the second, or all of the
+  // second.
+  first = Track { ..whole(:typed, 16), kept: 16 }
+  second = Track { ..whole(:typed, 26, energy: :lively), trim: 7 }
+  plan = plan_of([first, second, whole(:filed, 10, energy: :calm)], 0)
+  expect improve(plan, gone, :order_and_fades, 1).songs.map(song => song.id) == [2, 3, 1]
+}
+
+// The first plan, followed by this many files of about three and a half minutes.
+fn sample_with_files(count: Int) -> Plan {
+  var plan = first_plan()
+  for at in 0..count {
+    plan.add_song("Track {at + 1}", 170 + at * 37 % 70, Energy.all[at % 3])
+    give_file(edit plan, 13 + at, "filed")
+  }
+
+  plan
+}
+
+test "with sixteen files, a spare that has none stays a spare, and every switch is still cued" {
+  var plan = sample_with_files(16)
+  for id in 2..=12 { plan.remove_song(id) }
+  plan.move_song(1, 16)
+  improved = improve(plan, gone, :order_and_fades, u64(each(0..8)))
+  found = fit.of(improved)
+  expect (silent_in_mix(improved), found.cued, found.lively_percent()) == (0, 8, 100)
+}
+
+test "too few files are all heard whole, and the other songs are fitted around them" {
+  var plan = sample_with_files(4)
+  plan.leeway = 0
+  plan.move_song(13, 3)
+  expect has_file_at_turn(plan)
+  improved = improve(plan, gone, :order_and_fades, u64(each(0..4)))
+  expect silent_in_mix(improved) == 1440 - (170 + 207 + 174 + 211) and has_file_at_turn(improved)
+  expect fit.of(improved).cued >= 6
+}
+
+test "the largest plan is still improved when half of its songs have no file" {
+  var plan = small_plan(List.filled_by(60, at => (200 + at, Energy.all[at % 3])))
+  plan.workout.rounds = List.filled(8, workout.Round { run: 20, walk: 30, repeats: 30 })
+  for id in 1..=60 by 2 { give_file(edit plan, id, "filed") }
+  improved = improve(plan, gone, Freedom.all[each(0..2)], 1)
+  expect fit.of(improved).cued > fit.of(plan).cued
+  expect Outing(improved).mix_silence(gone) <= Outing(plan).mix_silence(gone)
 }
