@@ -54,7 +54,8 @@ async function send(method, params = {}) {
 }
 
 const run = async expression =>
-  (await send('Runtime.evaluate', { expression, returnByValue: true, userGesture: true })).result.value
+  (await send('Runtime.evaluate', { expression, returnByValue: true, userGesture: true, awaitPromise: true }))
+    .result.value
 const click = label => run(`[...document.querySelectorAll('button')]
   .find(it => (it.ariaLabel ?? it.textContent.trim()) === '${label}').click()`)
 const shows = selector => run(`document.querySelector('${selector}') !== null`)
@@ -167,6 +168,31 @@ async function firstStepsWithAnEditMidway() {
   assert.deepEqual([seconds, called[1]], [28 * 60 + 2, 300])
 }
 
+// Deletes a file as a browser does, without a word to the page.
+const loseFile = key => run(`(async () => {
+  const done = request => new Promise(resolve => request.onsuccess = () => resolve(request.result))
+  for (const { name } of await indexedDB.databases()) {
+    const database = await done(indexedDB.open(name))
+    for (const store of database.objectStoreNames) {
+      await done(database.transaction(store, 'readwrite').objectStore(store).delete('song/${key}'))
+    }
+    database.close()
+  }
+})()`)
+
+async function aSuggestionAfterAFileIsLostUnnoticed() {
+  await open({ warm_up: 20, rounds: [{ run: 30, walk: 20 }], cool_down: 0 })
+  await choose('.drop-zone', [writeSong('A', 50, 1), writeSong('B', 40, 1), writeSong('C', 30, 1)])
+  await until('the files are added', async () => (await savedSongs()).length > 0)
+  await sleep(500)
+  await loseFile((await savedSongs())[2].file)
+  assert(!(await shows('.no-file')))
+  await click('Suggest a fit')
+  await sleep(100)
+  await until('it has suggested', async () => !(await shows('[aria-busy=true]')))
+  assert(await shows('.song.spare .no-file'), 'C should be a spare that says "No file"')
+}
+
 async function eachButtonPlaysItsCall() {
   await run(`window.played = []; const { start } = AudioBufferSourceNode.prototype
     AudioBufferSourceNode.prototype.start = function () {
@@ -188,6 +214,7 @@ try {
   await aSongThatIsRemovedWhileItsFileIsRead()
   await aFileThatLastsForHours()
   await firstStepsWithAnEditMidway()
+  await aSuggestionAfterAFileIsLostUnnoticed()
   await eachButtonPlaysItsCall()
 } finally {
   sessionId = undefined
