@@ -37,6 +37,13 @@ pub fn fetch(key: FileKey) -> File? {
   none
 }
 
+// Brings `lost` up to date, since the browser may have cleared a file without warning.
+pub fn check_again() {
+  if @in_use.is_empty() { return }
+  find_lost()
+  await until not find_lost.running
+}
+
 // It counts as lost until the page is reloaded, when it gets another chance.
 pub fn give_up_on(key: FileKey) { @unreadable.push(key) }
 

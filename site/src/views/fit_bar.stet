@@ -14,6 +14,7 @@ action apply_suggestion(freedom: Freedom) {
 
   // The search holds up the page for a moment, so let the buttons show that they're busy first.
   await sleep(30ms)
+  await shelf.check_again()
   seed = u64(Random.below(1_000_000))
   before = copy editor.current
   if not editor.change(plan => plan = suggest.improve(plan, shelf.lost, freedom, seed)) { return }
