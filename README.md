@@ -8,8 +8,10 @@ It's written in Stet, whose pages are experimental. It has only been tried in Ch
     stet run --watch    # serves it at http://127.0.0.1:8080, and needs Node 22.15 or later
     stet prove          # proves the claims
     stet test           # runs the tests, for which it needs Chromium
-    stet test --scripts # also saves the largest mix from the built page
+    stet test --scripts # also drives the built page, on a real clock
     stet release        # writes the site to site/dist
+
+    stet build && SITE=site/tmp/site slow/largest_mix.mjs  # saves the largest mix, in a minute or so
 
 ## Using it
 
@@ -192,7 +194,7 @@ about calls that return. Nothing proves that the page never panics, or what it d
 - Reading a file's title and length, storing it, noticing that it's lost, and deleting unused ones. The
   tests use WAV files alone, and leave other formats to the browser.
 - The downloaded mix: its header, its tones, the evenness of a fade, its limit of 75:00, Cancel, and that it's
-  of the plan as it was when she pressed. Page tests read its samples back, and test/largest_mix.mjs does
+  of the plan as it was when she pressed. Page tests read its samples back, and slow/largest_mix.mjs does
   so for 60 files and 75:00.
 - All that the page draws, including the dot's place on the trail and the distances in kilometers.
   Page tests read figures and positions back, and interrupt the drags that trim and keep.
