@@ -80,6 +80,20 @@ proved that:
 - Neither kind of suggestion adds to it. That's checked on every call, and a fit that fails is
   dropped (`suggest.stet`).
 
+**Nor does it give her mix more silence.** When some songs have their files and others say "No file",
+those that say so are silence to a suggestion. If every song has its file, or none does, files make no
+difference to it. It's proved that:
+
+- The mix's silence is just those seconds before she's home in which no song with a file plays
+  (`outing.stet`). Finding which files are lost is only tested, and is done afresh for each suggestion.
+- If any song has its file, neither kind of suggestion adds to that silence. If such a song was playing
+  at the turn, one still is. Both are checked on every call, and a fit that fails is dropped (`suggest.stet`).
+- If only some have their files, "Suggest a fit" leaves no more silence than the plain order would. That's
+  those songs and then the rest, each in her order and played whole (`plan.stet`). The plain order is weighed
+  against the search's fit on every call. This isn't proved where the plain order would itself add
+  silence or take the song from the turn, on the card or in the mix (`suggest.stet`). There those rules win,
+  and the search comes as near as it can, which is only tested.
+
 **The score, the timeline and the card agree on which switches have a song change.** That's a second
 at which one song ends and another starts. The end of the last song isn't one, since silence could as
 well be a flat battery, and no suggestion trims that song to meet a switch. It's proved that:
@@ -117,6 +131,9 @@ about calls that return. Nothing proves that the page never panics, or what it d
 ## Other rules
 
 - A suggestion may give up some lively running for a better fit overall.
+- The scores, the timeline and the card count a song that has no file like any other, since she may use
+  another player. Within the limits on silence, a suggestion judges a fit in the same way. So "Suggest a fit"
+  may lower the scores to fill her mix, and "Fit fades only" needn't shorten a silence that she has.
 - A suggestion replaces her trims, even on spares. She has kept parts and Undo.
 - **Not every song change is a switch.** A lively song may start during a walk, so she should go by
   the calls or the card, and not run whenever she hears one.
@@ -181,10 +198,11 @@ about calls that return. Nothing proves that the page never panics, or what it d
 ## What's only tested
 
 - That a switch does move onto a song change when one is in reach.
-- That a suggestion leaves the last song whole.
+- That a suggestion leaves the last song whole, and the last one that has a file.
 - That no other second is nearer to halfway than the turn.
 - That suggestions are good. They come from a random search, which may miss the best fit. For three
-  songs, it's compared with each order in which they play whole or to a switch and add no silence.
+  songs, it's compared with each order in which they play whole or to a switch and add no silence,
+  both with no files and with only some.
 - The copied card's text, the number of switches, the lively share, the silence that the page
   reports, the preview's readout and the timeline's scale. `journey.tests` follows the copied card a
   second at a time for generated plans, and holds it to the brief's three rules, and those figures to it.
