@@ -90,9 +90,9 @@ difference to it. It's proved that:
   at the turn, one still is. Both are checked on every call, and a fit that fails is dropped (`suggest.stet`).
 - If only some have their files, "Suggest a fit" leaves no more silence than the plain order would. That's
   those songs and then the rest, each in her order and played whole (`plan.stet`). The plain order is weighed
-  against the search's fit on every call. This isn't proved where the plain order would itself add
-  silence or take the song from the turn, on the card or in the mix (`suggest.stet`). There those rules win,
-  and the search comes as near as it can, which is only tested.
+  against the search's fit on every call. This isn't proved where the plain order would add silence
+  to the card, or take the song from the turn on the card or in the mix (`suggest.stet`). There those rules
+  win, and the search comes as near as it can, which is only tested.
 
 **The score, the timeline and the card agree on which switches have a song change.** That's a second
 at which one song ends and another starts. The end of the last song isn't one, since silence could as

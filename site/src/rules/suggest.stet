@@ -64,11 +64,16 @@ pub fn improve(
   }
 
   // "Suggest a fit" leaves no more than if her files came first, unless that would break a rule.
-  spec plain = plan.files_first(lost)
+  spec hers = Outing(plan)
+  spec plain = Outing(plan.files_first(lost))
+  spec is_plain_allowed = plain.silence() <= hers.silence()
+    and (turns_to_music(plain) or not turns_to_music(hers))
+    and (turns_to_music_in_mix(plain, lost) or not turns_to_music_in_mix(hers, lost))
   claim if freedom == :order_and_fades
-      and plan.has_only_some_files(lost)
-      and keeps_music(plan, plain, lost) {
-    Outing(result).mix_silence(lost) <= Outing(plain).mix_silence(lost)
+      and is_plain_allowed
+      and plan.songs.any(song => song.has_file(lost))
+      and plan.songs.any(song => not song.has_file(lost)) {
+    Outing(result).mix_silence(lost) <= plain.mix_silence(lost)
   }
 
   wishes = search.find_wishes(plan, lost, freedom, seed, tries)
