@@ -168,7 +168,6 @@ pub fn Plan.files_first(self, lost: [FileKey]) -> Plan {
   in_order =
     @songs.filter(song => song.has_file(lost)) + @songs.filter(song => not song.has_file(lost))
   whole = in_order.map(song => song.lasting(song.length))
-  proof permutation_partition(@songs, song => song.has_file(lost), song => not song.has_file(lost))
   proof permutation_map(in_order, @songs, as_entered)
   prove whole.map(as_entered) == in_order.map(as_entered)
   @rearranged(whole)

@@ -78,26 +78,27 @@ pub fn improve(
 
   wishes = search.find_wishes(plan, lost, freedom, seed, tries)
   suggested = plan.rearranged(arrange(plan.songs, wishes, freedom))
-  var choices: List<Plan> = [suggested], wanted: Int? = none
-  if freedom == :order_and_fades and plan.has_only_some_files(lost) {
-    choices.push(plan.files_first(lost))
-    wanted = Outing(choices[1]).mix_silence(lost)
+  is_allowed = keeps_music(plan, suggested, lost)
+  if freedom == :fades_only or not plan.has_only_some_files(lost) {
+    return if is_allowed and fit.of(suggested).cost < fit.of(plan).cost { suggested } else { plan }
   }
 
-  var best = copy plan
-  for choice in choices {
-    if keeps_music(plan, choice, lost) and rank(choice, lost, wanted) < rank(best, lost, wanted) {
-      best = choice
-    }
-  }
-
-  best
+  files_first = plan.files_first(lost)
+  wanted = Outing(files_first).mix_silence(lost)
+  best = if is_allowed { better_of(plan, suggested, lost, wanted) } else { plan }
+  if not keeps_music(plan, files_first, lost) { return best }
+  better_of(best, files_first, lost, wanted)
 }
 
-// Lower is better. A second of silence beyond what's `wanted` in the mix outweighs any fit.
-fn rank(plan: Plan, lost: [FileKey], wanted: Int?) -> (Int, Int) {
-  excess = if wanted is some(most) { max(0, Outing(plan).mix_silence(lost) - most) } else { 0 }
-  (excess, fit.of(plan).cost)
+// A second of silence in the mix beyond what's `wanted` outweighs any fit. The first wins a tie.
+fn better_of(first: Plan, second: Plan, lost: [FileKey], wanted: Int) -> Plan {
+  claim identical(result, first) or identical(result, second)
+  claim Outing(result).mix_silence(lost) <= max(wanted, Outing(first).mix_silence(lost))
+  claim Outing(result).mix_silence(lost) <= max(wanted, Outing(second).mix_silence(lost))
+
+  first_rank = (max(wanted, Outing(first).mix_silence(lost)), fit.of(first).cost)
+  second_rank = (max(wanted, Outing(second).mix_silence(lost)), fit.of(second).cost)
+  if second_rank < first_rank { second } else { first }
 }
 
 fn arrange(songs: [Song], wishes: Map<Int, Wish>, freedom: Freedom) -> List<Song> {
