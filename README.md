@@ -19,8 +19,9 @@ It's written in Stet, whose pages are experimental. It has only been tried in Ch
 2. **Add music files**, and give each song its energy. Or type songs, one at a time or as a pasted list.
 3. Click a song, and drag across its bars to mark any part that you want to keep.
 4. Press **Suggest a fit** for an order and fade points, or **Fit fades only** to keep your order.
-   Or do it by hand: drag a song to move it, and its right edge to trim it. Undo takes back the last
-   200 edits, until the page is reloaded or another tab changes the plan.
+   Or do it by hand: drag a song to move it, and its right edge to trim it. Then **Skip the intros** to start
+   the lively songs on the beat. Undo takes back the last 200 edits, until the page is reloaded or another
+   tab changes the plan.
 5. **Preview** the trip, and print or copy the pocket card, which names the song at the turnaround.
 6. **Save the mix**, which has your songs and a call for each run, walk, turn and home. Press play at your door.
 
@@ -146,6 +147,19 @@ about calls that return. Nothing proves that the page never panics, or what it d
 - In a pasted list, the title, length and energy are separated by spaces, no-break spaces, tabs,
   commas, semicolons, bars, hyphens, en dashes or em dashes. Inside a title they stay.
 - "90" is ninety minutes, and a pace of "7.50" is 7:50.
+
+## Skipping the intros
+
+- An intro is a song's first 20 seconds. "Skip the intros" changes each lively song on the card whose fade-in
+  is before 0:20, with or without a file. The fade-in moves to 0:20, and the fade-out moves later by just as much.
+- If the song ends too soon for that, both move only until the fade-out is at its end.
+- **A kept part outranks the skip.** If one starts before 0:20, both fades move only until the fade-in reaches
+  it. So a song that's kept from its fade-in stays as it is.
+- Calm and steady songs, spares and the order are left alone. No song change, switch, turn or score moves, and
+  a second press changes nothing.
+- The page counts each song that changed at all, or says that none did. A press is one step of Undo, or none
+  if nothing changed. The button is disabled when "Fit fades only" is.
+- These are ordinary trims, which a later suggestion may replace.
 
 ## Her files
 
