@@ -6,6 +6,8 @@ import ./clock
 pub const shortest_play = 10
 pub const longest_song = 3600
 
+const intro_seconds = 20
+
 pub type SongLength = Int where shortest_play <= it <= longest_song
 
 pub table Energy | label: Str {
@@ -156,6 +158,22 @@ pub fn Song.lasting(self, seconds: Int) -> Song {
   allowed = seconds.clamp(@shortest(), @length)
   from = max(0, @last_kept() - allowed)
   Song { ..self, played: Part { from, to: from + allowed } }
+}
+
+// Moves both fades later together, until the fade-in is past the intro. They stop sooner if the
+// song ends, or a kept part begins.
+pub fn Song.without_intro(self) -> Song {
+  spec now = result.played
+  claim identical(result, Song { ..self, played: result.played })
+  claim now.to - now.from == @played.to - @played.from
+
+  // Nothing but the intro is skipped, and no less of it than may be.
+  claim @played.from <= now.from <= max(@played.from, 20)
+  claim now.from >= 20 or now.to == @length or any keep in @keeps { keep.from == now.from }
+
+  later = min(min(intro_seconds, @first_kept()) - @played.from, @length - @played.to)
+  if later <= 0 { return self }
+  Song { ..self, played: Part { from: @played.from + later, to: @played.to + later } }
 }
 
 // Marks a part to keep, and brings back whatever had been trimmed from it.

@@ -34,6 +34,33 @@ test "what lies between two kept parts plays too" {
   expect song.lasting(10).played == Part { from: 10, to: 110 }
 }
 
+test "skipping an intro moves both fades, as far as 0:20 or the song's end" {
+  (length, from, to, wanted) = each(
+    (180, 0, 60, "0:20–1:20"),
+    (180, 19, 79, "0:20–1:20"),
+    (180, 0, 10, "0:20–0:30"),
+    (180, 20, 80, "0:20–1:20"),
+    (180, 45, 105, "0:45–1:45"),
+    (68, 0, 60, "0:08–1:08"),
+    (60, 5, 60, "0:05–1:00"),
+    (15, 0, 10, "0:05–0:15"),
+  )
+  var song = Song(1, "Tin Roof", length, :lively)
+  song.fade_in_at(from)
+  song.fade_out_at(to)
+  expect song.without_intro().played.show() == wanted
+}
+
+test "skipping an intro stops where the earliest kept part begins" {
+  (kept_from, wanted) =
+    each((0, "0:00–1:00"), (12, "0:12–1:12"), (20, "0:20–1:20"), (21, "0:20–1:20"))
+  var song = Song(1, "Tin Roof", 180, :lively).lasting(60)
+  song.keep(Part { from: 40, to: 60 })
+  song.keep(Part { from: kept_from, to: kept_from + 3 })
+  skipped = song.without_intro()
+  expect skipped.played.show() == wanted and skipped.keeps == song.keeps
+}
+
 test "keeping a part that was trimmed brings it back, and releasing it lets it go" {
   var song = with_chorus().lasting(40)
   ending = Part { from: 180, to: 200 }
