@@ -40,3 +40,29 @@ pub fn four_songs() -> Plan {
   plan.change_song(2, song => song.fade_out_at(40))
   plan
 }
+
+// She walks, runs, walks, runs and walks for 1:00 each, with no leeway. Her songs A to F last 3:00.
+// D plays from 0:05 to 1:05, E plays whole, and the others play their first minute. B, D and F are
+// lively, and F is a spare.
+pub fn minute_runs() -> Plan {
+  workout = Workout { warm_up: 60, rounds: [Round { run: 60, walk: 60, repeats: 2 }], cool_down: 0 }
+  var plan = Plan(workout, Paces { run: 450, walk: 720 }, 0)
+  for (title, energy, from, to) in [
+    ("A", Energy.calm, 0, 60),
+    ("B", :lively, 0, 60),
+    ("C", :steady, 0, 60),
+    ("D", :lively, 5, 65),
+    ("E", :calm, 0, 180),
+    ("F", :lively, 0, 60),
+  ] {
+    plan.add_song(title, 180, energy)
+    plan.change_song(plan.songs.size, song => {
+      song.fade_in_at(from)
+      song.fade_out_at(to)
+    })
+  }
+
+  plan
+}
+
+pub fn fade_points(plan: Plan) -> List<Text> { plan.songs.map(song => song.played.show()) }
