@@ -32,6 +32,7 @@ type Edit =
   | add
   | paste
   | suggest
+  | skip_intros
   | undo
   | redo
 
@@ -57,6 +58,7 @@ fn make(tab: BrowserTab, kind: Edit) {
       tab.click("Add these songs")
     }
     :suggest => ask_for(tab, "Suggest a fit")
+    :skip_intros => tab.click("Skip the intros")
     :undo => tab.click("Undo")
     :redo => tab.click("Redo")
   }

@@ -3,6 +3,7 @@ import icons { Icon }
 import widgets/toasts
 import ../rules/clock
 import ../rules/fit { Fit }
+import ../rules/intros
 import ../rules/search { Freedom }
 import ../rules/song { Song }
 import ../rules/suggest
@@ -21,6 +22,16 @@ action apply_suggestion(freedom: Freedom) {
   if editor.current == before {
     toasts.show("No better fit was found, so nothing has changed.")
   }
+}
+
+fn skip_intros() {
+  var changed = 0
+  if not editor.change(plan => changed = intros.skip(edit plan)) { return }
+  toasts.show(match changed {
+    0 => "No intro could be skipped, so nothing has changed."
+    1 => "Skipped the intro of 1 song."
+    else => "Skipped the intros of {changed} songs."
+  })
 }
 
 pub view FitBar() {
@@ -44,6 +55,13 @@ pub view FitBar() {
       <p class="advice">{words}</p>
     }
     <div class="row">
+      <button
+        disabled={@has_nothing_to_fit}
+        data-tip="Start the lively songs up to 0:20 in, and keep every time on the card"
+        on.click={skip_intros()}
+      >
+        "Skip the intros"
+      </button>
       <button
         disabled={@has_nothing_to_fit}
         data-tip="Choose fade points, and keep your order"
