@@ -1,12 +1,12 @@
 import test_tabs { BrowserTab, becomes_true, css, role, wait }
 import ../rules/card { Call }
-import ../rules/helpers { brief_plan, four_songs }
+import ../rules/helpers { brief_plan, fade_points, four_songs, minute_runs }
 import ../rules/plan { Plan }
 import ../rules/samples { Preset }
 import ../rules/song { Part }
 import ../rules/tones
 import ../rules/workout { Round, Workout }
-import ./music { add_files, file_key, hum, wav_of }
+import ./music { add_files, file_key, hum, saved_plan, wav_of }
 import ./pages { enter, open_with }
 
 with test_tabs
@@ -281,4 +281,25 @@ test "the mix is finished while she's in another tab" {
   tab.click("Save the mix")
   tab.hide()
   expect becomes_true(1m, () => tab.downloads().size == 1)
+}
+
+test "the mix plays a song from after its skipped intro, and lasts as long as it did" {
+  set_time_limit(3m)
+  tab = open_with(minute_runs())
+  file = climbing(4000, 180, per_second: 3000, channels: 1)
+  add_files(tab, ["A", "B", "C", "E", "F"].map(title => ("{title}.wav", copy file)))
+  expect size_shown(tab) == ["7:00, 74 MB"]
+  tab.click("Skip the intros")
+  expect fade_points(saved_plan(tab))
+    == ["0:00–1:00", "0:20–1:20", "0:00–1:00", "0:20–1:20", "0:00–3:00", "0:00–1:00"]
+  tab.click("Save the mix")
+  expect tab.has_text(role(:dialog), "The mix will have silence in place of “D”.")
+  tab.click("Save it anyway")
+  mix = finish(tab)
+  expect frames_in(mix) == 420 * rate
+
+  // B fades in from 1:00 to 1:02, and the call to run quietens the first of those seconds.
+  expect is_near(level(mix, 60.75), 6075 * 3 / 8 / 4)
+  expect is_near(level(mix, 61.5), 6150 * 3 / 4) and is_near(level(mix, 62.1), 6210)
+  expect is_near(level(mix, 90.0), 9000)
 }
