@@ -78,6 +78,20 @@ fn one_after_another(songs: [Song]) -> List<Play> {
   plays
 }
 
+// Songs that last as long as each other are at the same times, whichever parts of them play.
+pub proof fn same_times(first: Outing, second: Outing, count: Int) {
+  require 0 <= count <= first.plays.size == second.plays.size
+  require every at, play in first.plays {
+    second.plays[at].end - second.plays[at].start == play.end - play.start
+  }
+
+  claim every at in 0..count {
+    second.plays[at].start == first.plays[at].start and second.plays[at].end == first.plays[at].end
+  }
+
+  if count > 0 { same_times(first, second, count - 1) }
+}
+
 pub fn changes_in(plays: [Play]) -> List<Int> {
   proved require are_back_to_back(plays)
   claim every second: Int { result.has(second) == is_song_change(plays, second) }
