@@ -95,6 +95,15 @@ difference to it. It's proved that:
   to the card, or take the song from the turn on the card or in the mix (`suggest.stet`). There those rules
   win, and the search comes as near as it can, which is only tested.
 
+**Skipping the intros moves no song change, no switch and no turn.** It's proved that:
+
+- Every song starts and ends when it did, and the intervals, the turn and the scores are the same.
+  Skipping twice gives the same plan as skipping once (`intros.stet`).
+- Only the fades of the lively songs on the card change, and the count is of the songs that changed
+  (`intros.stet`). The words that report it, and Undo, are only tested.
+- Each of those songs lasts as long as it did. A fade-in before 0:20 moves to 0:20, and stops sooner only at
+  a kept part or with the fade-out at the song's end. Any other stays where it is (`song.stet`).
+
 **The score, the timeline and the card agree on which switches have a song change.** That's a second
 at which one song ends and another starts. The end of the last song isn't one, since silence could as
 well be a flat battery, and no suggestion trims that song to meet a switch. It's proved that:
