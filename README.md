@@ -30,117 +30,98 @@ player. The bars on a song show only its energy, and aren't its real waveform.
 
 ## The rules, and what's proved
 
-**Fitting the music never lengthens a run or shortens a walk.** To meet a song change, a run may end
-a little early or a walk a little late. It's proved that:
+The proofs cover the times, songs and samples that the page works out. They don't cover what it draws, saving
+and reloading, or whether it ever stops with an error. "What's only tested", below, has more.
 
-- Her rounds unroll into just what she entered, second by second, and runs and walks alternate
-  (`workout.stet`).
-- No interval moves the other way, none changes by more than the leeway she chose, and a run keeps
-  three quarters of its time (`nudge.stet`, `outing.stet`).
+A *switch* is a change between running and walking. A *song change* is a second at which one song ends and
+another starts, so the end of the last song isn't one. A *spare* is a song that would start once she's home.
+
+**Fitting the music never lengthens a run or shortens a walk.** It's proved that:
+
+- Before any fitting, her intervals are just what she entered, and runs and walks alternate (`workout.stet`).
+- A run may end early, or a walk late, but only to meet a song change, and by no more than the leeway she
+  chose. A run keeps at least three quarters of its time (`nudge.stet`, `outing.stet`).
 - The timeline and the card are given those same intervals, end to end from 0:00. The card's lines
   are in order of time, and call a run or a walk as each starts, and at no other time
   (`outing.stet`, `card.stet`).
 
 **No song is trimmed inside a part marked to keep.** It's proved that:
 
-- Every kept part of every song lies between that song's fade points, whatever has been done to it.
-  A fade that's allowed goes just where it's asked to (`song.stet`).
-- No edit to a song drops a kept part, except releasing it, which leaves the other parts and the
-  fades alone (`song.stet`).
-- A kept part goes only by "Stop keeping", by Undo or Redo, or by her removing its song. Every other
-  edit that a view makes, such as adding songs, leaves a song for each id that the plan had, with all
-  its kept parts. For a drag, that's checked on every call (`editor.stet`). The compiler checks that
-  no view writes `Plan.songs`, that only those buttons release or remove, and that only adding a song
-  makes a fresh one (`app.stet`).
-- Moving a song puts it where it's asked to go, and loses, changes and reorders no other. Adding,
-  removing or editing one leaves the songs with other ids alone, and a new song's id is unused.
-  When a saved plan is read, each of its songs has its own id (`plan.stet`).
-- A suggestion only reorders and trims: it loses no song and no kept part, and leaves the workout,
-  paces and leeway alone. One for fades only keeps her order. If a song was playing at the turn,
-  one still is afterward. That's checked on every call, and a fit that fails is dropped
-  (`suggest.stet`).
-- The songs on the clock are the plan's, in order and back to back from 0:00, each lasting from its
-  fade-in to its fade-out. The card's lines have each one that starts before she's home, at its
-  start, and no other (`outing.stet`, `card.stet`).
+- Every kept part lies between its song's fade points, whatever has been done to the song.
+  A fade that's allowed goes just where she asks (`song.stet`).
+- No edit loses a song or a kept part, except "Stop keeping", removing songs, Undo and Redo. For a drag,
+  that's checked on every call (`editor.stet`, `app.stet`).
+- "Stop keeping" leaves the song's other kept parts and its fades alone (`song.stet`).
+- A song that she moves lands where she put it, and the others keep their order. Adding, removing or
+  editing one song changes no other (`plan.stet`).
+- The songs play in her order, back to back from 0:00, each from its fade-in to its fade-out. The card
+  lists each one at its start, and leaves out only the spares (`outing.stet`, `card.stet`).
 
 **The turnaround falls at half the planned distance, allowing for both paces.** The turn is on a
 whole second. It's proved that:
 
-- The way out and the way back differ by at most one second's travel at her faster pace
-  (`route.stet`, `outing.stet`).
-- The dot's share of the trip comes from that same measure of distance.
-- The card's lines call the turn at that second, and home at the end, and at no other time. Its
-  headline names the song that's playing at the turn, with the time on her watch and since the song
-  came on. If the music has run out, it gives the time instead (`card.stet`, `clock.stet`).
+- The way out and the way back differ by at most one second's travel at her faster pace. The dot's share
+  of the trip is measured in the same way (`route.stet`, `outing.stet`).
+- The card calls the turn at that second, and home at the end, and at no other time. Its
+  headline names the song that's playing at the turn, the time on her watch, and how long the song has
+  been on. If the music has run out, it gives just the time (`card.stet`, `clock.stet`).
 
-**A suggestion never gives her more silence before she's home than she had.** So music that lasted
-still lasts, even if fewer switches are cued. The search seeks the best fit within that rule. It's
-proved that:
+**A suggestion only reorders and trims, and never adds silence before she's home.** So music that lasted
+still lasts, even if fewer switches fall on a song change. That a suggestion is a good fit is only tested.
 
-- The silence is just those seconds before she's home in which no song plays (`outing.stet`).
-- Neither kind of suggestion adds to it. That's checked on every call, and a fit that fails is
-  dropped (`suggest.stet`).
+It's proved that a suggestion loses no song or kept part, and leaves the workout, paces and leeway alone, and
+that "Fit fades only" keeps her order. The rules below are checked on every call, and it's proved that a fit
+that breaks one is dropped (`suggest.stet`, `outing.stet`):
 
-**Nor does it give her mix more silence.** When some songs have their files and others say "No file",
-those that say so are silence to a suggestion. If every song has its file, or none does, files make no
-difference to it. It's proved that:
+- She has no more seconds without a song than she had. If a song was playing at the turn, one still is.
+- Once any song has its file, the same goes for her mix, in which a song with no file is silence.
+- If only some songs have files, "Suggest a fit" leaves no more silence in her mix than the *plain order*
+  would: those songs first and then the rest, each group in her order, and all played whole. Where the plain
+  order would break one of the two rules above, they win, and how near the suggestion comes is only tested.
 
-- The mix's silence is just those seconds before she's home in which no song with a file plays
-  (`outing.stet`). Finding which files are lost is only tested, and is done afresh for each suggestion.
-- If any song has its file, neither kind of suggestion adds to that silence. If such a song was playing
-  at the turn, one still is. Both are checked on every call, and a fit that fails is dropped (`suggest.stet`).
-- If only some have their files, "Suggest a fit" leaves no more silence than the plain order would. That's
-  those songs and then the rest, each in her order and played whole (`plan.stet`). The plain order is weighed
-  against the search's fit on every call. This isn't proved where the plain order would add silence
-  to the card, or take the song from the turn on the card or in the mix (`suggest.stet`). There those rules
-  win, and the search comes as near as it can, which is only tested.
+Telling which songs have their files is only tested, and is done afresh for each suggestion.
 
 **Skipping the intros moves no song change, no switch and no turn.** It's proved that:
 
 - Every song starts and ends when it did, and the intervals, the turn and the scores are the same.
-  Skipping twice gives the same plan as skipping once (`intros.stet`).
-- Only the fades of the lively songs on the card change, and the count is of the songs that changed
-  (`intros.stet`). The words that report it, and Undo, are only tested.
-- Each of those songs lasts as long as it did. A fade-in before 0:20 moves to 0:20, and stops sooner only at
-  a kept part or with the fade-out at the song's end. Any other stays where it is (`song.stet`).
+  Skipping twice is the same as skipping once (`intros.stet`).
+- Only the fades of the lively songs on the card change, and the count is of the songs that changed (`intros.stet`).
+- A fade-in before 0:20 moves to 0:20. It stops sooner only at a kept part, or when the fade-out reaches the
+  song's end. Any other fade-in stays where it is (`song.stet`).
 
-**The score, the timeline and the card agree on which switches have a song change.** That's a second
-at which one song ends and another starts. The end of the last song isn't one, since silence could as
-well be a flat battery, and no suggestion trims that song to meet a switch. It's proved that:
+**The score, the timeline and the card agree on which switches have a song change.** It's proved that:
 
-- The score counts a switch, the timeline is told to mark it, and its line on the card has a song,
-  if and only if it falls on a song change (`fit.stet`, `outing.stet`, `card.stet`).
-- An interval that's nudged ends on one (`outing.stet`).
+- The score counts just those switches, the timeline is told to mark just those, and only those name a song
+  on the card (`fit.stet`, `outing.stet`, `card.stet`).
 
-**The mix calls run, walk, turn and home at the card's seconds, whatever the files are.** It's proved that:
+**The mix follows the card: each call at its second, and each song from its own file.** What belongs in each
+second is proved. Making the sound is only tested: fetching and decoding her files, turning them into 16-bit
+samples, sounding the calls, and joining the seconds into one file. It's proved that:
 
-- The mix has a call for each one on the card, at that second, and no other. Each is in every second that
-  it lasts. The mix ends just when they and the card's songs have finished (`mix.stet`).
-- Each second comes to 44,100 samples a channel, whatever the file has. They're its music plus its calls,
-  and under a call the music is never above a quarter of full volume (`wav.stet`). The tones themselves,
-  and joining the seconds into a file, are only tested.
-
-**She hears each song from its own file, and no fade reaches into a kept part.** It's proved that:
-
-- Each second of a song on the card names that song's file and the right second of it, and no other
-  second has music (`mix.stet`). Fetching and decoding that file are only tested.
-- A song is at full volume all through a kept part, and everywhere but the two seconds inside a trimmed
-  end (`song.stet`, `mix.stet`). There the samples are left as they were read, or are a quarter of that
-  under a call, but for the 10 milliseconds on either side of one (`wav.stet`).
+- Each call on the card is due at its second, for as long as it lasts, and no other call is. The mix ends just
+  when the calls and the card's songs have finished (`mix.stet`).
+- Each second of a song on the card is given that song's file and the right second of it. No other second is
+  given music (`mix.stet`).
+- Every second of the mix lasts exactly a second, whatever is in the file, so no file can move a call (`wav.stet`).
+- A song is faded only in the two seconds inside a trimmed end, and never in a kept part (`song.stet`, `mix.stet`).
+- Outside a fade, the music's volume is left alone, but it drops to a quarter under a call, even in a kept part.
+  The 10 milliseconds on either side of a call are only tested. Under a call, no music is above a quarter of
+  full volume (`wav.stet`).
 - Trimming, keeping, moving and suggestions leave each song its file (`song.stet`, `plan.stet`, `suggest.stet`).
 
 **Adding a file never loses a song or a kept part.** It's proved that:
 
-- A file that's taken changes only its own song, which keeps its title, energy and kept parts, and one that's
-  refused changes nothing. It goes to the song that "Her files" says, and the plan refuses it only for
-  a kept part, a full playlist or a song that has gone (`plan.stet`).
+- A file that's taken adds one song or changes one, which keeps its title, energy and kept parts. A file that's
+  refused changes nothing (`plan.stet`).
 
-But for the one on edits, the proofs stop at the values that `rules/` hands to the views. They're
-about calls that return. Nothing proves that the page never panics, or what it draws.
+Finding the song by its title, and refusing a file only for the reasons in "Her files", are only tested.
 
 ## Other rules
 
 - A suggestion may give up some lively running for a better fit overall.
+- If every song has its file, or none does, files make no difference to a suggestion.
+- The end of the last song cues nothing, since silence could as well be a flat battery. So no suggestion
+  trims that song to meet a switch.
 - The scores, the timeline and the card count a song that has no file like any other, since she may use
   another player. Within the limits on silence, a suggestion judges a fit in the same way. So "Suggest a fit"
   may lower the scores to fill her mix, and "Fit fades only" needn't shorten a silence that she has.
@@ -229,6 +210,7 @@ about calls that return. Nothing proves that the page never panics, or what it d
 - The copied card's text, the number of switches, the lively share, the silence that the page
   reports, the preview's readout and the timeline's scale. `journey.tests` follows the copied card a
   second at a time for generated plans, and holds it to the brief's three rules, and those figures to it.
+- The words that report skipped intros.
 - That the card says which time to turn on, if the song at the turn has played before.
 - That each control makes the edit that it should, the reading of times and pasted lists, that a
   saved plan comes back whole, Undo, and two tabs that edit at once or miss each other's saves.
