@@ -47,3 +47,54 @@ In a scratch copy, five slips were made at once, and the claims of wav, plan, so
 still proved. They were: every call silent (`calls_at` in wav.stet), all music silent (`level_at`), a file going to a song
 of another title (`awaits_file`), a file refused though it cuts no kept part (`can_have_length`), and only lost
 files counting as present (`has_file`). The committed code has none of these slips.
+
+## 2027-01-08, second review, of ef7e8c5
+
+**One bug was found.** This review looked where the first didn't, on the built page in Chromium.
+
+### Bug: an audiobook among her files crashes the tab, and none of the files is added
+
+- **Input.** Press "Remove all". Then give "Add music files" three MP3s at once: a song of 3:20, a file of 10 hours
+  (44,100 Hz, stereo, 64 kbit/s, 287 MB), and a song of 3:00. She could do this by choosing all that's in a folder.
+  To make the long one, repeat 1,378,125 times a silent frame of 208 bytes: `FF FB 50 00`, and then zeros.
+- **Right answer.** Both songs are added, and she's told "Book.mp3 wasn't added. It's longer than 60:00." README.md says
+  that a file outside 0:10 to 60:00 is refused with its name and the reason, and that "The rest are still added".
+  "Limits" warns of the memory that a phone needs for an hour's file, but not of a crash on one that's to be refused.
+- **What it did.** After 43 seconds the tab crashed, having taken 14 GB, with 10 GB of the computer's still free. On
+  reopening the page, neither song was there, and Undo was empty, so the removed songs were gone for good. A file of
+  10 hours at 128 kbit/s crashed it too.
+- Shorter files were rightly refused, but at a cost that a smaller computer may not bear: 4 GB for 90 minutes, 6 GB
+  and 21 seconds for 4 hours, and 12 GB and 38 seconds for 8 hours.
+
+### What else was tried
+
+- FLAC of 16 and 24 bits, Ogg Opus, two Oggs chained, WebM, MP4 and a video, each with a tone that tells its second,
+  which was read back from the mix. Damaged files, a silent MP3 with a 2 MB tag, and a dropped folder.
+- A mix of 75:00 saved four times running, and one of 30:02 twelve times in a private session.
+- 270 random plans in which all, some or none of the songs had files, or had lost them, each through three presses
+  of the fitting buttons. Silence, the song at the turn and the kept parts obeyed the rules. In 69 of their mixes,
+  every second's call, song and fade agreed with a separate model. With 60 songs, 480 switches and only some files,
+  no suggestion took over 1.5 seconds.
+- 1,800 random steps of mouse, keys and files across two tabs, with keys pressed in mid-drag. There was no error,
+  and the songs, rounds and editor always showed the saved plan.
+- Typing during the preview or as a file arrives, a frozen tab, full storage, odd titles, and a card of four pages.
+
+Not tried: other browsers, a real phone, AAC, and MP3s that have sound in them.
+
+### For the owner to decide
+
+README.md allows each of these, or is silent. Each was seen, and the likeliest to hurt come first.
+
+1. **The card can tell her to turn during a song that doesn't exist.** On a first visit, add three files and press
+   "Suggest a fit". The card said "Turn around during Neon Shoelaces", a sample song, which is silence in the mix.
+   "These songs are made up" has gone by then. She still gets "No file", the question on saving, and the Turn call.
+2. **A song that's kept to its end can refuse its own file.** Type a song of 3:24, keep 0:00–3:24, and add its file of
+   3:23.7. It's refused: "It's so short that it would cut a kept part." She has to stop keeping it, and mark it again.
+3. **Removing songs frees no storage until she reloads, and she isn't told so.** With storage full, "Remove all" and
+   add a file. It still says only "This browser couldn't store it." After a reload, it worked within a minute.
+4. **A reload while files are being read drops the whole batch,** even those already read, and the page doesn't ask
+   first. It drops a mix that's being saved in the same way.
+5. **A pasted line with the energy before the length is misread without a word.** "Song lively 3:24" becomes a steady
+   song called "Song lively", which a file named "Song" then wouldn't find.
+6. **Correcting a mistyped length can lose a trim.** Take a song of 3:00 that plays 0:05–1:05, and type a length of
+   0:30 and then 3:00. It now plays 0:05–3:00.
