@@ -160,6 +160,9 @@ Finding the song by its title, and refusing a file only for the reasons in "Her 
 - The song takes the file's length, as when she corrects one, and she can no longer type another.
 - A file is refused, with its name and the reason, if it's unreadable, is outside 0:10 to 60:00, would
   be a 61st song, can't be stored, or would cut a kept part. The rest are still added.
+- **A file is first taken at its word.** One that says it lasts over 61:00 is refused at once, unread, even if
+  that's untrue. One that doesn't say is refused unread if it's over 60 MB. Any other is decoded, and its real
+  length decides.
 - Files stay in her browser, and follow their songs through renaming, suggestions, Undo and reloads.
   Those that no song uses are deleted as the page opens, unless a tab that's still open has had them,
   since its Undo could bring them back. None is deleted while the saved plan can't be read.
@@ -195,6 +198,8 @@ Finding the song by its title, and refusing a file only for the reasons in "Her 
 - The browser decodes a file whole, one at a time. That takes about 40 MB for each minute of it, so a phone
   may not manage a file of an hour. On a four-core computer, such a file held the page up for a second, and
   a mix of 75:00 took 35 seconds. The browser also has to hold the mix, which is up to 794 MB.
+- A file of many hours still takes that memory, and can crash the tab, if it says that it's short, or says nothing
+  and is 60 MB or less. If the browser won't tell a file's length within 5 seconds, the file has said nothing.
 - Quadraphonic and 5.1 files are folded into stereo. Other surround files give their first two channels.
 - Without https, tabs can't tell each other which files they hold. A second tab may then delete one that
   only the first tab's Undo has, and that song would say "No file".
@@ -215,7 +220,8 @@ Finding the song by its title, and refusing a file only for the reasons in "Her 
 - That each control makes the edit that it should, the reading of times and pasted lists, that a
   saved plan comes back whole, Undo, and two tabs that edit at once or miss each other's saves.
 - Reading a file's title and length, storing it, noticing that it's lost, and deleting unused ones. The
-  tests use WAV files alone, and leave other formats to the browser.
+  page tests use WAV files alone. test/long_files.mjs adds silent MP3s and FLACs of up to ten hours, and checks that
+  none which says it lasts for hours is decoded.
 - The downloaded mix: its header, its tones, the evenness of a fade, its limit of 75:00, Cancel, and that it's
   of the plan as it was when she pressed. Page tests read its samples back, and slow/largest_mix.mjs does
   so for 60 files and 75:00.

@@ -87,6 +87,23 @@ async function anHourButNoMore() {
   assert.deepEqual(await refusals(), [tooLong('Over.mp3')])
 }
 
+async function filesThatHideOrMisstateTheirLength() {
+  await open(workout)
+  await add([
+    write('Hidden.flac', flac(200, 0)),
+    write('Understated.flac', flac(200, 20)),
+    write('Overstated.flac', flac(200, 36_000)),
+    write('Hidden and large.flac', flac(36_000, 0), Buffer.alloc(60_000_000)),
+    write('Photos.zip', Buffer.alloc(60_000_001, 'PK')),
+  ])
+  assert.deepEqual(await lengths(), [['Hidden', 200], ['Understated', 200]])
+  assert.deepEqual(await refusals(), [
+    tooLong('Overstated.flac'),
+    "Hidden and large.flac wasn't added. It doesn't say how long it is, and it's over 60 MB.",
+    "Photos.zip wasn't added. This browser can't read it as music.",
+  ])
+}
+
 // Decoding is what takes the time and the memory. This notes the size of each file that gets that far,
 // and never answers, as if the file took for ever.
 const stallDecoder = () => run(`window.decoded = []
@@ -127,4 +144,5 @@ await runChecks([
   noFileThatSaysItLastsForHoursIsDecodedOrKeptWaiting,
   anAudiobookAmongHerSongs,
   anHourButNoMore,
+  filesThatHideOrMisstateTheirLength,
 ])

@@ -5,7 +5,9 @@ import widgets/toasts
 import widgets/tooltips
 import ./rules/plan { Plan }
 import ./rules/song { Song }
+import ./state/decoder
 import ./state/editor
+import ./state/mixer
 import ./state/selection
 import ./views/fit_bar { FitBar }
 import ./views/keeps { StopKeeping }
@@ -29,6 +31,10 @@ claim never uses Plan.remove_all_songs except [RemoveAll]
 
 // Nor can an edit drop a song's kept parts by making the song afresh.
 claim never uses Song.new except [Plan.add_song]
+
+// Only the mix decodes a file without screening it, since its files were screened as they were
+// added.
+claim never uses decoder.decode_for_two_ears except [mixer.save]
 
 type Shortcut = undo | redo
 

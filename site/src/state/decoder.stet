@@ -1,9 +1,20 @@
 // Has the browser turn a music file into samples.
 import browser
-import ../rules/song_file { frame_rate }
+import ../rules/song_file { Stated, frame_rate }
+
+// A file that isn't too long to decode, as far as can be told without doing so.
+pub type Screened { pub readonly file: File }
+
+pub fn screen(file: File) -> Screened {
+  stated = await stated_length(file)
+  if song_file.refusal_unread(stated, Files.size(file)) is some(refusal) { fail refusal }
+  Screened { file }
+}
+
+pub fn Screened.count_frames(self) -> Int? { (try await decode(@file)).length }
 
 // Whatever its own rate, the result has the mix's. It's none if the file can't be read as sound.
-pub fn decode(file: File) -> AudioBuffer? {
+fn decode(file: File) -> AudioBuffer? {
   bytes = await file.array_buffer() catch _ { return none }
   context = OfflineAudioContext(2, 1, frame_rate)
   sound = await context.decode_audio_data(bytes) catch _ { return none }
@@ -36,9 +47,8 @@ fn channel_of(sound: AudioBuffer, channel: Int, second: Int) -> List<F32> {
   samples.list()
 }
 
-// How long the browser's player takes a file to be, without decoding it. That can be an estimate.
-pub fn stated_seconds(file: File) -> F64? {
-  player = document.create_element("audio").as<HTMLAudioElement>() else return none
+fn stated_length(file: File) -> Stated {
+  player = document.create_element("audio").as<HTMLAudioElement>() else return :unknown
   address = URL.create_object_url(file)
   player.preload = "metadata"
   player.src = address
@@ -48,6 +58,11 @@ pub fn stated_seconds(file: File) -> F64? {
     () => _ = await player.next_loadedmetadata(),
     () => await race(() => _ = await player.next_error(), () => await sleep(5s)),
   )
+  (seconds, has_failed) = (player.duration, player.error is not none)
+
+  // A browser allows only so many loaded players, and she may choose a whole folder.
+  player.remove_attribute("src")
+  player.load()
   URL.revoke_object_url(address)
-  if player.duration.is_finite() { player.duration } else { none }
+  if seconds.is_finite() { :seconds(seconds) } else if has_failed { :unplayable } else { :unknown }
 }

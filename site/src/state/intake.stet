@@ -1,31 +1,47 @@
 // Takes in the files that she chooses: reads each one, stores it, and gives it to a song.
 import browser
 import widgets/toasts
-import ../rules/song { longest_song }
 import ../rules/song_file { Refusal, SongFile }
-import ./decoder
+import ./decoder { Screened }
 import ./editor
 import ./shelf
 
 pub data Refused { name: Text, refusal: Refusal }
 
 // What "Add music files" is reading, and the files that it last refused.
-pub var reading = ""
+var reading = ""
 pub var refused = List<Refused>()
 
+pub live is_adding = add_files.running or read_files.running
+pub live progress: Text = if read_files.running { @reading } else { "Checking your files" }
+
+// This is quick, so a file that's refused here doesn't wait for others to be read.
 pub action add_files(files: List<File>) {
+  queue if running
+
+  var passed = List<Screened>()
+  for file in files {
+    passed.push(await decoder.screen(file)) catch refusal {
+      @refused.push(Refused { name: Files.name(file), refusal })
+    }
+  }
+
+  if not passed.is_empty() { read_files(passed) }
+}
+
+action read_files(files: List<Screened>) {
   queue if running
 
   // Each is tried on a copy of the plan first, so that no room is spent on one that's refused.
   var trial = copy editor.current
   var stored = List<(Text, SongFile)>()
-  for at, file in files {
-    name = Files.name(file)
+  for at, screened in files {
+    name = Files.name(screened.file)
     @reading = "Reading {at + 1} of {files.size}: {name}"
     {
-      measured = await measure(file)
+      measured = await measure(screened)
       if trial.add_file(measured, shelf.lost) is some(refusal) { fail refusal }
-      stored.push((name, await store(file, measured)))
+      stored.push((name, await store(screened.file, measured)))
     } catch refusal {
       @refused.push(Refused { name, refusal })
     }
@@ -57,7 +73,7 @@ pub action choose_file(id: Int, file: File) {
 }
 
 fn give(id: Int, file: File) {
-  stored = await store(file, await measure(file))
+  stored = await store(file, await measure(await decoder.screen(file)))
   await until not editor.is_dragging
   var refusal: Refusal? = none
   editor.change(plan => refusal = plan.choose_file(id, stored))
@@ -71,16 +87,9 @@ fn refuse_once_removed(id: Int) {
 }
 
 // It has no key until it's stored.
-fn measure(file: File) -> SongFile {
-  sound = await decoder.decode(file) else fail await why_unread(file)
-  length = song_file.length_of(sound.length)
-  SongFile { key: "", title: song_file.title_of(Files.name(file)), length }
-}
-
-// A file that lasts for hours has more samples than the browser will hold.
-fn why_unread(file: File) -> Refusal {
-  seconds = await decoder.stated_seconds(file) else return :unreadable
-  if seconds > F64(longest_song) { :too_long } else { :unreadable }
+fn measure(screened: Screened) -> SongFile {
+  length = song_file.length_of(await screened.count_frames() else fail Refusal.unreadable)
+  SongFile { key: "", title: song_file.title_of(Files.name(screened.file)), length }
 }
 
 fn store(file: File, measured: SongFile) -> SongFile {

@@ -5,7 +5,7 @@ import ../state/intake
 
 pub view AddFiles() {
   fn add(files: List<File>) {
-    if not intake.add_files.running { intake.forget_refusals() }
+    if not intake.is_adding { intake.forget_refusals() }
     intake.add_files(files)
   }
 
@@ -15,7 +15,9 @@ pub view AddFiles() {
     </uploads.FileButton>
     <p class="hint">"They stay in this browser."</p>
   </uploads.DropZone>
-  if intake.add_files.running { <p class="reading hint" role="status">{intake.reading}</p> }
+  if intake.is_adding {
+    <p class="reading hint" role="status">{intake.progress}</p>
+  }
   if not intake.refused.is_empty() {
     <div class="alert warning" role="alert">
       <ul class="refused">
