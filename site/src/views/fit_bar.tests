@@ -1,6 +1,7 @@
 import json
 import test_tabs { BrowserTab, becomes_true, css, open_tab, role, wait }
 import ../rules/helpers { brief_plan, fade_points, minute_runs, short_plan, small_plan }
+import ../rules/samples { Preset }
 import ../rules/song { Energy, Part }
 import ../rules/workout { Round, Workout }
 import ./music { add_files, file_key, hum, saved_plan, wav_of }
@@ -302,4 +303,31 @@ test "all three buttons can be read and pressed on a phone" {
   }
 
   expect tab.is_visible("Skipped the intros of 2 songs.")
+}
+
+// "Nearly there", which ends with a song of this length that she has trimmed to 5:00.
+fn open_with_last_song(length: Int) -> BrowserTab {
+  var plan = short_plan([(330, :calm), (1500, :lively), (length, :calm)])
+  plan.workout = Preset.nearly_there.workout()
+  plan.change_song(3, song => song.fade_out_at(300))
+  open_with(plan)
+}
+
+fn mix_length(tab: BrowserTab) -> Text { tab.texts(css(".mix-size"))[0].cut(',').0 }
+
+test "a suggestion doesn't make her mix too long to save by playing an hour's song whole" {
+  tab = open_with_last_song(3600)
+  expect mix_length(tab) == "35:30"
+  ask_for(tab, each("Fit fades only", "Suggest a fit"))
+  expect tab.texts(css(".score b")) == ["2 of 2", "100%"] and tab.count(css(".advice")) == 0
+
+  // "Suggest a fit" may as well put the hour's song first.
+  expect mix_length(tab) == if clip_titles(tab)[2] == "Song 3" { "75:00" } else { "35:30" }
+  expect tab.is_enabled("Save the mix")
+}
+
+test "the song that brings her home still plays whole if the mix has room for it" {
+  tab = open_with_last_song(600)
+  ask_for(tab, "Fit fades only")
+  expect clip_times(tab) == ["5:00", "25:00", "10:00"] and mix_length(tab) == "40:00"
 }
