@@ -1,6 +1,7 @@
 // Suggests an order and fade points. The search is free to be clever, or wrong, since all that it
 // returns is a wish for each song's place and length. The songs themselves decide what's allowed.
 import ./fit
+import ./mix { Mix }
 import ./outing { Outing, is_music_in_mix, is_playing }
 import ./plan { Plan }
 import ./search { Freedom, Wish }
@@ -62,6 +63,9 @@ pub fn improve(
   claim if plan.songs.any(song => song.has_file(lost)) {
     Outing(result).mix_silence(lost) <= Outing(plan).mix_silence(lost)
   }
+
+  // If she could save her mix, she still can.
+  claim if Mix(Outing(plan)).refusal() is none { Mix(Outing(result)).refusal() is none }
 
   // "Suggest a fit" leaves no more than if her files came first, unless that would break a rule.
   spec hers = Outing(plan)

@@ -1,5 +1,4 @@
 import ./helpers { brief_plan, short_plan, small_plan }
-import ./mix { Mix }
 import ./nudge { Leeway }
 import ./outing { Outing }
 import ./samples { Preset, first_plan }
@@ -318,4 +317,42 @@ test "the largest plan is still improved when half of its songs have no file" {
   improved = improve(plan, gone, Freedom.all[each(0..2)], 1)
   expect fit.of(improved).cued > fit.of(plan).cued
   expect Outing(improved).mix_silence(gone) <= Outing(plan).mix_silence(gone)
+}
+
+type Minutes = Int where 1 <= it <= 60
+data LongTrack { minutes: Minutes, plays: Minutes, kept: Minutes?, energy: Energy, has_file: Bool }
+type LongTracks = List<LongTrack> where 1 <= it.size <= 5
+
+// She walks 5:00, runs for up to an hour, and walks for up to 10:00.
+fn long_plan(tracks: [LongTrack], run: Minutes, walk_less: Brief, leeway: Leeway) -> Plan {
+  var plan = small_plan([], leeway: leeway)
+  round = workout.Round { run: 60 * run, walk: 600 - walk_less }
+  plan.workout = workout.Workout { warm_up: 300, rounds: [round], cool_down: 0 }
+  for at, track in tracks {
+    plan.add_song("Song {at + 1}", 60 * track.minutes, track.energy)
+    if track.has_file { give_file(edit plan, at + 1, "filed") }
+    plan.change_song(at + 1, song => {
+      if track.kept is some(kept) {
+        song.keep(Part { from: 0, to: 60 * min(kept, track.minutes) })
+      }
+
+      song.fade_out_at(60 * track.plays)
+    })
+  }
+
+  plan
+}
+
+fn mix_seconds(plan: Plan) -> Int { Mix(Outing(plan)).seconds }
+
+test "no suggestion takes her mix past 75:00, however long her songs and her workout are" (
+  tracks: LongTracks,
+  run: Minutes,
+  walk_less: Brief,
+  leeway: Leeway,
+  freedom: Freedom,
+) {
+  plan = long_plan(tracks, run, walk_less, leeway)
+  if mix_seconds(plan) > 4500 { return }
+  expect mix_seconds(improve(plan, gone, freedom, 1, tries: 100)) <= 4500
 }
