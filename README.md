@@ -75,9 +75,12 @@ that breaks one is dropped (`suggest.stet`, `outing.stet`):
 
 - She has no more seconds without a song than she had. If a song was playing at the turn, one still is.
 - Once any song has its file, the same goes for her mix, in which a song with no file is silence.
+- **If she could save her mix, she still can.** For that alone, the song that's playing as she gets home is
+  trimmed, if it would run past 75:00. That no other song is trimmed for this is proved (`overrun.stet`).
 - If only some songs have files, "Suggest a fit" leaves no more silence in her mix than the *plain order*
-  would: those songs first and then the rest, each group in her order, and all played whole. Where the plain
-  order would break one of the two rules above, they win, and how near the suggestion comes is only tested.
+  would: those songs first and then the rest, each group in her order, and all played whole but for that trim.
+  Where the plain order would break one of the three rules above, they win, and how near the suggestion comes
+  is only tested.
 
 Telling which songs have their files is only tested, and is done afresh for each suggestion.
 
@@ -122,6 +125,9 @@ Finding the song by its title, and refusing a file only for the reasons in "Her 
 - If every song has its file, or none does, files make no difference to a suggestion.
 - The end of the last song cues nothing, since silence could as well be a flat battery. So no suggestion
   trims that song to meet a switch.
+- A song that's trimmed so that the mix can be saved ends at 75:00. If she's home less than her leeway before
+  74:58, it ends at her door, since a song change just after would draw out her last walk. If her mix was
+  already too long to save, no song is trimmed for that.
 - The scores, the timeline and the card count a song that has no file like any other, since she may use
   another player. Within the limits on silence, a suggestion judges a fit in the same way. So "Suggest a fit"
   may lower the scores to fill her mix, and "Fit fades only" needn't shorten a silence that she has.
@@ -207,7 +213,8 @@ Finding the song by its title, and refusing a file only for the reasons in "Her 
 ## What's only tested
 
 - That a switch does move onto a song change when one is in reach.
-- That a suggestion leaves the last song whole, and the last one that has a file.
+- That a suggestion leaves the last song whole, and the last one that has a file, if the mix has room.
+- That the trim for 75:00 moves no switch and adds no silence, in a workout that ends with a walk.
 - That no other second is nearer to halfway than the turn.
 - That suggestions are good. They come from a random search, which may miss the best fit. For three
   songs, it's compared with each order in which they play whole or to a switch and add no silence,
@@ -240,8 +247,8 @@ Finding the song by its title, and refusing a file only for the reasons in "Her 
 - The planned distance is that of the workout after its nudges, since that's the one she'll do.
 - The warm-up and the cool-down are protected like any walk. Two walks in a row are one interval.
 - Songs play once each, with no gap or overlap, and for at least ten seconds. Those that would start
-  after she's home are spares. A suggestion doesn't cut the last song off at her door, so a kept
-  part may come after she's home.
+  after she's home are spares. A suggestion doesn't cut the last song off at her door, unless the mix
+  needs that, so a kept part may come after she's home.
 - Keeping a part that was trimmed brings it back. A suggestion replaces trims that were made by hand.
 - If the turn falls exactly on a song change, the card names the song that's starting.
 - Songs with the same title, in any case, are one song to the card, which then says "the 2nd time".

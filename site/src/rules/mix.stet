@@ -7,6 +7,9 @@ import ./tones
 
 pub const longest_mix = 4500
 
+// Any later, and the Home call wouldn't fit in the mix.
+pub const latest_home = longest_mix - tones.of(:home).seconds
+
 pub type Mix {
   pub readonly trip: Outing,
   pub readonly calls: List<Called>,

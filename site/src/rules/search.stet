@@ -3,8 +3,10 @@ import random { Rng }
 import ./fades { Slot }
 import ./fit { Sound }
 import ./gaps { Gap }
+import ./mix { latest_home, longest_mix }
 import ./nudge { Leeway }
 import ./outing { Outing }
+import ./overrun
 import ./plan { Plan }
 import ./route { Paces }
 import ./song { FileKey, Song }
@@ -34,6 +36,7 @@ type Search {
   paces: Paces,
   freedom: Freedom,
   most_silence: Int,
+  must_be_saveable: Bool,
   // This is none if every song has its file, or none does.
   mix: MixLimits?,
 }
@@ -89,6 +92,7 @@ pub fn find_wishes(
     paces: plan.paces,
     freedom,
     most_silence: fit.of(plan).silence,
+    must_be_saveable: overrun.can_save(plan),
     mix: if has_gaps { MixLimits(plan, lost, freedom) } else { none },
   }
 
@@ -111,9 +115,10 @@ fn Search.try_out(self, slots: [Slot]) -> Trial {
   loop {
     tries += 1
     (found, fitted) = fit.measure(@intervals, sounds, @leeway, @paces)
+    home = workout.duration(fitted)
     var cost = found.cost
+    if @must_be_saveable and overruns(slots, sounds, home) { cost += cost_of_broken_rule }
     if @mix is some(limits) {
-      home = workout.duration(fitted)
       silent = gaps.find(slots, sounds, home)
       excess = gaps.beyond(silent, limits.wanted_silence)
       if excess.first() is some(gap) {
@@ -132,6 +137,18 @@ fn Search.try_out(self, slots: [Slot]) -> Trial {
       return Trial { sounds, cost: cost + cost_of_broken_rule, tries }
     }
   }
+}
+
+// Whether the mix would be too long, even with the song that brings her home trimmed.
+fn overruns(slots: [Slot], sounds: [Sound], home: Int) -> Bool {
+  var start = 0
+  for at, sound in sounds {
+    if start >= home { break }
+    if start + slots[at].shortest > longest_mix { return true }
+    start += sound.seconds
+  }
+
+  home > latest_home
 }
 
 // A few more switches than a song of this length would usually span.

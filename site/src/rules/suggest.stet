@@ -3,6 +3,7 @@
 import ./fit
 import ./mix { Mix }
 import ./outing { Outing, is_music_in_mix, is_playing }
+import ./overrun { can_save }
 import ./plan { Plan }
 import ./search { Freedom, Wish }
 import ./song { FileKey, Song, as_entered }
@@ -21,8 +22,10 @@ fn turns_to_music_in_mix(trip: Outing, lost: [FileKey]) -> Bool {
   trip.play_at(trip.turn) is some(play) and play.song.has_file(lost)
 }
 
-// Whether a suggestion leaves her the music that she had, on the card and in the mix.
+// Whether a suggestion leaves her the music that she had, on the card and in a mix that she can
+// save.
 fn keeps_music(plan: Plan, suggested: Plan, lost: [FileKey]) -> Bool {
+  if can_save(plan) and not can_save(suggested) { return false }
   (before, after) = (Outing(plan), Outing(suggested))
   if turns_to_music(before) and not turns_to_music(after) { return false }
   if turns_to_music_in_mix(before, lost) and not turns_to_music_in_mix(after, lost) { return false }
@@ -69,10 +72,11 @@ pub fn improve(
 
   // "Suggest a fit" leaves no more than if her files came first, unless that would break a rule.
   spec hers = Outing(plan)
-  spec plain = Outing(plan.files_first(lost))
+  spec plain = Outing(overrun.trim(plan.files_first(lost), plan))
   spec is_plain_allowed = plain.silence() <= hers.silence()
     and (turns_to_music(plain) or not turns_to_music(hers))
     and (turns_to_music_in_mix(plain, lost) or not turns_to_music_in_mix(hers, lost))
+    and (Mix(plain).refusal() is none or Mix(hers).refusal() is not none)
   claim if freedom == :order_and_fades
       and is_plain_allowed
       and plan.songs.any(song => song.has_file(lost))
@@ -81,13 +85,13 @@ pub fn improve(
   }
 
   wishes = search.find_wishes(plan, lost, freedom, seed, tries)
-  suggested = plan.rearranged(arrange(plan.songs, wishes, freedom))
+  suggested = overrun.trim(plan.rearranged(arrange(plan.songs, wishes, freedom)), plan)
   is_allowed = keeps_music(plan, suggested, lost)
   if freedom == :fades_only or not plan.has_only_some_files(lost) {
     return if is_allowed and fit.of(suggested).cost < fit.of(plan).cost { suggested } else { plan }
   }
 
-  files_first = plan.files_first(lost)
+  files_first = overrun.trim(plan.files_first(lost), plan)
   wanted = Outing(files_first).mix_silence(lost)
   best = if is_allowed { better_of(plan, suggested, lost, wanted) } else { plan }
   if not keeps_music(plan, files_first, lost) { return best }
