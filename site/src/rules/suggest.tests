@@ -433,3 +433,48 @@ test "putting her files first gives way, if a kept part would then make the mix 
   expect mix_seconds(plan) == 2102 and mix_seconds(improved) <= 4500
   expect silent_in_mix(improved) <= silent_in_mix(plan)
 }
+
+fn first_steps_with(songs: [(Int, Energy)], leeway: Leeway = 10) -> Plan {
+  var plan = short_plan(songs)
+  plan.workout = Preset.first_steps.workout()
+  plan.leeway = leeway
+  plan
+}
+
+// The switches that are cued, all the switches, the lively share and the silence.
+fn scores(plan: Plan) -> (Int, Int, Int, Int) {
+  found = fit.of(plan)
+  (found.cued, found.switches, found.lively_percent(), found.silence)
+}
+
+test "with 60 songs of 3:30 or just 24, every first press gives 16 of 16 and 100%" {
+  plan = first_steps_with(List.filled_by(each(60, 24), at => (210, Energy.all[at % 3])))
+  expect scores(improve(plan, [], :order_and_fades, u64(each(0..6)))) == (16, 16, 100, 0)
+}
+
+fn just_enough() -> List<(Int, Energy)> {
+  List.filled(8, (180, Energy.lively)) + List.filled(11, (180, Energy.steady))
+}
+
+test "with just enough songs, every press gives 16 of 16 and 100%, with leeway or none" {
+  var plan = first_steps_with(just_enough(), leeway: each(10, 0))
+  for seed in 0..4 {
+    plan = improve(plan, [], :order_and_fades, u64(seed))
+    expect scores(plan) == (16, 16, 100, 0)
+  }
+}
+
+test "just enough files after the sample songs give 16 of 16 and 100%, and fill her mix" {
+  var plan = first_plan()
+  plan.workout = Preset.first_steps.workout()
+  plan.leeway = each(10, 0)
+  for at, (length, energy) in just_enough() {
+    plan.add_song("Track {at + 1}", length, energy)
+    give_file(edit plan, 13 + at, "filed")
+  }
+
+  for seed in 0..4 {
+    plan = improve(plan, gone, :order_and_fades, u64(seed))
+    expect scores(plan) == (16, 16, 100, 0) and silent_in_mix(plan) == 0
+  }
+}
