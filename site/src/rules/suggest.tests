@@ -1,3 +1,4 @@
+import random
 import ./helpers { brief_plan, fade_points, short_plan, small_plan }
 import ./nudge { Leeway }
 import ./outing { Outing }
@@ -476,5 +477,58 @@ test "just enough files after the sample songs give 16 of 16 and 100%, and fill 
   for seed in 0..4 {
     plan = improve(plan, gone, :order_and_fades, u64(seed))
     expect scores(plan) == (16, 16, 100, 0) and silent_in_mix(plan) == 0
+  }
+}
+
+type Stretch = Int where 10 <= it <= 1500
+type Stretches = List<(Stretch, Stretch?)> where 1 <= it.size <= 12
+type Ample = Int where 180 <= it <= 3600
+type Amples = List<Ample> where 1 <= it.size <= 4
+
+// As many of these runs and walks as fit in 70:00.
+fn workout_of(warm_up: Stretch?, rounds: Stretches) -> workout.Workout {
+  var made = workout.Workout { warm_up: warm_up else 0, rounds: [], cool_down: 0 }
+  for (run, walk) in rounds {
+    if workout.duration(made.intervals()) + run + (walk else 0) > 4200 { break }
+    made.rounds.push(workout.Round { run, walk: walk else 0 })
+  }
+
+  made
+}
+
+// Adds a song for each 3:00 of each interval, or part of that, and then shuffles all her songs.
+fn add_just_enough(edit plan: Plan, lengths: Amples, has_files: Bool, seed: u64) {
+  var rng = random.new(seed)
+  for interval in plan.workout.intervals() {
+    for _ in 0..interval.seconds by 180 {
+      energy = if interval.gait == :run { Energy.lively } else { Energy.all[rng.below(2)] }
+      plan.add_song("Counted", lengths[rng.below(lengths.size)], energy)
+      if has_files { give_file(edit plan, plan.songs.size, "filed") }
+      plan.change_song(plan.songs.size, song => song.fade_out_at(rng.below(400)))
+    }
+  }
+
+  for id in 1..=plan.songs.size { plan.move_song(id, rng.below(id)) }
+}
+
+test "with enough songs, each press cues every switch, is lively for every run, and has no silence" (
+  warm_up: Stretch?,
+  rounds: Stretches,
+  lengths: Amples,
+  others: LongTracks,
+  leeway: Leeway,
+  seed: u64,
+) {
+  var plan = long_plan(others, 1, 0, leeway)
+  plan.workout = workout_of(warm_up, rounds)
+  has_files = others.any(track => track.has_file)
+  add_just_enough(edit plan, lengths, has_files, seed)
+  switches = plan.workout.intervals().size - 1
+  for tries in [5, 50] {
+    could_save = mix_seconds(plan) <= 4500
+    plan = improve(plan, gone, :order_and_fades, seed, tries: tries)
+    expect scores(plan) == (switches, switches, 100, 0)
+    expect Outing(plan).mix_silence(gone) == 0 or not has_files
+    expect mix_seconds(plan) <= 4500 or not could_save
   }
 }
