@@ -84,6 +84,12 @@ that breaks one is dropped (`suggest.stet`, `outing.stet`):
 
 Telling which songs have their files is only tested, and is done afresh for each suggestion.
 
+**With enough songs, "Suggest a fit" cues every switch and gives all her running a lively song,** with no
+silence on the card or in her mix. That holds for every press, in a workout of up to 70:00 with no interval under 0:10.
+
+- A song counts if it lasts 3:00 or more, has no kept part and, once any song has its file, has its own.
+- Each interval needs one for each 3:00, or part of that. Runs need lively songs, and walks need the others.
+
 **Skipping the intros moves no song change, no switch and no turn.** It's proved that:
 
 - Every song starts and ends when it did, and the intervals, the turn and the scores are the same.
@@ -121,7 +127,9 @@ Finding the song by its title, and refusing a file only for the reasons in "Her 
 
 ## Other rules
 
-- A suggestion may give up some lively running for a better fit overall.
+- Unless she has enough songs, a suggestion may give up some lively running for a better fit overall.
+- If she has enough and the search still misses, each interval is shared evenly among its songs. They're taken
+  in her order, but calm ones before steady ones. A workout with no running shows "0%", whatever the songs.
 - If every song has its file, or none does, files make no difference to a suggestion.
 - The end of the last song cues nothing, since silence could as well be a flat battery. So no suggestion
   trims that song to meet a switch.
@@ -216,7 +224,7 @@ Finding the song by its title, and refusing a file only for the reasons in "Her 
 - That a suggestion leaves the last song whole, and the last one that has a file, if the mix has room.
 - That the trim for 75:00 moves no switch and adds no silence, in a workout that ends with a walk.
 - That no other second is nearer to halfway than the turn.
-- That suggestions are good. They come from a random search, which may miss the best fit. For three
+- That other suggestions are good. They come from a random search, which may miss the best fit. For three
   songs, it's compared with each order in which they play whole or to a switch and add no silence,
   both with no files and with only some.
 - The copied card's text, the number of switches, the lively share, the silence that the page

@@ -5,6 +5,7 @@ import ./mix { Mix }
 import ./outing { Outing, is_music_in_mix, is_playing }
 import ./overrun { can_save }
 import ./plan { Plan }
+import ./plenty { has_enough, is_flawless }
 import ./search { Freedom, Wish }
 import ./song { FileKey, Song, as_entered }
 
@@ -84,6 +85,16 @@ pub fn improve(
     Outing(result).mix_silence(lost) <= plain.mix_silence(lost)
   }
 
+  found = best_found(plan, lost, freedom, seed, tries)
+  if freedom == :fades_only or not has_enough(plan, lost) or is_flawless(found, lost) {
+    return found
+  }
+
+  if is_flawless(plan, lost) { plan } else { plenty.fit(plan, lost) }
+}
+
+// The best of her own plan, the search's and the plain order.
+fn best_found(plan: Plan, lost: [FileKey], freedom: Freedom, seed: u64, tries: Size) -> Plan {
   wishes = search.find_wishes(plan, lost, freedom, seed, tries)
   suggested = overrun.trim(plan.rearranged(arrange(plan.songs, wishes, freedom)), plan)
   is_allowed = keeps_music(plan, suggested, lost)

@@ -524,11 +524,26 @@ test "with enough songs, each press cues every switch, is lively for every run, 
   has_files = others.any(track => track.has_file)
   add_just_enough(edit plan, lengths, has_files, seed)
   switches = plan.workout.intervals().size - 1
+
+  // A workout with no running shows 0%, whatever the songs.
+  lively = if plan.workout.rounds.is_empty() { 0 } else { 100 }
   for tries in [5, 50] {
     could_save = mix_seconds(plan) <= 4500
     plan = improve(plan, gone, :order_and_fades, seed, tries: tries)
-    expect scores(plan) == (switches, switches, 100, 0)
+    expect scores(plan) == (switches, switches, lively, 0)
     expect Outing(plan).mix_silence(gone) == 0 or not has_files
     expect mix_seconds(plan) <= 4500 or not could_save
   }
+}
+
+test "a flawless fit stays, even if the search finds one that costs less" {
+  // The calm song would suit her warm-up far better, but its kept part runs 0:15 into the run.
+  var plan = short_plan([(615, Energy.calm), (180, :lively)] + List.filled(4, (180, Energy.steady)))
+  plan.change_song(1, song => song.keep(Part { from: 0, to: 615 }))
+  plan.workout.warm_up = 600
+  plan.workout.cool_down = 0
+  once = improve(plan, [], :order_and_fades, 1, tries: 300)
+  expect scores(once) == (1, 1, 100, 0)
+  expect fit.of(best_found(once, [], :order_and_fades, 2, 300)).cost < fit.of(once).cost
+  expect improve(once, [], :order_and_fades, 2, tries: 300) == once
 }

@@ -331,3 +331,11 @@ test "the song that brings her home still plays whole if the mix has room for it
   ask_for(tab, "Fit fades only")
   expect clip_times(tab) == ["5:00", "25:00", "10:00"] and mix_length(tab) == "40:00"
 }
+
+test "with sixty songs, the first press cues every switch and gives every run a lively song" {
+  var plan = short_plan(List.filled_by(60, at => (210, Energy.all[at % 3])))
+  plan.workout = Preset.first_steps.workout()
+  tab = open_with(plan)
+  ask_for(tab, "Suggest a fit")
+  expect tab.texts(css(".score b")) == ["16 of 16", "100%"] and tab.count(css(".advice")) == 0
+}

@@ -1,0 +1,59 @@
+import ./helpers { fade_points, short_plan }
+import ./song { Energy, Part }
+import ./song_file { SongFile }
+import ./workout { Round, Workout }
+
+// She walks 2:00, runs 3:00 and walks 2:00, and has a song of 3:00 for each.
+fn just_enough() -> Plan { short_plan([(180, :lively), (180, :steady), (180, :calm)]) }
+
+fn give_file(edit plan: Plan, id: Int) {
+  expect plan.choose_file(id, SongFile { key: "{id}", title: "", length: 180 }) is none
+}
+
+test "a song doesn't count if it's under 3:00, has a kept part, or is of the other energy" {
+  var plan = just_enough()
+  expect has_enough(plan, [])
+  id = each(1..=3)
+  match each(0..3) {
+    0 => plan.change_song(id, song => song.set_length(179))
+    1 => plan.change_song(id, song => song.keep(Part { from: 0, to: 1 }))
+    else => plan.change_song(id, song => song.energy = if id == 1 { :steady } else { :lively })
+  }
+
+  expect not has_enough(plan, [])
+}
+
+test "once any song has its file, only those that have theirs count" {
+  var plan = just_enough()
+  for id in 1..=3 {
+    give_file(edit plan, id)
+    expect has_enough(plan, []) == (id == 3)
+  }
+
+  expect not has_enough(plan, ["2"]) and has_enough(plan, ["1", "2", "3"])
+}
+
+test "an interval needs a song for each 3:00 or part of that" {
+  var plan = just_enough()
+  plan.workout.rounds[0].run = 181
+  expect not has_enough(plan, [])
+  plan.add_song("Another", 180, :lively)
+  expect has_enough(plan, [])
+}
+
+test "the promise is for workouts of up to 70:00, with no interval under 0:10" {
+  var plan = short_plan(List.filled_by(60, at => (180, Energy.all[1 + at % 2])))
+  (warm_up, run, is_covered) = each((10, 4190, true), (10, 4191, false), (9, 60, false))
+  plan.workout = Workout { warm_up, rounds: [Round { run, walk: 0 }], cool_down: 0 }
+  expect has_enough(plan, []) == is_covered
+}
+
+test "an interval is shared evenly, walks get the calm songs first, and the spares keep her order" {
+  var plan = short_plan(
+    [Energy.steady, :lively, :steady, :calm, :lively, :lively, :steady].map(it => (200, it))
+  )
+  plan.workout.rounds[0].run = 181
+  fitted = fit(plan, [])
+  expect fitted.songs.map(song => song.id) == [4, 2, 5, 1, 3, 6, 7]
+  expect fade_points(fitted)[..4] == ["0:00–2:00", "0:00–1:30", "0:00–1:31", "0:00–3:20"]
+}
