@@ -40,7 +40,8 @@ another starts, so the end of the last song isn't one. A *spare* is a song that 
 
 - Before any fitting, her intervals are just what she entered, and runs and walks alternate (`workout.stet`).
 - A run may end early, or a walk late, but only to meet a song change, and by no more than the leeway she
-  chose. A run keeps at least three quarters of its time (`nudge.stet`, `outing.stet`).
+  chose. A run keeps at least three quarters of its time. No switch is moved off a song change, or past
+  one (`nudge.stet`, `outing.stet`).
 - The timeline and the card are given those same intervals, end to end from 0:00. The card's lines
   are in order of time, and call a run or a walk as each starts, and at no other time
   (`outing.stet`, `card.stet`).
@@ -89,6 +90,9 @@ silence on the card or in her mix. That holds for every press, in a workout of u
 
 - A song counts if it lasts 3:00 or more, has no kept part and, once any song has its file, has its own.
 - Each interval needs one for each 3:00, or part of that. Runs need lively songs, and walks need the others.
+
+That's proved of the songs and intervals that a suggestion comes to, whatever the search does (`suggest.stet`,
+`flaws.stet`). Telling whether she has enough, and showing the result as "100%", are only tested.
 
 **Skipping the intros moves no song change, no switch and no turn.** It's proved that:
 

@@ -50,6 +50,8 @@ pub fn Mix.new(trip: Outing) -> Mix {
   claim trip.heard().any(play => play.end == result.seconds)
     or result.calls.any(called => called.end() == result.seconds)
 
+  claim every called in result.calls { called.end() <= trip.duration() + 3 }
+
   var calls = List<Called>()
   for cue in card.cues(trip) {
     if cue.call is some(call) { calls.push(Called { second: cue.second, call }) }

@@ -25,6 +25,11 @@ pub spec fn is_close(fitted: Interval, entered: Interval, leeway: Int) -> Bool {
     and 4 * fitted.seconds >= 3 * entered.seconds
 }
 
+// Whether a nudge takes an interval's end away from this second of it, or over it.
+pub spec fn passes(second: Int, entered: Interval, fitted: Interval) -> Bool {
+  entered.seconds <= second < fitted.seconds or fitted.seconds < second <= entered.seconds
+}
+
 // Given the seconds at which the songs end, in order, returns those at which another one starts.
 pub fn song_changes(ends: [Int]) -> List<Int> {
   if ends.is_empty() { [] } else { ends[..ends.size - 1] }
@@ -45,6 +50,12 @@ pub fn to_music(entered: [Interval], changes: [Int], leeway: Leeway) -> List<Int
     interval == entered[at] or changes.has(total_time(result[..at + 1]))
   }
 
+  // And it's never moved off one, or past one.
+  claim every at, interval in result {
+    start = total_time(result[..at])
+    every change in changes { not passes(change - start, entered[at], interval) }
+  }
+
   var fitted = List<Interval>(), start = 0
   for interval in entered {
     invariant start == total_time(fitted)
@@ -61,6 +72,7 @@ pub fn to_music(entered: [Interval], changes: [Int], leeway: Leeway) -> List<Int
 fn end_on_change(interval: Interval, start: Int, changes: [Int], leeway: Leeway) -> Interval {
   claim is_no_harder(result, interval) and is_close(result, interval, leeway)
   claim result == interval or changes.has(start + result.seconds)
+  claim every change in changes { not passes(change - start, interval, result) }
 
   (shortest, longest) = limits(interval, leeway)
   in_reach = changes.filter(change => shortest <= change - start <= longest)

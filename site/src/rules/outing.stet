@@ -18,10 +18,19 @@ pub type Outing {
   // The turn halves the workout that she'll really do, with its nudges.
   claim route.is_halfway(@fitted, @paces, @turn)
   claim 0 <= @turn <= total_time(@fitted)
+  claim if @fitted.last() is some(last) and last.seconds > 1 { @turn < total_time(@fitted) }
   claim are_back_to_back(@plays)
   // An interval is only nudged in order to end on a song change.
   claim every at in 0..@entered.size {
     @fitted[at] == @entered[at] or is_song_change(@plays, total_time(@fitted[..at + 1]))
+  }
+  // And never off one, or past one.
+  claim every at in 0..@entered.size {
+    every second: Int {
+      if is_song_change(@plays, second) {
+        not nudge.passes(second - total_time(@fitted[..at]), @entered[at], @fitted[at])
+      }
+    }
   }
 
 // A song's place on the clock.
@@ -108,6 +117,7 @@ pub fn Outing.legs(self) -> List<Leg> {
       and leg.end == leg.start + @fitted[at].seconds
   }
 
+  claim every leg in result { leg.end <= total_time(@fitted) }
   claim every at, leg in result {
     every earlier in 0..at { result[earlier].end <= leg.start }
   }
@@ -185,7 +195,9 @@ pub fn Outing.silence(self) -> Int {
 
 // How long her mix goes without music before she's home.
 pub fn Outing.mix_silence(self, lost: [FileKey]) -> Int {
-  claim result == silent_until(@plays, lost, total_time(@fitted))
+  spec at_home = total_time(@fitted)
+  claim result == silent_until(@plays, lost, at_home) and result >= 0
+  claim (result == 0) == every second in 0..at_home { is_music_in_mix(@plays, lost, second) }
 
   home = @duration()
   var silent = 0, now = 0

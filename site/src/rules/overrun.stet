@@ -6,8 +6,8 @@ import ./song { as_entered }
 
 pub fn can_save(plan: Plan) -> Bool { Mix(Outing(plan)).refusal() is none }
 
-// If she could save her own mix, this trims a song that plays on from her door past the longest mix.
-// A kept part may leave it too long all the same.
+// If she could save her own mix, this trims a song that plays on from her door past the longest
+// mix. A kept part may leave it too long all the same.
 pub fn trim(suggested: Plan, hers: Plan) -> Plan {
   spec before = Outing(suggested)
   claim result.workout == suggested.workout

@@ -51,6 +51,8 @@ fn have_usable_ids(songs: [Song]) -> Bool {
 
 pub fn Plan.song(self, id: Int) -> Song? { @songs.first_where(song => song.id == id) }
 
+pub fn Plan.has_any_file(self, lost: [FileKey]) -> Bool { @songs.any(song => song.has_file(lost)) }
+
 // Whether some songs have their files and others don't.
 pub fn Plan.has_only_some_files(self, lost: [FileKey]) -> Bool {
   @songs.any(song => song.has_file(lost)) and @songs.any(song => not song.has_file(lost))

@@ -1,90 +1,139 @@
 // With enough songs, a flawless fit needs no search. Each interval is cut into pieces of up to
 // 3:00, and each piece gets a song of its own.
-import ./mix { longest_mix }
-import ./outing { Leg, Outing }
+import ./flaws { has_music_at, has_no_flaw }
+import ./mix { Mix, longest_mix }
+import ./outing { Outing }
 import ./overrun { can_save }
+import ./pieces { Piece, cut_up, longest_piece, songs_needed }
 import ./plan { Plan }
+import ./plenty_lemmas { filled_pieces_fit }
 import ./song { FileKey, Song, as_entered, shortest_play }
-import ./workout { Gait, Interval }
-
-const longest_piece = 180
+import ./workout { Gait }
 
 // This leaves room in the mix for the song that brings her home.
 const longest_workout = 4200
 
 // Whether this song counts toward those that her runs need, or her walks.
-fn suits(song: Song, gait: Gait, needs_file: Bool, lost: [FileKey]) -> Bool {
+pub fn suits(song: Song, gait: Gait, needs_file: Bool, lost: [FileKey]) -> Bool {
   song.length >= longest_piece
     and song.keeps.is_empty()
     and (song.has_file(lost) or not needs_file)
     and (song.energy == :lively) == (gait == :run)
 }
 
-fn songs_needed(intervals: [Interval], gait: Gait) -> Int {
-  intervals.sum(it => if it.gait == gait { it.seconds.ceil_div(longest_piece) } else { 0 })
+fn stock(songs: [Song], gait: Gait, needs_file: Bool, lost: [FileKey]) -> Int {
+  songs.count(song => suits(song, gait, needs_file, lost))
 }
 
 pub fn has_enough(plan: Plan, lost: [FileKey]) -> Bool {
   intervals = plan.workout.intervals()
-  needs_file = plan.songs.any(song => song.has_file(lost))
+  needs_file = plan.has_any_file(lost)
   0 < workout.duration(intervals) <= longest_workout
     and intervals.all(interval => interval.seconds >= shortest_play)
-    and Gait.all.all(gait => {
-      plan.songs.count(song => suits(song, gait, needs_file, lost)) >= songs_needed(intervals, gait)
-    })
-}
-
-// Every switch is on a song change, all her running has a lively song, and there's no silence.
-pub fn is_flawless(plan: Plan, lost: [FileKey]) -> Bool {
-  trip = Outing(plan)
-  trip.silence() == 0
-    and (trip.mix_silence(lost) == 0 or not plan.songs.any(song => song.has_file(lost)))
-    and trip.legs().all(leg => leg.start == 0 or trip.is_cued(leg.start))
-    and trip.legs().all(leg => leg.gait == :walk or is_all_lively(trip, leg))
-}
-
-fn is_all_lively(trip: Outing, leg: Leg) -> Bool {
-  trip.plays.all(
-    play => play.song.energy == :lively or play.end <= leg.start or leg.end <= play.start
-  )
+    and stock(plan.songs, :run, needs_file, lost) >= songs_needed(intervals, :run)
+    and stock(plan.songs, :walk, needs_file, lost) >= songs_needed(intervals, :walk)
 }
 
 pub fn fit(plan: Plan, lost: [FileKey]) -> Plan {
-  require has_enough(plan, lost)
+  proved require has_enough(plan, lost)
+  claim result.workout == plan.workout
+    and result.paces == plan.paces
+    and result.leeway == plan.leeway
+  claim is_permutation(result.songs.map(as_entered), plan.songs.map(as_entered))
+
+  claim if Outing(result) returns trip {
+    has_no_flaw(trip, plan.has_any_file(lost), lost)
+      and has_music_at(trip, trip.turn, plan.has_any_file(lost), lost)
+  }
+
+  claim if can_save(plan) and Outing(result) returns trip and Mix(trip) returns made {
+    made.refusal() is none
+  }
 
   pieces = cut_up(plan.workout.intervals())
-  needs_file = plan.songs.any(song => song.has_file(lost))
-  var spares = plan.songs.map(song => song.lasting(song.length)), songs = List<Song>()
-  for at, piece in pieces {
-    song = take_song(edit spares, piece.gait, needs_file, lost)
-
-    // The song that brings her home is left to finish.
-    is_last = at == pieces.size - 1
-    songs.push(if is_last { song } else { song.lasting(piece.end - piece.start) })
+  needs_file = plan.has_any_file(lost)
+  must_be_saveable = can_save(plan)
+  fitted = plan.rearranged(fill(pieces, plan.songs, needs_file, lost, must_be_saveable))
+  prove if Outing(fitted) returns trip {
+    has_no_flaw(trip, needs_file, lost)
+      and has_music_at(trip, trip.turn, needs_file, lost)
+      and if must_be_saveable and Mix(trip) returns made { made.refusal() is none }
+  } by {
+    filled_pieces_fit(Outing(fitted), fitted.songs, pieces, needs_file, lost, must_be_saveable)
   }
 
-  overrun.trim(plan.rearranged(songs + spares), plan)
+  fitted
 }
 
-data Piece { gait: Gait, start: Int, end: Int }
+// The song suits this piece and lasts just as long, though the last may play on.
+spec fn is_filled(pieces: [Piece], song: Song, at: Int, needs_file: Bool, lost: [FileKey]) -> Bool {
+  extra = song.played.to - song.played.from - (pieces[at].end - pieces[at].start)
+  suits(song, pieces[at].gait, needs_file, lost)
+    and (extra == 0 or (extra > 0 and at == pieces.size - 1))
+}
 
-// An interval's pieces are as even as they can be, so that none is a scrap.
-fn cut_up(intervals: [Interval]) -> List<Piece> {
-  var pieces = List<Piece>(), start = 0
-  for interval in intervals {
-    end = start + interval.seconds
-    for left in reverse 1..=interval.seconds.ceil_div(longest_piece) {
-      seconds = (end - start) / left
-      pieces.push(Piece { gait: interval.gait, start, end: start + seconds })
-      start += seconds
-    }
+pub spec fn are_filled(pieces: [Piece], songs: [Song], needs_file: Bool, lost: [FileKey]) -> Bool {
+  pieces.size <= songs.size
+    and every at in 0..pieces.size { is_filled(pieces, songs[at], at, needs_file, lost) }
+}
+
+// Gives each piece a song, and puts the spares after them.
+fn fill(
+  pieces: [Piece],
+  songs: [Song],
+  needs_file: Bool,
+  lost: [FileKey],
+  must_be_saveable: Bool,
+) -> List<Song> {
+  proved require every piece in pieces {
+    10 <= piece.end - piece.start <= 180 and piece.end <= 4200
   }
 
-  pieces
+  proved require pieces.count(piece => piece.gait == :run) <= stock(songs, :run, needs_file, lost)
+  proved require pieces.count(piece => piece.gait == :walk) <= stock(songs, :walk, needs_file, lost)
+  claim is_permutation(result.map(as_entered), songs.map(as_entered))
+  claim are_filled(pieces, result, needs_file, lost)
+  claim if must_be_saveable {
+    every at, piece in pieces { piece.start + result[at].played.seconds() <= 4500 }
+  }
+
+  var spares: List<Song> = copy songs, chosen = List<Song>()
+  for done, piece in pieces {
+    invariant is_permutation(chosen.map(as_entered) + spares.map(as_entered), songs.map(as_entered))
+    invariant pieces[done..].count(it => it.gait == :run) <= stock(spares, :run, needs_file, lost)
+    invariant pieces[done..].count(it => it.gait == :walk) <= stock(spares, :walk, needs_file, lost)
+
+    invariant chosen.size == done and every at in 0..done {
+      is_filled(pieces, chosen[at], at, needs_file, lost)
+        and (pieces[at].start + chosen[at].played.seconds() <= 4500 or not must_be_saveable)
+    }
+
+    song = take_song(edit spares, piece.gait, needs_file, lost)
+
+    // The song that brings her home is left to finish, if the mix has room.
+    seconds = if done < pieces.size - 1 {
+      piece.end - piece.start
+    } else if must_be_saveable {
+      longest_mix - piece.start
+    } else {
+      song.length
+    }
+
+    chosen.push(song.lasting(seconds))
+  }
+
+  whole = spares.map(song => song.lasting(song.length))
+  prove whole.map(as_entered) == spares.map(as_entered)
+  prove (chosen + whole).map(as_entered) == chosen.map(as_entered) + spares.map(as_entered)
+  chosen + whole
 }
 
 // Takes the first song that suits, though a walk has a calm one sooner than a steady one.
 fn take_song(edit spares: List<Song>, gait: Gait, needs_file: Bool, lost: [FileKey]) -> Song {
+  proved require stock(spares, gait, needs_file, lost) > 0
+  claim suits(result, gait, needs_file, lost)
+  claim any at, song in old spares { song == result and spares == (old spares).without(at) }
+
   at = spares.find_where(song => suits(song, gait, needs_file, lost) and song.energy != :steady)
     else spares.find_where(song => suits(song, gait, needs_file, lost))
     else panic("she has enough songs")

@@ -85,6 +85,7 @@ pub fn turnaround(intervals: [Interval], paces: Paces) -> Int {
 
   // She's never told to turn before she has left, or after the workout is over.
   claim 0 <= result <= total_time(intervals)
+  claim if intervals.last() is some(last) and last.seconds > 1 { result < total_time(intervals) }
 
   whole = length(intervals, paces)
   var distance = 0, start = 0

@@ -151,6 +151,10 @@ pub fn Song.fade_out_at(edit self, second: Int) {
 // beginning, so that's only trimmed in order to reach a kept part.
 pub fn Song.lasting(self, seconds: Int) -> Song {
   claim as_entered(result) == as_entered(self)
+  claim if @keeps.is_empty() {
+    result.played.to - result.played.from == seconds.clamp(10, @length)
+  }
+
   claim every start in 0..@length {
     if may_play(self, start, start + seconds) { result.played.to - result.played.from == seconds }
   }

@@ -1,11 +1,12 @@
 // Suggests an order and fade points. The search is free to be clever, or wrong, since all that it
 // returns is a wish for each song's place and length. The songs themselves decide what's allowed.
 import ./fit
+import ./flaws { has_music_at, has_no_flaw, is_flawless }
 import ./mix { Mix }
 import ./outing { Outing, is_music_in_mix, is_playing }
 import ./overrun { can_save }
 import ./plan { Plan }
-import ./plenty { has_enough, is_flawless }
+import ./plenty { has_enough }
 import ./search { Freedom, Wish }
 import ./song { FileKey, Song, as_entered }
 
@@ -71,6 +72,11 @@ pub fn improve(
   // If she could save her mix, she still can.
   claim if Mix(Outing(plan)).refusal() is none { Mix(Outing(result)).refusal() is none }
 
+  // With enough songs, "Suggest a fit" cues every switch and gives all her running a lively song.
+  claim if freedom == :order_and_fades and has_enough(plan, lost) {
+    has_no_flaw(Outing(result), plan.has_any_file(lost), lost)
+  }
+
   // "Suggest a fit" leaves no more than if her files came first, unless that would break a rule.
   spec hers = Outing(plan)
   spec plain = Outing(overrun.trim(plan.files_first(lost), plan))
@@ -86,11 +92,33 @@ pub fn improve(
   }
 
   found = best_found(plan, lost, freedom, seed, tries)
-  if freedom == :fades_only or not has_enough(plan, lost) or is_flawless(found, lost) {
-    return found
-  }
+  if freedom == :fades_only or not has_enough(plan, lost) { return found }
+  needs_file = plan.has_any_file(lost)
+  if is_flawless(Outing(found), needs_file, lost) { return found }
+  if is_flawless(Outing(plan), needs_file, lost) { plan } else { built_fit(plan, lost) }
+}
 
-  if is_flawless(plan, lost) { plan } else { plenty.fit(plan, lost) }
+// It's checked like any other suggestion, and the claims show that it always passes.
+fn built_fit(plan: Plan, lost: [FileKey]) -> Plan {
+  proved require has_enough(plan, lost)
+  claim result.workout == plan.workout
+    and result.paces == plan.paces
+    and result.leeway == plan.leeway
+  claim is_permutation(result.songs.map(as_entered), plan.songs.map(as_entered))
+  claim has_no_flaw(Outing(result), plan.has_any_file(lost), lost)
+  claim keeps_music(plan, result, lost)
+  claim if plan.has_any_file(lost) { Outing(result).mix_silence(lost) == 0 }
+
+  built = plenty.fit(plan, lost)
+  (before, after) = (Outing(plan), Outing(built))
+  prove has_no_flaw(after, plan.has_any_file(lost), lost)
+  prove has_music_at(after, after.turn, plan.has_any_file(lost), lost)
+  prove if is_music_in_mix(before.plays, lost, before.turn) { plan.has_any_file(lost) }
+  prove if plan.has_any_file(lost) { is_music_in_mix(after.plays, lost, after.turn) }
+  prove if after.silence() returns silence { silence == 0 }
+  prove if plan.has_any_file(lost) and after.mix_silence(lost) returns silence { silence == 0 }
+  prove if can_save(plan) returns could and can_save(built) returns can { can or not could }
+  if keeps_music(plan, built, lost) { built } else { plan }
 }
 
 // The best of her own plan, the search's and the plain order.
