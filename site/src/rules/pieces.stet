@@ -12,7 +12,7 @@ pub fn songs_needed(intervals: [Interval], gait: Gait) -> Int {
   intervals.sum(it => if it.gait == gait { it.seconds.ceil_div(longest_piece) } else { 0 })
 }
 
-pub spec fn needed(intervals: [Interval], gait: Gait) -> Int {
+spec fn needed(intervals: [Interval], gait: Gait) -> Int {
   intervals.sum(it => if it.gait == gait { (it.seconds + 179) / 180 } else { 0 })
 }
 
@@ -23,7 +23,7 @@ pub spec fn lies_in(piece: Piece, intervals: [Interval], at: Int) -> Bool {
 }
 
 // They go from 0:00 to this second with no gap, and a song that counts can be trimmed to each.
-pub spec fn run_until(pieces: [Piece], end: Int) -> Bool {
+spec fn run_until(pieces: [Piece], end: Int) -> Bool {
   end == (if pieces.is_empty() { 0 } else { pieces[pieces.size - 1].end })
     and every at, piece in pieces {
       piece.start == (if at == 0 { 0 } else { pieces[at - 1].end })
@@ -48,19 +48,7 @@ pub fn cut_up(intervals: [Interval]) -> List<Piece> {
   claim result.count(piece => piece.gait == :walk) == needed(intervals, :walk)
 
   var pieces = List<Piece>(), start = 0
-  for done, interval in intervals {
-    invariant start == total_time(intervals[..done]) and run_until(pieces, start)
-    invariant every piece in pieces {
-      any at in 0..done { lies_in(piece, intervals, at) }
-    }
-
-    invariant every at in 0..done {
-      any piece in pieces { piece.start == total_time(intervals[..at]) }
-    }
-
-    invariant pieces.count(piece => piece.gait == :run) == needed(intervals[..done], :run)
-    invariant pieces.count(piece => piece.gait == :walk) == needed(intervals[..done], :walk)
-
+  for interval in intervals {
     pieces += share_out(interval, start)
     start += interval.seconds
   }

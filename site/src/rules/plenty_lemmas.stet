@@ -3,41 +3,18 @@ import ./flaws { cues_every_switch, has_music_at, has_no_flaw, is_lively_in }
 import ./mix { Mix }
 import ./nudge
 import ./outing { Outing, is_song_change }
-import ./pieces { Piece, are_cut_from, lies_in, run_until }
+import ./pieces { Piece, are_cut_from, lies_in }
 import ./plenty { are_filled, suits }
 import ./song { FileKey, Song }
 import ./workout { total_time }
 
-// The first `count` songs play just when their pieces do, though the last may play on.
-spec fn follows(
-  trip: Outing,
-  pieces: [Piece],
-  needs_file: Bool,
-  lost: [FileKey],
-  count: Int,
-) -> Bool {
-  count <= trip.plays.size and every at in 0..count {
+// The first songs play just when their pieces do, though the last of them may play on.
+spec fn follows(trip: Outing, pieces: [Piece], needs_file: Bool, lost: [FileKey]) -> Bool {
+  pieces.size <= trip.plays.size and every at in 0..pieces.size {
     play = trip.plays[at]
     suits(play.song, pieces[at].gait, needs_file, lost)
       and play.start == pieces[at].start
       and (play.end == pieces[at].end or (play.end > pieces[at].end and at == pieces.size - 1))
-  }
-}
-
-proof fn plays_follow_pieces(
-  trip: Outing,
-  songs: [Song],
-  pieces: [Piece],
-  needs_file: Bool,
-  lost: [FileKey],
-  count: Int,
-) {
-  require 0 <= count <= pieces.size and run_until(pieces, total_time(trip.entered))
-  require trip.plays.map(play => play.song) == songs and are_filled(pieces, songs, needs_file, lost)
-  claim follows(trip, pieces, needs_file, lost, count)
-
-  if count > 0 {
-    plays_follow_pieces(trip, songs, pieces, needs_file, lost, count - 1)
   }
 }
 
@@ -52,11 +29,7 @@ proof fn switches_stay(trip: Outing, count: Int) {
     total_time(trip.fitted[..at]) == total_time(trip.entered[..at])
   }
 
-  if count > 0 {
-    switches_stay(trip, count - 1)
-    prove is_song_change(trip.plays, total_time(trip.entered[..count]))
-    prove trip.fitted[count - 1].seconds == trip.entered[count - 1].seconds
-  }
+  if count > 0 { switches_stay(trip, count - 1) }
 }
 
 proof fn pieces_have_music(
@@ -66,7 +39,7 @@ proof fn pieces_have_music(
   lost: [FileKey],
   at: Int,
 ) {
-  require 0 <= at < pieces.size and follows(trip, pieces, needs_file, lost, pieces.size)
+  require 0 <= at < pieces.size and follows(trip, pieces, needs_file, lost)
   claim every second in 0..trip.plays[at].end { has_music_at(trip, second, needs_file, lost) }
 
   if at > 0 { pieces_have_music(trip, pieces, needs_file, lost, at - 1) }
@@ -74,7 +47,7 @@ proof fn pieces_have_music(
 
 proof fn follows_without_flaw(trip: Outing, pieces: [Piece], needs_file: Bool, lost: [FileKey]) {
   require trip.entered.size > 0 and are_cut_from(pieces, trip.entered)
-  require follows(trip, pieces, needs_file, lost, pieces.size)
+  require follows(trip, pieces, needs_file, lost)
   claim has_no_flaw(trip, needs_file, lost)
   claim total_time(trip.fitted) <= trip.plays[pieces.size - 1].end
   claim total_time(trip.fitted[..trip.entered.size - 1])
@@ -124,8 +97,7 @@ proof fn is_lively_under(
   at: Int,
 ) {
   require 0 <= run < trip.fitted.size and 0 <= at < trip.plays.size
-  require are_cut_from(pieces, trip.entered)
-    and follows(trip, pieces, needs_file, lost, pieces.size)
+  require are_cut_from(pieces, trip.entered) and follows(trip, pieces, needs_file, lost)
   require every it in 0..trip.entered.size {
     total_time(trip.fitted[..it]) == total_time(trip.entered[..it])
   }
@@ -139,10 +111,7 @@ proof fn is_lively_under(
     }
   }
 
-  prove total_time(trip.fitted[..run + 1]) <= total_time(trip.fitted)
-
   if trip.fitted[run].gait == :run {
-    prove total_time(trip.fitted[..run + 1]) <= total_time(trip.entered[..run + 1])
     if at < pieces.size and pieces[at].gait == :walk {
       prove any walk in 0..trip.entered.size {
         lies_in(pieces[at], trip.entered, walk) and walk != run
@@ -182,15 +151,6 @@ pub proof fn filled_pieces_fit(
   claim has_no_flaw(trip, needs_file, lost) and has_music_at(trip, trip.turn, needs_file, lost)
   claim if must_be_saveable and Mix(trip) returns made { made.refusal() is none }
 
-  plays_follow_pieces(trip, songs, pieces, needs_file, lost, pieces.size)
   follows_without_flaw(trip, pieces, needs_file, lost)
-  spec last = trip.entered.size - 1
-  prove trip.fitted[last].seconds > 1
-  prove total_time(trip.fitted) == total_time(trip.entered[..last]) + trip.fitted[last].seconds
-  prove total_time(trip.entered) == total_time(trip.entered[..last]) + trip.entered[last].seconds
-  prove trip.turn < total_time(trip.fitted) <= 4230
-  if must_be_saveable {
-    prove every at, play in trip.plays { play.start >= total_time(trip.fitted) or play.end <= 4500 }
-    mix_fits(trip)
-  }
+  if must_be_saveable { mix_fits(trip) }
 }

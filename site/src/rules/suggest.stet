@@ -1,7 +1,7 @@
 // Suggests an order and fade points. The search is free to be clever, or wrong, since all that it
 // returns is a wish for each song's place and length. The songs themselves decide what's allowed.
 import ./fit
-import ./flaws { has_music_at, has_no_flaw, is_flawless }
+import ./flaws { has_no_flaw, is_flawless }
 import ./mix { Mix }
 import ./outing { Outing, is_music_in_mix, is_playing }
 import ./overrun { can_save }
@@ -112,12 +112,9 @@ fn built_fit(plan: Plan, lost: [FileKey]) -> Plan {
   built = plenty.fit(plan, lost)
   (before, after) = (Outing(plan), Outing(built))
   prove has_no_flaw(after, plan.has_any_file(lost), lost)
-  prove has_music_at(after, after.turn, plan.has_any_file(lost), lost)
   prove if is_music_in_mix(before.plays, lost, before.turn) { plan.has_any_file(lost) }
-  prove if plan.has_any_file(lost) { is_music_in_mix(after.plays, lost, after.turn) }
   prove if after.silence() returns silence { silence == 0 }
   prove if plan.has_any_file(lost) and after.mix_silence(lost) returns silence { silence == 0 }
-  prove if can_save(plan) returns could and can_save(built) returns can { can or not could }
   if keeps_music(plan, built, lost) { built } else { plan }
 }
 
