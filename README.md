@@ -58,6 +58,11 @@ another starts, so the end of the last song isn't one. A *spare* is a song that 
 - The songs play in her order, back to back from 0:00, each from its fade-in to its fade-out. The card
   lists each one at its start, and leaves out only the spares (`outing.stet`, `card.stet`).
 
+**Removing the made-up songs never removes or changes one of hers.** It's proved that:
+
+- Just the songs that have a sample song's title and length, and were never given a file, are removed. The
+  rest stay as they were, in their order, and so do the workout, paces and leeway (`plan.stet`).
+
 **The turnaround falls at half the planned distance, allowing for both paces.** The turn is on a
 whole second. It's proved that:
 
@@ -169,6 +174,14 @@ Finding the song by its title, and refusing a file only for the reasons in "Her 
   if nothing changed. The button is disabled when "Fit fades only" is.
 - These are ordinary trims, which a later suggestion may replace.
 
+## The made-up songs
+
+- A first visit shows twelve sample songs. A song is made up if it has one's exact title and length, and hasn't
+  been given a file. One whose file is lost is still hers, even if she then types its length.
+- While she has any, "Your songs" counts them, beside "Remove the made-up songs", which is one step of Undo.
+- While any is on the card, the same count and button are above it. They aren't printed or copied, and
+  suggestions treat these songs like any others.
+
 ## Her files
 
 - "Add music files" takes several at once, as one step of Undo. A file's title is its name without
@@ -234,7 +247,7 @@ Finding the song by its title, and refusing a file only for the reasons in "Her 
 - The copied card's text, the number of switches, the lively share, the silence that the page
   reports, the preview's readout and the timeline's scale. `journey.tests` follows the copied card a
   second at a time for generated plans, and holds it to the brief's three rules, and those figures to it.
-- The words that report skipped intros.
+- The words that report skipped intros, and the notices of made-up songs.
 - That the card says which time to turn on, if the song at the turn has played before.
 - That each control makes the edit that it should, the reading of times and pasted lists, that a
   saved plan comes back whole, Undo, and two tabs that edit at once or miss each other's saves.

@@ -11,6 +11,7 @@ import ./state/mixer
 import ./state/selection
 import ./views/fit_bar { FitBar }
 import ./views/keeps { StopKeeping }
+import ./views/made_up { MadeUp }
 import ./views/mix_bar { MixBar }
 import ./views/pocket_card { PocketCard }
 import ./views/song_editor { SongEditor }
@@ -19,8 +20,8 @@ import ./views/timeline { Timeline }
 import ./views/trip { Trip }
 import ./views/workout_form { WorkoutForm }
 
-// Every edit has to keep her songs and kept parts, but for those of these three buttons.
-claim never uses editor.discard except [StopKeeping, RemoveSong, RemoveAll]
+// Every edit has to keep her songs and kept parts, but for those of these four buttons.
+claim never uses editor.discard except [StopKeeping, RemoveSong, RemoveAll, MadeUp]
 
 // A kept part is only released by its "Stop keeping" button.
 claim never uses Song.release except [StopKeeping]
@@ -28,6 +29,7 @@ claim never uses Song.release except [StopKeeping]
 // A song is only removed by a button that says so.
 claim never uses Plan.remove_song except [RemoveSong]
 claim never uses Plan.remove_all_songs except [RemoveAll]
+claim never uses Plan.remove_made_up_songs except [MadeUp]
 
 // Nor can an edit drop a song's kept parts by making the song afresh.
 claim never uses Song.new except [Plan.add_song]

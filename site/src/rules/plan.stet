@@ -3,6 +3,7 @@ import json { Json }
 import unicode
 import ./nudge { Leeway }
 import ./route { Paces }
+import ./samples { is_made_up, sample_songs }
 import ./song { Energy, FileKey, Song, SongLength, as_entered }
 import ./song_file { Refusal, SongFile }
 import ./workout { Workout }
@@ -150,6 +151,21 @@ pub fn Plan.remove_song(edit self, id: Int) {
 }
 
 pub fn Plan.remove_all_songs(edit self) { @songs.clear() }
+
+pub fn Plan.remove_made_up_songs(edit self) {
+  claim identical(self, Plan { ..old self, songs: @songs })
+  claim @songs == (old @songs).filter(song => not is_made_up(song))
+
+  // It never removes or changes one of hers, and it removes all the others.
+  claim every song in old @songs {
+    is_hers = song.file is not none
+      or song.was_given_file()
+      or every sample in sample_songs { sample.0 != song.title or sample.1 != song.length }
+    @songs.has(song) == is_hers
+  }
+
+  @songs.retain(song => not is_made_up(song))
+}
 
 // The same songs, in another order or with other fades.
 pub fn Plan.rearranged(self, take songs: List<Song>) -> Plan {

@@ -1,7 +1,7 @@
 // Workouts to start from, and the plan that a first visit shows. Its songs are made up.
 import ./plan { Plan }
 import ./route { Paces }
-import ./song { Part, Song }
+import ./song { Energy, Part, Song, SongLength }
 import ./workout { Repeats, Round, RunTime, WalkTime, Workout }
 
 pub table Preset   | label: Str {
@@ -28,30 +28,33 @@ pub fn Preset.workout(self) -> Workout {
 
 fn round(run: RunTime, walk: WalkTime, repeats: Repeats) -> Round { Round { run, walk, repeats } }
 
+pub const sample_songs: List<(Text, SongLength, Energy)> = [
+  ("Neon Shoelaces", 204, :lively),
+  ("Porch Light", 188, :calm),
+  ("Slow Tide", 221, :calm),
+  ("Green Light Go", 174, :lively),
+  ("Paper Kites", 196, :steady),
+  ("Moss and Stone", 172, :calm),
+  ("Heartbeat Hill", 213, :lively),
+  ("Sunday Kitchen", 205, :calm),
+  ("Second Wind", 192, :lively),
+  ("Long Way Round", 234, :steady),
+  ("Low Sun", 183, :calm),
+  ("Kettle On", 199, :calm),
+]
+
 pub fn first_plan() -> Plan {
   workout = Preset.building_up.workout()
   var plan = Plan(workout, Paces { run: 450, walk: 720 }, 10)
-  plan.add_song("Neon Shoelaces", 204, :lively)
-  plan.add_song("Porch Light", 188, :calm)
-  plan.add_song("Slow Tide", 221, :calm)
-  plan.add_song("Green Light Go", 174, :lively)
-  plan.add_song("Paper Kites", 196, :steady)
-  plan.add_song("Moss and Stone", 172, :calm)
-  plan.add_song("Heartbeat Hill", 213, :lively)
-  plan.add_song("Sunday Kitchen", 205, :calm)
-  plan.add_song("Second Wind", 192, :lively)
-  plan.add_song("Long Way Round", 234, :steady)
-  plan.add_song("Low Sun", 183, :calm)
-  plan.add_song("Kettle On", 199, :calm)
+  for (title, length, energy) in sample_songs { plan.add_song(title, length, energy) }
   plan.change_song(1, song => song.keep(Part { from: 75, to: 115 }))
   plan.change_song(3, song => song.keep(Part { from: 20, to: 65 }))
   plan.change_song(9, song => song.keep(Part { from: 125, to: 170 }))
   plan
 }
 
-// Whether there are songs, and all of them come from the first plan. One with a file is real.
-pub fn are_made_up(songs: [Song]) -> Bool {
-  made_up = first_plan().songs
-  not songs.is_empty()
-    and songs.all(song => song.file is none and made_up.any(sample => sample.title == song.title))
+// A song that was given a file is hers, even if the browser has since lost it.
+pub fn is_made_up(song: Song) -> Bool {
+  not song.was_given_file()
+    and sample_songs.any(((title, length, _)) => song.title == title and song.length == length)
 }

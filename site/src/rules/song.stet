@@ -38,6 +38,8 @@ pub type Song {
   pub readonly played: Part,
   pub readonly keeps: List<Part>,
   pub readonly file: FileKey? = none,
+  // The lost file that it had, until she typed a length in its place.
+  former_file: FileKey? = none,
 }
   // No song is trimmed inside a part that's marked to keep, and no such part is left out.
   claim every keep in @keeps { @played.from <= keep.from and keep.to <= @played.to }
@@ -50,6 +52,12 @@ pub type Song {
   // It keeps its file, and its length can't be changed without saying which file that's the length
   // of.
   claim every method except [set_length] { @file == old @file and @length == old @length }
+  // Nor does it ever forget that it was given one.
+  claim every method {
+    if old @file is not none or old @former_file is not none {
+      @file is not none or @former_file is not none
+    }
+  }
 
 pub Song is Json
 
@@ -207,6 +215,8 @@ pub fn Song.can_have_length(self, length: SongLength) -> Bool { @last_kept() <= 
 // `lost` has the files that the browser no longer has.
 pub fn Song.has_file(self, lost: [FileKey]) -> Bool { @file is some(key) and not lost.has(key) }
 
+pub fn Song.was_given_file(self) -> Bool { @file is not none or @former_file is not none }
+
 // Corrects the song's length, to that of its new file or to one that she typed. One that played to
 // its end still does.
 pub fn Song.set_length(edit self, length: SongLength, file: FileKey? = none) {
@@ -217,5 +227,6 @@ pub fn Song.set_length(edit self, length: SongLength, file: FileKey? = none) {
   to = if @played.to == @length { length } else { min(@played.to, length) }
   @played = Part { from: min(@played.from, to - shortest_play), to }
   @length = length
+  if file is none and @file is not none { @former_file = @file }
   @file = file
 }

@@ -74,10 +74,10 @@ test "files are added until the playlist is full" {
 
 test "a song with a file isn't called made up, whatever its title" {
   var plan = brief_plan()
-  plan.add_song("Porch Light", 20, :calm)
+  plan.add_song("Porch Light", 188, :calm)
   tab = open_with(plan)
-  hint = "These songs are made up. Remove them and add your own."
+  hint = "1 song is made up."
   expect tab.is_visible(hint)
-  add_files(tab, [("Porch Light.wav", hum(200))])
+  add_files(tab, [("Porch Light.wav", hum(1880))])
   expect not tab.is_visible(hint)
 }

@@ -1,10 +1,12 @@
-import test_tabs { BrowserTab, css, open_tab }
+import json
+import random
+import test_tabs { BrowserTab, css, open_tab, wait }
 import ../rules/helpers { short_plan }
-import ../rules/samples { first_plan }
+import ../rules/plan { Plan }
+import ../rules/samples { sample_songs }
 import ../rules/song { Part }
 import ../rules/song_file { SongFile }
 import ./music { add_files, saved_plan, saved_songs, wav_of }
-import ./pages { open_with }
 
 with test_tabs
 
@@ -50,41 +52,67 @@ test "a sample song that has a file is hers, and so is one of its title with ano
   expect saved_plan(tab).songs.map(song => song.file is not none) == [true, false]
 }
 
-// What she has done to one of the sample's songs. After the last three, it's hers.
-type Change = nothing | trimmed_and_kept | renamed | other_length | given_file
-type Sample = Int where 0 <= it < 12
-type Picks = List<(Sample, Change)> where it.size <= 6
+// What she has done to one of the sample's songs. After any but the first two, it's hers.
+type Change = nothing | trimmed_and_kept | renamed | other_length | given_file | typed_over_file
 
-test "in any playlist the made-up songs are counted, flagged on the card, and removed alone" (
-  picks: Picks,
-) {
-  set_time_limit(3m)
-  samples = first_plan().songs
-  var plan = short_plan([]), made_up = List<Int>()
-  for at, (pick, change) in picks {
-    (id, sample) = (at + 1, samples[pick])
-    plan.add_song(sample.title, sample.length, :steady)
-    match change {
-      :nothing => {}
-      :trimmed_and_kept => plan.change_song(id, song => {
-        song.fade_out_at(100)
-        song.keep(Part { from: 5, to: 15 })
-      })
-      :renamed => plan.change_song(id, song => song.title = samples[(pick + 1) % 12].title)
-      :other_length => plan.change_song(id, song => song.set_length(sample.length + 1))
-      :given_file =>
-        _ = plan.choose_file(id, SongFile { key: "lost", title: "", length: sample.length })
-    }
-
-    if change is :nothing | :trimmed_and_kept { made_up.push(id) }
+fn add_sample(edit plan: Plan, pick: Int, change: Change) {
+  (title, length, _) = sample_songs[pick]
+  plan.add_song(title, length, :steady)
+  id = plan.songs.size
+  if change is :given_file | :typed_over_file {
+    expect plan.choose_file(id, SongFile { key: "lost", title, length }) is none
   }
 
-  tab = open_with(plan)
-  words = if made_up.size == 1 { "1 song is made up." } else { "{made_up.size} songs are made up." }
-  on_card = tab.count(css(".pocket li small:not(.what)"))
-  expect notices(tab).0 == List.filled(Int(not made_up.is_empty()), words)
-  expect notices(tab).1 == List.filled(Int(made_up.any(id => id <= on_card)), words)
-  if made_up.is_empty() { return }
-  remove_them(tab, in_songs)
-  expect saved_plan(tab).songs == plan.songs.filter(song => not made_up.has(song.id))
+  plan.change_song(id, song => match change {
+    :nothing | :given_file => {}
+    :trimmed_and_kept => {
+      song.fade_out_at(100)
+      song.keep(Part { from: 5, to: 15 })
+    }
+    :renamed => song.title = sample_songs[(pick + 1) % 12].0
+    :other_length => song.set_length(length + 1)
+    :typed_over_file => song.set_length(length)
+  })
+}
+
+test "in any playlist the made-up songs are counted, flagged on the card, and removed alone" {
+  set_time_limit(3m)
+  tab = open_tab("/")
+  var rng = random.new(1)
+  for round in 0..42 {
+    var plan = short_plan([]), made_up = List<Int>()
+    for id in 1..=round % 7 {
+      change = Change.all[rng.below(Change.all.size)]
+      add_sample(edit plan, rng.below(12), change)
+      if change is :nothing | :trimmed_and_kept { made_up.push(id) }
+    }
+
+    tab.store(:local, "plan", json.encode(plan))
+    wait(1s)
+    count = made_up.size
+    words = if count == 1 { "1 song is made up." } else { "{count} songs are made up." }
+    on_card = tab.count(css(".pocket li small:not(.what)"))
+    expect notices(tab).0 == List.filled(Int(count > 0), words)
+    expect notices(tab).1 == List.filled(Int(made_up.any(id => id <= on_card)), words)
+    if count > 0 { remove_them(tab, in_songs) }
+    expect saved_plan(tab).songs == plan.songs.filter(song => not made_up.has(song.id))
+  }
+}
+
+test "the notices fit a phone, and aren't printed or copied with the card" {
+  tab = open_tab("/")
+  tab.resize(320, 740)
+  expect tab.is_visible(css(above_card)) and not tab.overflows_horizontally(css("html"))
+  tab.click("Copy")
+  expect tab.copied()?.contains("made up") == false
+  tab.set_printing(true)
+  expect tab.is_visible("Turn around during") and not tab.is_visible(css(above_card))
+}
+
+test "the keyboard keeps its place when the button goes" {
+  (notice, section) = each((in_songs, "Your songs"), (above_card, "Pocket card"))
+  tab = open_tab("/")
+  tab.press_in(css("{notice} button"), "enter")
+  expect tab.count(css(".song")) == 0
+  expect tab.count(css("[aria-label='{section}']:focus-within")) == 1
 }

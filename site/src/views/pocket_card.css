@@ -1,3 +1,5 @@
+section { outline: none }
+
 .pocket {
   overflow: hidden;
   border: 1px solid var(--turn);

@@ -3,7 +3,9 @@ import icons { Icon }
 import widgets/toasts
 import ../rules/card { Cue }
 import ../rules/clock
+import ../rules/samples { is_made_up }
 import ../state/editor
+import ./made_up { MadeUp }
 
 action copy_card() {
   skip if running
@@ -18,7 +20,7 @@ action copy_card() {
 pub view PocketCard() {
   live is_blank = editor.trip.entered.is_empty()
 
-  <section class="panel stack printed" aria-label="Pocket card">
+  <section class="panel stack printed" aria-label="Pocket card" tabindex="-1">
     <div class="bar">
       <h2>"Pocket card"</h2>
       <div class="row">
@@ -30,6 +32,7 @@ pub view PocketCard() {
         </button>
       </div>
     </div>
+    if editor.trip.heard().any(play => is_made_up(play.song)) { <MadeUp/> }
     if @is_blank {
       <p class="empty">"Add a round to your workout to get a card."</p>
     } else {

@@ -3,13 +3,13 @@ import icons { Icon }
 import extra/sortable { Sortable }
 import ../rules/clock
 import ../rules/outing { Play }
-import ../rules/samples
 import ../rules/song { Song }
 import ../state/editor
 import ../state/selection
 import ../state/shelf
 import ./add_files { AddFiles }
 import ./add_song { AddSong }
+import ./made_up { MadeUp }
 import ./paste_songs { PasteSongs }
 
 pub view SongList() {
@@ -26,9 +26,7 @@ pub view SongList() {
     if @plays.is_empty() {
       <p class="empty">"No songs yet. Add lively ones to run to, and calm ones to walk to."</p>
     }
-    if samples.are_made_up(editor.current.songs) {
-      <p class="hint">"These songs are made up. Remove them and add your own."</p>
-    }
+    <MadeUp/>
     <Sortable
       class="songs"
       items={@plays}

@@ -53,7 +53,7 @@ test "the keys reorder the list" {
 
 test "the sample's songs are said to be made up" {
   tab = open_tab("/")
-  notice = "These songs are made up. Remove them and add your own."
+  notice = "12 songs are made up."
   expect tab.is_visible(notice)
   tab.click("Remove all")
   expect not tab.is_visible(notice)
