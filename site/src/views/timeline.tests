@@ -1,5 +1,6 @@
-import test_tabs { css, role }
+import test_tabs { BrowserTab, css, role }
 import ../rules/helpers { small_plan }
+import ../rules/samples { Preset }
 import ./pages { clip_times, clip_titles, open_with, second_song_trimmed, three_songs }
 
 with test_tabs
@@ -53,4 +54,26 @@ test "a trimmed song, the cues and the ruler are drawn to that scale too" {
   ] {
     expect (x - warm_up.x - warm_up.width * second / 120.0).abs() < 1.5
   }
+}
+
+fn ruler_times(tab: BrowserTab) -> List<Text> { tab.texts(css(".ruler span")) }
+
+// How many pixels there are between the end of the last time that shows and the end of the
+// timeline.
+fn room_after_last_time(tab: BrowserTab) -> F64 {
+  last = ruler_times(tab).last() else panic("the ruler has no times")
+  (time, tracks) =
+    (tab.bounding_box(css(".ruler span", text: last)), tab.bounding_box(css("#tracks")))
+  tracks.x + tracks.width - time.x - time.width
+}
+
+test "the ruler leaves out 30:00 where it would be cut off, and shows it where there's room" {
+  var plan = three_songs()
+  plan.workout = Preset.finding_a_rhythm.workout()
+  tab = open_with(plan)
+  tab.resize(1280, 800)
+  expect room_after_last_time(tab) >= 0.0
+  expect ruler_times(tab) == ["0:00", "5:00", "10:00", "15:00", "20:00", "25:00"]
+  tab.click("Zoom 4×")
+  expect ruler_times(tab).last() == "30:00"
 }
