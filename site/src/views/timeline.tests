@@ -1,6 +1,8 @@
+import json
 import test_tabs { BrowserTab, css, role }
 import ../rules/helpers { small_plan }
 import ../rules/samples { Preset }
+import ../rules/workout { Workout }
 import ./pages { clip_times, clip_titles, open_with, second_song_trimmed, three_songs }
 
 with test_tabs
@@ -76,4 +78,31 @@ test "the ruler leaves out 30:00 where it would be cut off, and shows it where t
   expect ruler_times(tab) == ["0:00", "5:00", "10:00", "15:00", "20:00", "25:00"]
   tab.click("Zoom 4×")
   expect ruler_times(tab).last() == "30:00"
+}
+
+test "no time on the ruler is cut off, and only one that's near the end is left out" {
+  set_time_limit(3m)
+  width = each(360, 1280)
+  tab = open_with(three_songs())
+  tab.resize(width, 800)
+  first_steps = Preset.first_steps.workout()
+
+  // With these, the ruler ends a little after 30:00 or 120:00.
+  others = [210, 225, 240, 5620, 5820, 5900].map(cool_down => Workout { ..first_steps, cool_down })
+  for workout in Preset.all.map(preset => preset.workout()) + others {
+    var plan = three_songs()
+    plan.workout = workout
+    tab.store(:local, "plan", json.encode(plan))
+    across = Scale(workout.intervals(), plan.leeway)
+    for zoom in [1, 2, 4] {
+      tab.click("Zoom {zoom}×")
+      expect room_after_last_time(tab) >= 0.0
+      (marks, shown) = (across.marks(14 * zoom), ruler_times(tab))
+      expect shown == marks[..shown.size].map(clock.show)
+      if marks.get(shown.size) is some(left_out) {
+        pixels = tab.bounding_box(css("#tracks")).width
+        expect pixels * across.percent(across.seconds - left_out) / 100.0 < 55.0
+      }
+    }
+  }
 }
