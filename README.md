@@ -155,6 +155,7 @@ Finding the song by its title, and refusing a file only for the reasons in "Her 
   songs", each song with a kept part that ends after she's home says "You'll be home before a kept
   part ends". That includes spares. A part that ends just as she's home gets no note. Which
   songs have such a part is proved (`outing.stet`), and drawing the note is tested.
+- A time on the ruler is left out if there isn't room for all of it before the timeline ends.
 - A press on a fade's handle changes nothing until the pointer has gone 4 pixels sideways. From then
   on it's a drag. That goes for the timeline, and for the thumbs in a song's editor.
 - In a pasted list, the title, length and energy are separated by spaces, no-break spaces, tabs,

@@ -14,7 +14,14 @@
 }
 
 .ruler { position: relative; height: 1.6rem; color: var(--muted-foreground) }
-.ruler span { position: absolute; inset-block: 0.2rem; padding-left: 0.3rem; border-left: 1px solid var(--border) }
+.ruler span { position: absolute; inset-block: 0; padding-left: 0.3rem; border-left: 1px solid var(--border) }
+
+/* This is as wide as the room that a time has to spare before the timeline ends. With none, it's left out. */
+.room { container-type: inline-size; position: absolute; inset-block: 0.2rem; right: calc(var(--characters) * 1ch + 0.3rem + 1px) }
+
+@container (max-width: 0px) {
+  .room span { display: none }
+}
 
 .legs { display: flex; height: 3.2rem; margin: 0; padding: 0; list-style: none }
 

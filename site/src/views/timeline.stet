@@ -18,7 +18,10 @@ pub view Timeline() {
     <div id="tracks" class="tracks" style.--zoom={@zoom}>
       <div class="ruler" aria-hidden="true">
         for second in @across.marks(marks_in_view * @zoom) {
-          <span style.left="{@across.percent(second)}%">{clock.show(second)}</span>
+          time = clock.show(second)
+          <div class="room" style.left="{@across.percent(second)}%" style.--characters={time.size}>
+            <span>{time}</span>
+          </div>
         }
       </div>
       <ol class="legs" aria-label="Intervals">
