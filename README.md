@@ -73,7 +73,8 @@ whole second. It's proved that:
   been on. If the music has run out, it gives just the time (`card.stet`, `clock.stet`).
 
 **A suggestion only reorders and trims, and never adds silence before she's home.** So music that lasted
-still lasts, even if fewer switches fall on a song change. That a suggestion is a good fit is only tested.
+still lasts, even if fewer switches fall on a song change. Unless she has enough songs, as below, that a
+suggestion is a good fit is only tested.
 
 It's proved that a suggestion loses no song or kept part, and leaves the workout, paces and leeway alone, and
 that "Fit fades only" keeps her order. The rules below are checked on every call, and it's proved that a fit
@@ -91,7 +92,8 @@ that breaks one is dropped (`suggest.stet`, `outing.stet`):
 Telling which songs have their files is only tested, and is done afresh for each suggestion.
 
 **With enough songs, "Suggest a fit" cues every switch and gives all her running a lively song,** with no
-silence on the card or in her mix. That holds for every press, in a workout of up to 70:00 with no interval under 0:10.
+silence on the card or in her mix. That holds for every press, in a workout of up to 70:00 with no interval
+under 0:10.
 
 - A song counts if it lasts 3:00 or more, has no kept part and, once any song has its file, has its own.
 - Each interval needs one for each 3:00, or part of that. Runs need lively songs, and walks need the others.
@@ -155,7 +157,8 @@ Finding the song by its title, and refusing a file only for the reasons in "Her 
   songs", each song with a kept part that ends after she's home says "You'll be home before a kept
   part ends". That includes spares. A part that ends just as she's home gets no note. Which
   songs have such a part is proved (`outing.stet`), and drawing the note is tested.
-- A time on the ruler is left out if there isn't room for all of it before the timeline ends.
+- A time on the ruler is left out if there isn't room for all of it before the timeline ends. Scrolling
+  still slides times in and out of view, like the rest of the timeline.
 - A press on a fade's handle changes nothing until the pointer has gone 4 pixels sideways. From then
   on it's a drag. That goes for the timeline, and for the thumbs in a song's editor.
 - In a pasted list, the title, length and energy are separated by spaces, no-break spaces, tabs,
@@ -180,8 +183,8 @@ Finding the song by its title, and refusing a file only for the reasons in "Her 
 - A first visit shows twelve sample songs. A song is made up if it has one's exact title and length, and hasn't
   been given a file. One whose file is lost is still hers, even if she then types its length.
 - While she has any, "Your songs" counts them, beside "Remove the made-up songs", which is one step of Undo.
-- While any is on the card, the same count and button are above it. They aren't printed or copied, and
-  suggestions treat these songs like any others.
+- While any is on the card, the same count and button are above it, though not printed or copied.
+  Suggestions treat these songs like any others.
 
 ## Her files
 
@@ -194,7 +197,7 @@ Finding the song by its title, and refusing a file only for the reasons in "Her 
   be a 61st song, can't be stored, or would cut a kept part. The rest are still added.
 - **A file is first taken at its word.** One that says it lasts over 61:00 is refused at once, unread, even if
   that's untrue. One that doesn't say is refused unread if it's over 60 MB. Any other is decoded, and its real
-  length decides.
+  length decides. Files that are refused unread are listed first, since they don't wait for the others.
 - Files stay in her browser, and follow their songs through renaming, suggestions, Undo and reloads.
   Those that no song uses are deleted as the page opens, unless a tab that's still open has had them,
   since its Undo could bring them back. None is deleted while the saved plan can't be read.
@@ -253,8 +256,8 @@ Finding the song by its title, and refusing a file only for the reasons in "Her 
 - That each control makes the edit that it should, the reading of times and pasted lists, that a
   saved plan comes back whole, Undo, and two tabs that edit at once or miss each other's saves.
 - Reading a file's title and length, storing it, noticing that it's lost, and deleting unused ones. The
-  page tests use WAV files alone. test/long_files.mjs adds silent MP3s and FLACs of up to ten hours, and checks that
-  none which says it lasts for hours is decoded.
+  page tests use WAV files alone. test/long_files.mjs adds silent MP3s and FLACs of up to ten hours, and
+  checks that none which says it lasts for hours is decoded.
 - The downloaded mix: its header, its tones, the evenness of a fade, its limit of 75:00, Cancel, and that it's
   of the plan as it was when she pressed. Page tests read its samples back, and slow/largest_mix.mjs does
   so for 60 files and 75:00.

@@ -54,9 +54,10 @@ async function withinTenSeconds(what, condition) {
   })
 }
 
+// Adds files to an empty playlist, which has to take at least one of them.
 async function add(files) {
   await choose('.drop-zone', files)
-  await until('the files are read', async () => !(await shows('.reading')))
+  await until('the files are read', async () => (await savedSongs()).length > 0)
 }
 
 const book = write('Book.mp3', mp3(10 * 3600))
