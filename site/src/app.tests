@@ -5,6 +5,17 @@ import ./views/pages { ask_for, clip_times, enter, open_second_song, open_with, 
 
 with test_tabs
 
+test "a first visit shows a whole trip, with its scores, its card and its mix" {
+  tab = open_tab("/")
+  expect tab.texts(css(".caption.total")) == ["2.45 km in 24:00, out and back"]
+  expect tab.texts(css(".score b")) == ["0 of 8", "23%"]
+  expect tab.texts(css(".pocket header > *"))
+    == ["Turn around during", "Green Light Go", "1:58 after it comes on, at 12:11 on your watch."]
+  expect tab.texts(css(".mix-size")) == ["26:13, 277 MB"]
+  expect tab.texts(css(".song:has(.missed) .title")) == ["Second Wind"]
+  expect tab.texts(css(".missed")) == ["You'll be home before a kept part ends"]
+}
+
 test "a change can be undone and redone, and outlasts a reload" {
   tab = open_with(three_songs())
   expect tab.is_disabled("Undo")

@@ -1,12 +1,25 @@
 import json
 import test_tabs { BrowserTab, css, open_blank_tab, wait }
-import ../rules/helpers { small_plan }
+import ../rules/helpers { fade_points, short_plan, small_plan }
 import ../rules/song { Part }
+import ../views/music { saved_plan }
 import ../views/pages {
   ask_for, enter, nearly_spare, open_second_song, open_with, second_song_trimmed, three_songs,
 }
 
 with test_tabs
+
+test "Undo takes back the last 200 edits and no more, and the keys redo one" {
+  set_time_limit(4m)
+  tab = open_with(short_plan([(300, :calm)]))
+  tab.focus("Fade-out of Song 1")
+  for _ in 0..201 { tab.press("left") }
+  expect fade_points(saved_plan(tab)) == ["0:00–1:39"]
+  for _ in 0..200 { tab.press("ctrl+z") }
+  expect fade_points(saved_plan(tab)) == ["0:00–4:59"] and tab.is_disabled("Undo")
+  tab.press("ctrl+shift+z")
+  expect fade_points(saved_plan(tab)) == ["0:00–4:58"]
+}
 
 test "a tab that was asleep doesn't erase a part that another tab kept meanwhile" {
   tab = open_with(three_songs())

@@ -274,6 +274,24 @@ test "a kept part of an intro isn't skipped, and only a song that moves is count
   expect card_songs(tab)[3] == "3:00 Run D 0:05–1:05"
 }
 
+test "a suggestion brings an intro back, unless it finds nothing to change" {
+  var plan = short_plan([(180, :calm), (300, :lively), (240, :calm)])
+  plan.change_song(2, song => song.fade_out_at(180))
+  tab = open_with(plan)
+  tab.click("Skip the intros")
+  expect fade_points(saved_plan(tab))[1] == "0:20–3:20"
+  ask_for(tab, "Fit fades only")
+  expect fade_points(saved_plan(tab)) == ["0:00–2:00", "0:00–3:00", "0:00–4:00"]
+  expect tab.texts(css(".score b")) == ["2 of 2", "100%"]
+
+  tab.click("Skip the intros")
+  no_better = "No better fit was found, so nothing has changed."
+  expect not tab.is_visible(no_better)
+  ask_for(tab, each("Fit fades only", "Suggest a fit"))
+  expect tab.is_visible(no_better)
+  expect fade_points(saved_plan(tab)) == ["0:00–2:00", "0:20–3:20", "0:00–4:00"]
+}
+
 test "with no songs or no workout, there are no intros to skip" {
   var idle = minute_runs()
   idle.workout = Workout { warm_up: 0, rounds: [], cool_down: 0 }
@@ -330,6 +348,19 @@ test "the song that brings her home still plays whole if the mix has room for it
   tab = open_with_last_song(600)
   ask_for(tab, "Fit fades only")
   expect clip_times(tab) == ["5:00", "25:00", "10:00"] and mix_length(tab) == "40:00"
+}
+
+test "the song that brings her home ends at her door, if 75:00 could draw out her last walk" {
+  (leeway, last_song, mix) =
+    each((10, "0:00–44:50", "74:52, 792 MB"), (5, "0:00–45:00", "75:00, 794 MB"))
+  var plan = short_plan([(330, :calm), (1500, :lively), (3600, :calm)])
+  plan.workout = Workout { warm_up: 300, rounds: [Round { run: 1500, walk: 0 }], cool_down: 2690 }
+  plan.leeway = leeway
+  plan.change_song(3, song => song.fade_out_at(2400))
+  tab = open_with(plan)
+  ask_for(tab, "Fit fades only")
+  expect fade_points(saved_plan(tab)) == ["0:00–5:00", "0:00–25:00", last_song]
+  expect tab.texts(css(".mix-size")) == [mix]
 }
 
 test "with sixty songs, the first press cues every switch and gives every run a lively song" {

@@ -1,4 +1,5 @@
 import test_tabs { BrowserTab, css }
+import ../rules/helpers { short_plan }
 import ./pages { ask_for, enter, open_second_song, open_with, second_song_trimmed }
 
 with test_tabs
@@ -37,6 +38,22 @@ test "dragging across the song keeps that part, unless she presses Escape" {
   if escapes { tab.press("escape") }
   tab.pointer_up()
   expect tab.is_visible("Stop keeping 3:20–5:00") != escapes and tab.is_disabled("Undo") == escapes
+}
+
+test "a press on the bars keeps a part only if it ends 5 pixels or more from where it began" {
+  set_time_limit(2m)
+  (moves, kept) = each(([2.0, 4.0], 0), ([2.0, 5.0], 1), ([9.0, 4.0], 0))
+  direction = each(1.0, -1.0)
+  tab = open_with(short_plan([(3600, :calm)]))
+  tab.resize(1280, 1200)
+  tab.click(css(".song .title"))
+  bars = css(".whole-song")
+  middle = (tab.bounding_box(bars).width / 2.0).round()
+  tab.point_at(bars, middle, 10.0)
+  tab.pointer_down()
+  for across in moves { tab.point_at(bars, middle + direction * across, 10.0) }
+  tab.pointer_up()
+  expect tab.count(css(".kept-part")) == kept and tab.is_disabled("Undo") == (kept == 0)
 }
 
 test "what's trimmed away is dimmed" {

@@ -166,6 +166,17 @@ test "a song with no file is silence, and doesn't get the file of the song that 
   expect is_same
 }
 
+test "she's told of each song on the card that has no file, but not of a spare" {
+  tab = open_with(brief_plan(lengths: [20, 30, 30, 30]))
+  add_files(tab, [("B.wav", hum(300))])
+  expect tab.texts(css(".song:has(.no-file) .title")) == ["A", "C", "D"]
+  tab.click("Save the mix")
+  expect becomes_true(10s, () => tab.is_visible("2 songs have no file"))
+  expect tab.is_visible(
+    "The mix will have silence in place of “A”, “C”. You'll still hear every call."
+  )
+}
+
 test "a mix that's canceled midway isn't downloaded, and an edit doesn't change one that has begun" {
   set_time_limit(3m)
   var plan = brief_plan()

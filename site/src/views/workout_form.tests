@@ -1,6 +1,6 @@
 import test_tabs { css }
 import ./pages { enter, open_with, three_songs }
-import ../rules/helpers { small_plan }
+import ../rules/helpers { short_plan, small_plan }
 
 with test_tabs
 
@@ -45,4 +45,14 @@ test "a ready-made workout replaces the intervals" {
   tab = open_with(small_plan([]))
   tab.type("Ready-made workout", "Nearly there: one 25-minute run")
   expect tab.texts(css(".leg")) == ["Walk 5:00", "Run 25:00", "Walk 5:00"]
+}
+
+test "a workout takes eight rounds, and another once one is removed" {
+  tab = open_with(short_plan([]))
+  tab.type("Ready-made workout", "First steps: 1-minute runs")
+  for _ in 0..7 { tab.click("Add a round") }
+  expect tab.texts(css(".caption.total")) == ["4.54 km in 45:30, out and back"]
+  expect tab.is_disabled("Add a round")
+  tab.click("Remove round 8")
+  expect tab.is_enabled("Add a round")
 }
