@@ -1,9 +1,9 @@
 // All that the runner has entered. This is what's saved, and what Undo steps through.
 import json { Json }
 import unicode
+import ./made_up_songs { is_made_up }
 import ./nudge { Leeway }
 import ./route { Paces }
-import ./samples { is_made_up, sample_songs }
 import ./song { Energy, FileKey, Song, SongLength, as_entered }
 import ./song_file { Refusal, SongFile }
 import ./workout { Workout }
@@ -160,7 +160,7 @@ pub fn Plan.remove_made_up_songs(edit self) {
   claim every song in old @songs {
     is_hers = song.file is not none
       or song.was_given_file()
-      or every sample in sample_songs { sample.0 != song.title or sample.1 != song.length }
+      or every listed in made_up_songs.all { listed.0 != song.title or listed.1 != song.length }
     @songs.has(song) == is_hers
   }
 

@@ -1,5 +1,5 @@
+import ./first_visit { first_plan }
 import ./helpers { small_plan }
-import ./samples { first_plan }
 import ./song { Part }
 
 test "songs are moved and removed by id, and one that has gone is ignored" {

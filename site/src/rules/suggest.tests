@@ -1,8 +1,9 @@
 import random
+import ./first_visit { first_plan }
 import ./helpers { brief_plan, fade_points, short_plan, small_plan }
 import ./nudge { Leeway }
 import ./outing { Outing }
-import ./samples { Preset, first_plan }
+import ./presets { Preset }
 import ./song { Energy, Part }
 import ./song_file { SongFile }
 import ./workout

@@ -2,9 +2,9 @@
 import storage
 import extra/undo { History }
 import widgets/toasts
+import ../rules/first_visit
 import ../rules/outing { Outing }
 import ../rules/plan { Plan, from_saved }
-import ../rules/samples
 import ../rules/song { FileKey, Song }
 
 var history = History<Plan>.new(max_steps: 200)
@@ -14,7 +14,7 @@ var draft: Plan? = none
 
 live saved = storage.slot(
   "plan",
-  samples.first_plan(),
+  first_visit.first_plan(),
   from_text: from_saved,
   on.outside_change: forget_own_changes(),
 )

@@ -1,7 +1,7 @@
 import json
 import test_tabs { BrowserTab, becomes_true, css, open_tab, role, wait }
 import ../rules/helpers { brief_plan, fade_points, minute_runs, short_plan, small_plan }
-import ../rules/samples { Preset }
+import ../rules/presets { Preset }
 import ../rules/song { Energy, Part }
 import ../rules/workout { Round, Workout }
 import ./music { add_files, file_key, hum, saved_plan, wav_of }

@@ -1,5 +1,5 @@
 // Says how many of her songs are made up, and offers to remove them.
-import ../rules/samples { is_made_up }
+import ../rules/made_up_songs { is_made_up }
 import ../state/editor
 
 pub view MadeUp() {

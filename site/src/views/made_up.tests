@@ -2,8 +2,8 @@ import json
 import random
 import test_tabs { BrowserTab, css, open_tab, wait }
 import ../rules/helpers { short_plan }
+import ../rules/made_up_songs
 import ../rules/plan { Plan }
-import ../rules/samples { sample_songs }
 import ../rules/song { Part }
 import ../rules/song_file { SongFile }
 import ./music { add_files, saved_plan, saved_songs, wav_of }
@@ -55,8 +55,8 @@ test "a sample song that has a file is hers, and so is one of its title with ano
 // What she has done to one of the sample's songs. After any but the first two, it's hers.
 type Change = nothing | trimmed_and_kept | renamed | other_length | given_file | typed_over_file
 
-fn add_sample(edit plan: Plan, pick: Int, change: Change) {
-  (title, length, _) = sample_songs[pick]
+fn add_made_up(edit plan: Plan, pick: Int, change: Change) {
+  (title, length, _) = made_up_songs.all[pick]
   plan.add_song(title, length, :steady)
   id = plan.songs.size
   if change is :given_file | :typed_over_file {
@@ -69,7 +69,7 @@ fn add_sample(edit plan: Plan, pick: Int, change: Change) {
       song.fade_out_at(100)
       song.keep(Part { from: 5, to: 15 })
     }
-    :renamed => song.title = sample_songs[(pick + 1) % 12].0
+    :renamed => song.title = made_up_songs.all[(pick + 1) % 12].0
     :other_length => song.set_length(length + 1)
     :typed_over_file => song.set_length(length)
   })
@@ -83,7 +83,7 @@ test "in any playlist the made-up songs are counted, flagged on the card, and re
     var plan = short_plan([]), made_up = List<Int>()
     for id in 1..=round % 7 {
       change = Change.all[rng.below(Change.all.size)]
-      add_sample(edit plan, rng.below(12), change)
+      add_made_up(edit plan, rng.below(12), change)
       if change is :nothing | :trimmed_and_kept { made_up.push(id) }
     }
 

@@ -2,7 +2,7 @@ import test_tabs { BrowserTab, becomes_true, css, role, wait }
 import ../rules/card { Call }
 import ../rules/helpers { brief_plan, fade_points, four_songs, minute_runs }
 import ../rules/plan { Plan }
-import ../rules/samples { Preset }
+import ../rules/presets { Preset }
 import ../rules/song { Part }
 import ../rules/tones
 import ../rules/workout { Round, Workout }

@@ -3,7 +3,7 @@ import icons { Icon }
 import widgets/toasts
 import ../rules/card { Cue }
 import ../rules/clock
-import ../rules/samples { is_made_up }
+import ../rules/made_up_songs { is_made_up }
 import ../state/editor
 import ./made_up { MadeUp }
 

@@ -1,6 +1,6 @@
 import test_tabs { BrowserTab, css, open_tab, wait }
 import ../rules/helpers { short_plan }
-import ../rules/samples { Preset }
+import ../rules/presets { Preset }
 import ./pages {
   clip_times, clip_titles, enter, nearly_spare, open_with, second_song_trimmed, three_songs,
 }

@@ -1,7 +1,7 @@
 import json
 import test_tabs { BrowserTab, css, role }
 import ../rules/helpers { small_plan }
-import ../rules/samples { Preset }
+import ../rules/presets { Preset }
 import ../rules/workout { Workout }
 import ./pages { clip_times, clip_titles, open_with, second_song_trimmed, three_songs }
 

@@ -1,8 +1,8 @@
 // Where she enters her intervals and her paces.
 import icons { Icon }
 import ../rules/nudge { Leeway }
+import ../rules/presets { Preset }
 import ../rules/route { fastest_pace, slowest_pace }
-import ../rules/samples { Preset }
 import ../rules/workout { Round, longest_interval, shortest_run }
 import ../state/editor
 import ./time_field { TimeField }

@@ -1,6 +1,6 @@
 import test_tabs { css }
-import ./pages { enter, open_with, three_songs }
 import ../rules/helpers { short_plan, small_plan }
+import ./pages { enter, open_with, three_songs }
 
 with test_tabs
 
