@@ -43,18 +43,18 @@ pub data Fit {
   cost: Int = 0,
 }
 
-spec fn cued_switches(trip: Outing) -> Int {
-  range_list(1, trip.fitted.size)
-    .count(at => is_song_change(trip.plays, total_time(trip.fitted[..at])))
+spec fn cued_switches(outing: Outing) -> Int {
+  range_list(1, outing.fitted.size)
+    .count(at => is_song_change(outing.plays, total_time(outing.fitted[..at])))
 }
 
 pub fn of(plan: Plan) -> Fit {
   // The score counts the same song changes as the timeline and the card.
   claim result.cued == cued_switches(Outing(plan))
 
-  trip = Outing(plan)
+  outing = Outing(plan)
   sounds = plan.songs.map(song => Sound { energy: song.energy, seconds: song.played.seconds() })
-  tally(trip.entered, trip.fitted, sounds, changes_in(trip.plays), trip.paces)
+  tally(outing.entered, outing.fitted, sounds, changes_in(outing.plays), outing.paces)
 }
 
 // The same, for music that the search is trying out, along with the intervals as it nudges them.

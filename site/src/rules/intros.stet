@@ -33,9 +33,9 @@ fn skipped(plan: Plan) -> Plan {
     result.songs[at] == if is_lively_on_card { play.song.without_intro() } else { play.song }
   }
 
-  trip = Outing(plan)
-  home = trip.duration()
-  songs = trip.plays.map(play => {
+  outing = Outing(plan)
+  home = outing.duration()
+  songs = outing.plays.map(play => {
     if play.start < home and play.song.energy == :lively {
       play.song.without_intro()
     } else {

@@ -140,8 +140,8 @@ test "by the card, each interval ends on the nearest song change in reach" (entr
 }
 
 test "by the card, she turns once, at the second that's nearest to halfway" (entries: Entries) {
-  trip = Outing(entries.plan())
-  reading = read_card(card.as_text(trip))
+  outing = Outing(entries.plan())
+  reading = read_card(card.as_text(outing))
   var gone = 0.0, marks: List<F64> = [0.0]
   for gait in reading.gaits {
     gone += 1.0 / F64(if gait == :run { entries.paces.run } else { entries.paces.walk })
@@ -151,7 +151,9 @@ test "by the card, she turns once, at the second that's nearest to halfway" (ent
   expect reading.turns.size == 1
   miss = (marks[reading.turns[0]] - gone / 2.0).abs()
   expect marks.all(mark => miss <= (mark - gone / 2.0).abs() + 1e-9)
-  for second, mark in marks { expect (trip.progress_at(second) - mark / gone).abs() < 1e-9 }
+  for second, mark in marks {
+    expect (outing.progress_at(second) - mark / gone).abs() < 1e-9
+  }
 }
 
 test "the card's fades spare each kept part, and it names the song at the turn" (entries: Entries) {
@@ -186,14 +188,14 @@ test "by ear alone, the headline has her turn at the right second" (entries: Ent
 }
 
 test "the scores, the readout and the timeline agree with the card" (entries: Entries) {
-  trip = Outing(entries.plan())
-  reading = read_card(card.as_text(trip))
+  outing = Outing(entries.plan())
+  reading = read_card(card.as_text(outing))
   (gaits, music) = (reading.gaits, entries.music())
   var counted = fit.Fit {}
   for second, gait in gaits {
     place = music.get(second)
-    expect trip.leg_at(second)?.gait == gait
-    expect trip.title_at(second) == (place.map(at => "Song{at}") else "No music")
+    expect outing.leg_at(second)?.gait == gait
+    expect outing.title_at(second) == (place.map(at => "Song{at}") else "No music")
     if place is none { counted.silence += 1 }
     if gait == :run { counted.running += 1 }
     if gait == :run and place is some(at) and entries.tunes[at].energy == :lively {
@@ -202,20 +204,20 @@ test "the scores, the readout and the timeline agree with the card" (entries: En
 
     if second > 0 and gait != gaits[second - 1] {
       is_cued = reading.songs.any(song => song.0 == second)
-      expect trip.is_cued(second) == is_cued
+      expect outing.is_cued(second) == is_cued
       counted.switches += 1
       if is_cued { counted.cued += 1 }
     }
   }
 
   expect fit.Fit { ..fit.of(entries.plan()), cost: 0 } == counted
-  expect gaits.size < Scale(trip.entered, entries.leeway).seconds
+  expect gaits.size < Scale(outing.entered, entries.leeway).seconds
 }
 
 test "the timeline reaches home when every walk takes all of its leeway" {
-  trip = Outing(small_plan([(150, :calm), (750, :calm), (100, :calm)], leeway: 30))
-  expect trip.legs().map(leg => leg.nudge) == [30, 0, 30]
-  expect trip.duration() < Scale(trip.entered, 30).seconds
+  outing = Outing(small_plan([(150, :calm), (750, :calm), (100, :calm)], leeway: 30))
+  expect outing.legs().map(leg => leg.nudge) == [30, 0, 30]
+  expect outing.duration() < Scale(outing.entered, 30).seconds
 }
 
 test "a plan reads back as it was saved" (entries: Entries) {

@@ -11,7 +11,7 @@ pub const longest_mix = 4500
 pub const latest_home = longest_mix - tones.of(:home).seconds
 
 pub type Mix {
-  pub readonly trip: Outing,
+  pub readonly outing: Outing,
   pub readonly calls: List<Called>,
   pub readonly seconds: Int,
 }
@@ -29,9 +29,9 @@ pub data Sounding { call: Call, into: Int }
 
 fn Called.end(self) -> Int { @second + tones.of(@call).seconds }
 
-pub fn Mix.new(trip: Outing) -> Mix {
-  spec cues = card.cues(trip)
-  claim result.trip == trip
+pub fn Mix.new(outing: Outing) -> Mix {
+  spec cues = card.cues(outing)
+  claim result.outing == outing
 
   // Each call on the card is made at its second, and no other is.
   claim every cue in cues {
@@ -45,32 +45,32 @@ pub fn Mix.new(trip: Outing) -> Mix {
   claim result.calls.size == cues.count(cue => cue.call is not none)
 
   // It ends when the music and the calls have both finished, and no later.
-  claim every play in trip.heard() { play.end <= result.seconds }
+  claim every play in outing.heard() { play.end <= result.seconds }
   claim every called in result.calls { called.end() <= result.seconds }
-  claim trip.heard().any(play => play.end == result.seconds)
+  claim outing.heard().any(play => play.end == result.seconds)
     or result.calls.any(called => called.end() == result.seconds)
 
-  claim every called in result.calls { called.end() <= trip.duration() + 3 }
+  claim every called in result.calls { called.end() <= outing.duration() + 3 }
 
   var calls = List<Called>()
-  for cue in card.cues(trip) {
+  for cue in card.cues(outing) {
     if cue.call is some(call) { calls.push(Called { second: cue.second, call }) }
   }
 
   calls_end = calls.map(called => called.end()).max() else panic("every card calls her home")
-  music_end = trip.heard().map(play => play.end).max() else 0
-  Mix { trip, calls, seconds: max(calls_end, music_end) }
+  music_end = outing.heard().map(play => play.end).max() else 0
+  Mix { outing, calls, seconds: max(calls_end, music_end) }
 }
 
 pub type Refusal = no_workout | too_long
 
 pub fn Mix.refusal(self) -> Refusal? {
-  if @trip.entered.is_empty() { return :no_workout }
+  if @outing.entered.is_empty() { return :no_workout }
   if @seconds > longest_mix { :too_long } else { none }
 }
 
 // The songs on the card, which leaves out the spares.
-pub fn Mix.songs(self) -> List<Song> { @trip.heard().map(play => play.song) }
+pub fn Mix.songs(self) -> List<Song> { @outing.heard().map(play => play.song) }
 
 pub fn Mix.at(self, second: Int) -> Second {
   claim result.music == @music_at(second) and result.calls == @calls_at(second)
@@ -103,7 +103,7 @@ fn Mix.calls_at(self, second: Int) -> List<Sounding> {
 }
 
 fn Mix.music_at(self, second: Int) -> Music? {
-  spec heard = @trip.heard()
+  spec heard = @outing.heard()
   claim (result is none) == every play in heard { not is_playing(play, second) }
 
   // Each song on the card plays from its own file, from its fade-in to its fade-out.
@@ -129,8 +129,8 @@ fn Mix.music_at(self, second: Int) -> Music? {
     }
   }
 
-  play = try @trip.play_at(second)
-  if play.start >= @trip.duration() { return none }
+  play = try @outing.play_at(second)
+  if play.start >= @outing.duration() { return none }
   into = play.song.played.from + second - play.start
   Music {
     file: play.song.file,

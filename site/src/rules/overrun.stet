@@ -22,12 +22,12 @@ pub fn trim(suggested: Plan, hers: Plan) -> Plan {
   }
 
   if can_save(suggested) or not can_save(hers) { return suggested }
-  trip = Outing(suggested)
-  home = trip.duration()
+  outing = Outing(suggested)
+  home = outing.duration()
 
   // A song change just after she's home would draw out her last walk, and delay the Home call.
   end = if home + suggested.leeway > latest_home { home } else { longest_mix }
-  songs = trip.plays.map(play => {
+  songs = outing.plays.map(play => {
     if play.start < home < play.end and play.end > longest_mix {
       play.song.lasting(end - play.start)
     } else {

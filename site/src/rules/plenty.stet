@@ -41,12 +41,12 @@ pub fn fit(plan: Plan, lost: [FileKey]) -> Plan {
     and result.leeway == plan.leeway
   claim is_permutation(result.songs.map(as_entered), plan.songs.map(as_entered))
 
-  claim if Outing(result) returns trip {
-    has_no_flaw(trip, plan.has_any_file(lost), lost)
-      and has_music_at(trip, trip.turn, plan.has_any_file(lost), lost)
+  claim if Outing(result) returns outing {
+    has_no_flaw(outing, plan.has_any_file(lost), lost)
+      and has_music_at(outing, outing.turn, plan.has_any_file(lost), lost)
   }
 
-  claim if can_save(plan) and Outing(result) returns trip and Mix(trip) returns made {
+  claim if can_save(plan) and Outing(result) returns outing and Mix(outing) returns made {
     made.refusal() is none
   }
 
@@ -54,10 +54,10 @@ pub fn fit(plan: Plan, lost: [FileKey]) -> Plan {
   needs_file = plan.has_any_file(lost)
   must_be_saveable = can_save(plan)
   fitted = plan.rearranged(fill(pieces, plan.songs, needs_file, lost, must_be_saveable))
-  prove if Outing(fitted) returns trip {
-    has_no_flaw(trip, needs_file, lost)
-      and has_music_at(trip, trip.turn, needs_file, lost)
-      and if must_be_saveable and Mix(trip) returns made { made.refusal() is none }
+  prove if Outing(fitted) returns outing {
+    has_no_flaw(outing, needs_file, lost)
+      and has_music_at(outing, outing.turn, needs_file, lost)
+      and if must_be_saveable and Mix(outing) returns made { made.refusal() is none }
   } by {
     filled_pieces_fit(Outing(fitted), fitted.songs, pieces, needs_file, lost, must_be_saveable)
   }

@@ -51,9 +51,9 @@ type MixLimits {
 }
 
 fn MixLimits.new(plan: Plan, lost: [FileKey], freedom: Freedom) -> MixLimits {
-  trip = Outing(plan)
-  most_silence = trip.mix_silence(lost)
-  at_turn = trip.play_at(trip.turn)
+  outing = Outing(plan)
+  most_silence = outing.mix_silence(lost)
+  at_turn = outing.play_at(outing.turn)
   plain_silence = Outing(plan.files_first(lost)).mix_silence(lost)
   MixLimits {
     most_silence,

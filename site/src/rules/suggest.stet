@@ -12,16 +12,16 @@ import ./song { FileKey, Song, as_entered }
 
 const usual_tries = 30_000
 
-fn turns_to_music(trip: Outing) -> Bool {
-  claim result == any play in trip.plays { is_playing(play, trip.turn) }
+fn turns_to_music(outing: Outing) -> Bool {
+  claim result == any play in outing.plays { is_playing(play, outing.turn) }
 
-  trip.play_at(trip.turn) is not none
+  outing.play_at(outing.turn) is not none
 }
 
-fn turns_to_music_in_mix(trip: Outing, lost: [FileKey]) -> Bool {
-  claim result == is_music_in_mix(trip.plays, lost, trip.turn)
+fn turns_to_music_in_mix(outing: Outing, lost: [FileKey]) -> Bool {
+  claim result == is_music_in_mix(outing.plays, lost, outing.turn)
 
-  trip.play_at(trip.turn) is some(play) and play.song.has_file(lost)
+  outing.play_at(outing.turn) is some(play) and play.song.has_file(lost)
 }
 
 // Whether a suggestion leaves her the music that she had, on the card and in a mix that she can

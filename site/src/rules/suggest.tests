@@ -80,8 +80,8 @@ test "with half-minute intervals, songs span many switches and still end on one"
 test "a suggestion doesn't trim away the song that plays at the turn" {
   // The music lasts 6:20 and the turn is at 6:00. Ending a song as the run starts would take 0:30.
   plan = small_plan([(150, :calm), (230, :lively)])
-  trip = Outing(improve(plan, [], Freedom.all[each(0..2)], 1, tries: 300))
-  expect trip.title_at(trip.turn) == "Song 2"
+  outing = Outing(improve(plan, [], Freedom.all[each(0..2)], 1, tries: 300))
+  expect outing.title_at(outing.turn) == "Song 2"
 }
 
 test "the search looks for a fit that has a song at the turn, and doesn't just give up" {
@@ -103,8 +103,10 @@ test "no suggestion trims the last song, whose end cues nothing" (tunes: Tunes, 
 }
 
 fn silent_seconds(plan: Plan) -> Int {
-  trip = Outing(plan)
-  List.filled_by(trip.duration(), second => second).count(second => trip.play_at(second) is none)
+  outing = Outing(plan)
+  List
+    .filled_by(outing.duration(), second => second)
+    .count(second => outing.play_at(second) is none)
 }
 
 test "no suggestion adds silence, whatever she had trimmed" (
@@ -181,7 +183,7 @@ fn plan_of(tracks: [Track], leeway: Leeway) -> Plan {
 fn silent_in_mix(plan: Plan) -> Int {
   mix = Mix(Outing(plan))
   List
-    .filled_by(mix.trip.duration(), second => mix.at(second).music?.file)
+    .filled_by(mix.outing.duration(), second => mix.at(second).music?.file)
     .count(file => file != "filed")
 }
 

@@ -20,7 +20,7 @@ live saved = storage.slot(
 )
 
 pub live current: Plan = @draft else @saved.value
-pub live trip = Outing(@current)
+pub live outing = Outing(@current)
 pub live is_unreadable = @saved.is_unreadable
 pub live is_dragging = @draft is not none
 pub live can_undo = @history.can_undo()

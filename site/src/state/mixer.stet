@@ -12,7 +12,7 @@ import ./shelf
 
 type Mishap = unreadable(Song) | no_worker | no_room
 
-pub live planned = Mix(editor.trip)
+pub live planned = Mix(editor.outing)
 
 // How long the mix that's being saved is, and how much of it has been made.
 pub var seconds = 0

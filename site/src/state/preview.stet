@@ -6,7 +6,7 @@ const times_faster = 40.0
 var elapsed = 0.0
 pub var is_playing = false
 
-live duration = editor.trip.duration()
+live duration = editor.outing.duration()
 
 // The workout may have been shortened since the preview got here.
 pub live second: Int = @elapsed.to_int_clamped(0, @duration)

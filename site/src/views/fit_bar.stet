@@ -36,7 +36,7 @@ fn skip_intros() {
 
 pub view FitBar() {
   live found = fit.of(editor.current)
-  live has_nothing_to_fit = editor.current.songs.is_empty() or editor.trip.entered.is_empty()
+  live has_nothing_to_fit = editor.current.songs.is_empty() or editor.outing.entered.is_empty()
 
   <div class="bar">
     <div class="scores" aria-live="polite">

@@ -10,7 +10,7 @@ import ./made_up { MadeUp }
 action copy_card() {
   skip if running
 
-  if await Clipboard.write(card.as_text(editor.trip)) {
+  if await Clipboard.write(card.as_text(editor.outing)) {
     toasts.show("The card is copied.", kind: :success)
   } else {
     toasts.show("This browser wouldn't copy the card.", kind: :error)
@@ -18,7 +18,7 @@ action copy_card() {
 }
 
 pub view PocketCard() {
-  live is_blank = editor.trip.entered.is_empty()
+  live is_blank = editor.outing.entered.is_empty()
 
   <section class="panel stack printed" aria-label="Pocket card" tabindex="-1">
     <div class="bar">
@@ -32,7 +32,7 @@ pub view PocketCard() {
         </button>
       </div>
     </div>
-    if editor.trip.heard().any(play => is_made_up(play.song)) { <MadeUp/> }
+    if editor.outing.heard().any(play => is_made_up(play.song)) { <MadeUp/> }
     if @is_blank {
       <p class="empty">"Add a round to your workout to get a card."</p>
     } else {
@@ -45,7 +45,7 @@ pub view PocketCard() {
 }
 
 view Card() {
-  (lead, name, detail) = card.headline(editor.trip)
+  (lead, name, detail) = card.headline(editor.outing)
 
   <article class="pocket">
     <header>
@@ -54,7 +54,7 @@ view Card() {
       <p>{detail}</p>
     </header>
     <ol>
-      for at, cue in card.cues(editor.trip) key at { <CueLine cue={cue}/> }
+      for at, cue in card.cues(editor.outing) key at { <CueLine cue={cue}/> }
     </ol>
   </article>
 }
@@ -70,9 +70,11 @@ view CueLine(cue: Cue) {
     if cue.song is none and (cue.call == :run or cue.call == :walk) {
       <small class="what">"by your watch"</small>
     }
-    if cue.call == :turn { <span class="what">"{editor.trip.show_way_out()} out"</span> }
+    if cue.call == :turn {
+      <span class="what">"{editor.outing.show_way_out()} out"</span>
+    }
     if cue.call == :home {
-      <span class="what">"{editor.trip.show_length()} in all"</span>
+      <span class="what">"{editor.outing.show_length()} in all"</span>
     }
   </li>
 }

@@ -13,7 +13,7 @@ import ./made_up { MadeUp }
 import ./paste_songs { PasteSongs }
 
 pub view SongList() {
-  live plays = editor.trip.plays
+  live plays = editor.outing.plays
 
   <section class="panel stack" aria-label="Your songs" tabindex="-1">
     <div class="bar">
@@ -44,7 +44,7 @@ pub view SongList() {
 
 view SongRow(play: Play) {
   item = play.song
-  is_spare = play.start >= editor.trip.duration()
+  is_spare = play.start >= editor.outing.duration()
 
   <div class="song tone-{item.energy.name}" class.spare={is_spare}>
     <button class="plain title" on.click={selection.open(item.id)}>{item.title}</button>
@@ -54,7 +54,7 @@ view SongRow(play: Play) {
     </span>
     <RemoveSong item={item}/>
     if shelf.is_noted_as_fileless(item) { <p class="no-file hint">"No file"</p> }
-    if editor.trip.misses_kept_part(play) {
+    if editor.outing.misses_kept_part(play) {
       <p class="missed hint">"You'll be home before a kept part ends"</p>
     }
   </div>

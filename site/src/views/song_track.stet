@@ -18,7 +18,7 @@ pub const least_drag_pixels = 4.0
 type Grip { client_x: F64, seconds: Int, seconds_per_pixel: F64, is_drag: Bool = false }
 
 pub view SongTrack(across: Scale) {
-  live songs = editor.trip.heard().map(play => play.song)
+  live songs = editor.outing.heard().map(play => play.song)
 
   <Sortable
     class="clips"

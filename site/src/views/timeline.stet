@@ -12,7 +12,7 @@ const marks_in_view = 14
 
 pub view Timeline() {
   var zoom = 1
-  live across = Scale(editor.trip.entered, editor.current.leeway)
+  live across = Scale(editor.outing.entered, editor.current.leeway)
 
   <div class="scroller" role="group" aria-label="Timeline" tabindex="0">
     <div id="tracks" class="tracks" style.--zoom={@zoom}>
@@ -25,18 +25,18 @@ pub view Timeline() {
         }
       </div>
       <ol class="legs" aria-label="Intervals">
-        for at, leg in editor.trip.legs() key at { <LegBlock leg={leg} across={@across}/> }
+        for at, leg in editor.outing.legs() key at { <LegBlock leg={leg} across={@across}/> }
       </ol>
       <Cues across={@across}/>
       <SongTrack across={@across}/>
-      <div class="after-home" style.left="{@across.percent(editor.trip.duration())}%">
+      <div class="after-home" style.left="{@across.percent(editor.outing.duration())}%">
         <Icon name={icons.house}/>
       </div>
       if preview.second > 0 {
         <div class="playhead" style.left="{@across.percent(preview.second)}%"></div>
       }
-      <div class="turn-line" style.left="{@across.percent(editor.trip.turn)}%">
-        <span>"Turn {clock.show(editor.trip.turn)}"</span>
+      <div class="turn-line" style.left="{@across.percent(editor.outing.turn)}%">
+        <span>"Turn {clock.show(editor.outing.turn)}"</span>
       </div>
     </div>
   </div>
@@ -74,9 +74,9 @@ view LegBlock(leg: Leg, across: Scale) {
 // Between the tracks, each switch has a note if a song changes there, and a cross if none does.
 view Cues(across: Scale) {
   <div class="cues">
-    for at, leg in editor.trip.legs() key at {
+    for at, leg in editor.outing.legs() key at {
       if at == 0 { continue }
-      is_cued = editor.trip.is_cued(leg.start)
+      is_cued = editor.outing.is_cued(leg.start)
       words = "{if is_cued { "Song change" } else { "No song change" }} at {clock.show(leg.start)}"
       <span
         class="cue"

@@ -7,7 +7,7 @@ import ../state/preview
 import ./scenery { Flag, House, Landscape }
 
 pub view Trip() {
-  live outing = editor.trip
+  live outing = editor.outing
 
   <section class="panel trip" aria-label="Trip preview">
     <div class="scene">
@@ -28,7 +28,7 @@ pub view Trip() {
 }
 
 view Trail() {
-  live outing = editor.trip
+  live outing = editor.outing
 
   <svg class="trail" viewBox="0 0 100 100" preserveAspectRatio="none" aria-hidden="true">
     <path class="verge" d={trail.path(0.0, 1.0)}/>
@@ -48,13 +48,13 @@ view Marker(progress: F64, children: view(), ...div) {
 }
 
 view Dot() {
-  live gait = editor.trip.leg_at(preview.second)?.gait else :walk
+  live gait = editor.outing.leg_at(preview.second)?.gait else :walk
 
-  <Marker progress={editor.trip.progress_at(preview.second)} class="dot tone-{@gait.name}"/>
+  <Marker progress={editor.outing.progress_at(preview.second)} class="dot tone-{@gait.name}"/>
 }
 
 view Player() {
-  live duration = editor.trip.duration()
+  live duration = editor.outing.duration()
 
   <div class="player">
     <button disabled={@duration == 0} on.click={preview.toggle()}>
@@ -78,7 +78,7 @@ view Player() {
 }
 
 view Now(second: Int) {
-  live outing = editor.trip
+  live outing = editor.outing
 
   <p class="now">
     <b>{clock.show(second)}</b>
