@@ -9,7 +9,8 @@ import path from 'node:path'
 import { setTimeout as sleep } from 'node:timers/promises'
 
 const rate = 44100
-export const folder = fs.mkdtempSync(path.join(os.tmpdir(), 'largest-mix-'))
+const script = path.parse(process.argv[1]).name
+export const folder = fs.mkdtempSync(path.join(os.tmpdir(), `${script}-`))
 
 const types = { '.html': 'text/html', '.js': 'text/javascript', '.css': 'text/css' }
 

@@ -62,11 +62,11 @@ pub fn Mix.new(outing: Outing) -> Mix {
   Mix { outing, calls, seconds: max(calls_end, music_end) }
 }
 
-pub type Refusal = no_workout | too_long
+pub type MixRefusal = no_workout | too_long_to_save
 
-pub fn Mix.refusal(self) -> Refusal? {
+pub fn Mix.refusal(self) -> MixRefusal? {
   if @outing.entered.is_empty() { return :no_workout }
-  if @seconds > longest_mix { :too_long } else { none }
+  if @seconds > longest_mix { :too_long_to_save } else { none }
 }
 
 // The songs on the card, which leaves out the spares.

@@ -48,7 +48,7 @@ test "the turn's call is finished, even if it outlasts the call home" {
 
 test "a mix may last 75:00 and no longer, and needs a workout" {
   expect without_songs(0, [Round { run: 4498, walk: 0 }]).refusal() is none
-  expect without_songs(0, [Round { run: 4499, walk: 0 }]).refusal() == :too_long
+  expect without_songs(0, [Round { run: 4499, walk: 0 }]).refusal() == :too_long_to_save
   expect mix_of(brief_plan(lengths: [69, 3600])).refusal() is none
   expect without_songs(0, []).refusal() == :no_workout
 }

@@ -5,7 +5,7 @@ import ./made_up_songs { is_made_up }
 import ./nudge { Leeway }
 import ./route { Paces }
 import ./song { Energy, FileKey, Song, SongLength, as_entered }
-import ./song_file { Refusal, SongFile }
+import ./song_file { FileRefusal, SongFile }
 import ./workout { Workout }
 
 pub const most_songs = 60
@@ -81,7 +81,7 @@ pub fn Plan.add_song(edit self, title: Str, length: SongLength, energy: Energy) 
 
 // Gives a file to the first song of its title that has none, or else adds it as a new song.
 // Returns the reason if it's refused.
-pub fn Plan.add_file(edit self, file: SongFile, lost: [FileKey]) -> Refusal? {
+pub fn Plan.add_file(edit self, file: SongFile, lost: [FileKey]) -> FileRefusal? {
   claim identical(self, Plan { ..old self, songs: @songs })
   claim if result is not none { identical(self, old self) }
 
@@ -113,7 +113,7 @@ pub fn Plan.add_file(edit self, file: SongFile, lost: [FileKey]) -> Refusal? {
 }
 
 // Gives a file to this song, whatever its name, in place of any that the song had.
-pub fn Plan.choose_file(edit self, id: Int, file: SongFile) -> Refusal? {
+pub fn Plan.choose_file(edit self, id: Int, file: SongFile) -> FileRefusal? {
   claim @has_all_of(old self)
   claim if result is not none { identical(self, old self) }
   claim @songs.size == old @songs.size
@@ -137,7 +137,7 @@ spec fn took_file(now: Song, was: Song, file: SongFile) -> Bool {
   as_entered(now) == (was.id, was.title, was.energy, file.length, was.keeps, some(file.key))
 }
 
-fn Plan.give_file(edit self, at: Int, file: SongFile) -> Refusal? {
+fn Plan.give_file(edit self, at: Int, file: SongFile) -> FileRefusal? {
   if not @songs[at].can_have_length(file.length) { return :cuts_kept_part }
   @songs[at].set_length(file.length, file: file.key)
   none

@@ -13,15 +13,15 @@ const most_unstated_bytes = 60_000_000
 
 pub data SongFile { key: FileKey, title: Text, length: SongLength }
 
-pub table Refusal | reason: Str {
-  unreadable      | "This browser can't read it as music."
-  too_short       | "It's shorter than 0:10."
-  too_long        | "It's longer than 60:00."
-  hides_length    | "It doesn't say how long it is, and it's over 60 MB."
-  no_room         | "A playlist holds 60 songs."
-  not_stored      | "This browser couldn't store it."
-  cuts_kept_part  | "It's so short that it would cut a kept part."
-  song_has_gone   | "Its song has been removed."
+pub table FileRefusal | reason: Str {
+  unreadable          | "This browser can't read it as music."
+  too_short           | "It's shorter than 0:10."
+  too_long            | "It's longer than 60:00."
+  hides_length        | "It doesn't say how long it is, and it's over 60 MB."
+  no_room             | "A playlist holds 60 songs."
+  not_stored          | "This browser couldn't store it."
+  cuts_kept_part      | "It's so short that it would cut a kept part."
+  song_has_gone       | "Its song has been removed."
 }
 
 // A file's name without its extension, or the whole name if that would leave nothing.
@@ -34,7 +34,7 @@ pub fn title_of(name: Str) -> Text {
 pub type Stated = seconds(F64) | unknown | unplayable
 
 // Decoding takes about 40 MB for each minute, so a file of hours has to be refused before that.
-pub fn refusal_unread(stated: Stated, bytes: Int) -> Refusal? {
+pub fn refusal_unread(stated: Stated, bytes: Int) -> FileRefusal? {
   match stated {
     :seconds(seconds) if seconds > most_stated_seconds => :too_long
     :unknown if bytes > most_unstated_bytes => :hides_length
@@ -47,6 +47,6 @@ pub fn refusal_unread(stated: Stated, bytes: Int) -> Refusal? {
 // make a file of just 30 seconds at 48,000 Hz into 0:29, so one frame is allowed for.
 pub fn length_of(frames: Int) -> SongLength {
   seconds = (frames + 1) / frame_rate
-  SongLength.of(seconds)
-    else fail if seconds < song.shortest_play { Refusal.too_short } else { Refusal.too_long }
+  if seconds < song.shortest_play { fail FileRefusal.too_short }
+  SongLength.of(seconds) else fail FileRefusal.too_long
 }

@@ -1,12 +1,12 @@
 // Takes in the files that she chooses: reads each one, stores it, and gives it to a song.
 import browser
 import widgets/toasts
-import ../rules/song_file { Refusal, SongFile }
+import ../rules/song_file { FileRefusal, SongFile }
 import ./decoder { Screened }
 import ./editor
 import ./shelf
 
-pub data Refused { name: Text, refusal: Refusal }
+pub data Refused { name: Text, refusal: FileRefusal }
 
 // What "Add music files" is reading, and the files that it last refused.
 var reading = ""
@@ -75,7 +75,7 @@ pub action choose_file(id: Int, file: File) {
 fn give(id: Int, file: File) {
   stored = await store(file, await measure(await decoder.screen(file)))
   await until not editor.is_dragging
-  var refusal: Refusal? = none
+  var refusal: FileRefusal? = none
   editor.change(plan => refusal = plan.choose_file(id, stored))
   if refusal is some(why) { fail why }
 }
@@ -83,15 +83,15 @@ fn give(id: Int, file: File) {
 // A removed song's id may be given to a new one, which mustn't get its file.
 fn refuse_once_removed(id: Int) {
   await until editor.current.song(id) is none
-  fail Refusal.song_has_gone
+  fail FileRefusal.song_has_gone
 }
 
 // It has no key until it's stored.
 fn measure(screened: Screened) -> SongFile {
-  length = song_file.length_of(await screened.count_frames() else fail Refusal.unreadable)
+  length = song_file.length_of(await screened.count_frames() else fail FileRefusal.unreadable)
   SongFile { key: "", title: song_file.title_of(Files.name(screened.file)), length }
 }
 
 fn store(file: File, measured: SongFile) -> SongFile {
-  SongFile { ..measured, key: await shelf.store(file) else fail Refusal.not_stored }
+  SongFile { ..measured, key: await shelf.store(file) else fail FileRefusal.not_stored }
 }

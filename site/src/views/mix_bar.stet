@@ -2,7 +2,7 @@
 import icons { Icon }
 import ../rules/card { Call }
 import ../rules/clock
-import ../rules/mix { Refusal, longest_mix }
+import ../rules/mix { MixRefusal, longest_mix }
 import ../rules/wav
 import ../state/mixer
 import ../state/speaker
@@ -26,7 +26,9 @@ pub view MixBar() {
       </div>
       <HearCalls/>
       <div class="row">
-        <p class="mix-size" class.danger={@refusal == :too_long}>{describe(@seconds, @refusal)}</p>
+        <p class="mix-size" class.danger={@refusal == :too_long_to_save}>
+          {describe(@seconds, @refusal)}
+        </p>
         <button
           id="save-mix"
           class="primary"
@@ -63,11 +65,11 @@ view HearCalls() {
   </div>
 }
 
-fn describe(seconds: Int, refusal: Refusal?) -> Text {
+fn describe(seconds: Int, refusal: MixRefusal?) -> Text {
   match refusal {
     none => "{clock.show(seconds)}, {wav.show_size(seconds)}"
     some(:no_workout) => "Your workout is empty. Add a round to get a mix."
-    some(:too_long) =>
+    some(:too_long_to_save) =>
       "This mix would be {clock.show(seconds)}, and the most is {clock.show(longest_mix)}."
   }
 }

@@ -1,5 +1,5 @@
-// A stretch of a song, drawn as bars with its kept parts boxed. The page has no audio, so the bars
-// are decoration, and only their height means something: livelier songs have taller ones.
+// A stretch of a song, drawn as bars with its kept parts boxed. The bars aren't its real waveform,
+// even if it has a file. Only their height means something: livelier songs have taller ones.
 import icons { Icon }
 import ../rules/song { Energy, Part, Song }
 
