@@ -1,7 +1,7 @@
 // A fit is flawless if every switch is on a song change, all her running has a lively song, and
-// there's no silence. If she `needs_file`, a song without its file is silence.
+// there's no silence. A song that isn't `audible` is silence.
+import ./audible { Audible }
 import ./outing { Leg, Outing, Play, is_playing, is_song_change }
-import ./song { FileKey }
 import ./workout { total_time }
 
 pub spec fn cues_every_switch(outing: Outing) -> Bool {
@@ -24,25 +24,23 @@ spec fn runs_to_lively_songs(outing: Outing) -> Bool {
   }
 }
 
-pub spec fn has_music_at(outing: Outing, second: Int, needs_file: Bool, lost: [FileKey]) -> Bool {
+// This doesn't call `Audible.has`, so that the proofs would catch a slip there.
+pub spec fn has_music_at(outing: Outing, second: Int, audible: Audible) -> Bool {
   any play in outing.plays {
-    is_playing(play, second) and (play.song.has_file(lost) or not needs_file)
+    is_playing(play, second) and (play.song.has_file(audible.lost) or not audible.needs_file)
   }
 }
 
-pub spec fn has_no_flaw(outing: Outing, needs_file: Bool, lost: [FileKey]) -> Bool {
+pub spec fn has_no_flaw(outing: Outing, audible: Audible) -> Bool {
   cues_every_switch(outing)
     and runs_to_lively_songs(outing)
-    and every second in 0..total_time(outing.fitted) {
-      has_music_at(outing, second, needs_file, lost)
-    }
+    and every second in 0..total_time(outing.fitted) { has_music_at(outing, second, audible) }
 }
 
-pub fn is_flawless(outing: Outing, needs_file: Bool, lost: [FileKey]) -> Bool {
-  claim if result { has_no_flaw(outing, needs_file, lost) }
+pub fn is_flawless(outing: Outing, audible: Audible) -> Bool {
+  claim if result { has_no_flaw(outing, audible) }
 
-  silence = if needs_file { outing.mix_silence(lost) } else { outing.silence() }
-  silence == 0 and outing.legs().all(leg => {
+  audible.silence_in(outing) == 0 and outing.legs().all(leg => {
     (leg.start == 0 or outing.is_cued(leg.start))
       and (leg.gait == :walk or is_all_lively(outing, leg))
   })

@@ -1,5 +1,6 @@
 // With enough songs, a flawless fit needs no search. Each interval is cut into pieces of up to
 // 3:00, and each piece gets a song of its own.
+import ./audible { Audible }
 import ./flaws { has_music_at, has_no_flaw }
 import ./mix { Mix, longest_mix }
 import ./outing { Outing }
@@ -14,24 +15,24 @@ import ./workout { Gait }
 const longest_workout = 4200
 
 // Whether this song counts toward those that her runs need, or her walks.
-pub fn suits(song: Song, gait: Gait, needs_file: Bool, lost: [FileKey]) -> Bool {
+pub fn suits(song: Song, gait: Gait, audible: Audible) -> Bool {
   song.length >= longest_piece
     and song.keeps.is_empty()
-    and (song.has_file(lost) or not needs_file)
+    and audible.has(song)
     and (song.energy == :lively) == (gait == :run)
 }
 
-fn stock(songs: [Song], gait: Gait, needs_file: Bool, lost: [FileKey]) -> Int {
-  songs.count(song => suits(song, gait, needs_file, lost))
+fn stock(songs: [Song], gait: Gait, audible: Audible) -> Int {
+  songs.count(song => suits(song, gait, audible))
 }
 
 pub fn has_enough(plan: Plan, lost: [FileKey]) -> Bool {
   intervals = plan.workout.intervals()
-  needs_file = plan.has_any_file(lost)
+  audible = Audible(plan, lost)
   0 < workout.duration(intervals) <= longest_workout
     and intervals.all(interval => interval.seconds >= shortest_play)
-    and stock(plan.songs, :run, needs_file, lost) >= songs_needed(intervals, :run)
-    and stock(plan.songs, :walk, needs_file, lost) >= songs_needed(intervals, :walk)
+    and stock(plan.songs, :run, audible) >= songs_needed(intervals, :run)
+    and stock(plan.songs, :walk, audible) >= songs_needed(intervals, :walk)
 }
 
 pub fn fit(plan: Plan, lost: [FileKey]) -> Plan {
@@ -42,8 +43,8 @@ pub fn fit(plan: Plan, lost: [FileKey]) -> Plan {
   claim is_permutation(result.songs.map(as_entered), plan.songs.map(as_entered))
 
   claim if Outing(result) returns outing {
-    has_no_flaw(outing, plan.has_any_file(lost), lost)
-      and has_music_at(outing, outing.turn, plan.has_any_file(lost), lost)
+    has_no_flaw(outing, Audible(plan, lost))
+      and has_music_at(outing, outing.turn, Audible(plan, lost))
   }
 
   claim if can_save(plan) and Outing(result) returns outing and Mix(outing) returns made {
@@ -51,48 +52,41 @@ pub fn fit(plan: Plan, lost: [FileKey]) -> Plan {
   }
 
   pieces = cut_up(plan.workout.intervals())
-  needs_file = plan.has_any_file(lost)
+  audible = Audible(plan, lost)
   must_be_saveable = can_save(plan)
-  fitted = plan.rearranged(fill(pieces, plan.songs, needs_file, lost, must_be_saveable))
+  fitted = plan.rearranged(fill(pieces, plan.songs, audible, must_be_saveable))
   prove if Outing(fitted) returns outing {
-    has_no_flaw(outing, needs_file, lost)
-      and has_music_at(outing, outing.turn, needs_file, lost)
+    has_no_flaw(outing, audible)
+      and has_music_at(outing, outing.turn, audible)
       and if must_be_saveable and Mix(outing) returns made { made.refusal() is none }
   } by {
-    filled_pieces_fit(Outing(fitted), fitted.songs, pieces, needs_file, lost, must_be_saveable)
+    filled_pieces_fit(Outing(fitted), fitted.songs, pieces, audible, must_be_saveable)
   }
 
   fitted
 }
 
 // The song suits this piece and lasts just as long, though the last may play on.
-spec fn is_filled(pieces: [Piece], song: Song, at: Int, needs_file: Bool, lost: [FileKey]) -> Bool {
+spec fn is_filled(pieces: [Piece], song: Song, at: Int, audible: Audible) -> Bool {
   extra = song.played.to - song.played.from - (pieces[at].end - pieces[at].start)
-  suits(song, pieces[at].gait, needs_file, lost)
-    and (extra == 0 or (extra > 0 and at == pieces.size - 1))
+  suits(song, pieces[at].gait, audible) and (extra == 0 or (extra > 0 and at == pieces.size - 1))
 }
 
-pub spec fn are_filled(pieces: [Piece], songs: [Song], needs_file: Bool, lost: [FileKey]) -> Bool {
+pub spec fn are_filled(pieces: [Piece], songs: [Song], audible: Audible) -> Bool {
   pieces.size <= songs.size
-    and every at in 0..pieces.size { is_filled(pieces, songs[at], at, needs_file, lost) }
+    and every at in 0..pieces.size { is_filled(pieces, songs[at], at, audible) }
 }
 
 // Gives each piece a song, and puts the spares after them.
-fn fill(
-  pieces: [Piece],
-  songs: [Song],
-  needs_file: Bool,
-  lost: [FileKey],
-  must_be_saveable: Bool,
-) -> List<Song> {
+fn fill(pieces: [Piece], songs: [Song], audible: Audible, must_be_saveable: Bool) -> List<Song> {
   proved require every piece in pieces {
     10 <= piece.end - piece.start <= 180 and piece.end <= 4200
   }
 
-  proved require pieces.count(piece => piece.gait == :run) <= stock(songs, :run, needs_file, lost)
-  proved require pieces.count(piece => piece.gait == :walk) <= stock(songs, :walk, needs_file, lost)
+  proved require pieces.count(piece => piece.gait == :run) <= stock(songs, :run, audible)
+  proved require pieces.count(piece => piece.gait == :walk) <= stock(songs, :walk, audible)
   claim is_permutation(result.map(as_entered), songs.map(as_entered))
-  claim are_filled(pieces, result, needs_file, lost)
+  claim are_filled(pieces, result, audible)
   claim if must_be_saveable {
     every at, piece in pieces { piece.start + result[at].played.seconds() <= 4500 }
   }
@@ -100,15 +94,15 @@ fn fill(
   var spares: List<Song> = copy songs, chosen = List<Song>()
   for done, piece in pieces {
     invariant is_permutation(chosen.map(as_entered) + spares.map(as_entered), songs.map(as_entered))
-    invariant pieces[done..].count(it => it.gait == :run) <= stock(spares, :run, needs_file, lost)
-    invariant pieces[done..].count(it => it.gait == :walk) <= stock(spares, :walk, needs_file, lost)
+    invariant pieces[done..].count(it => it.gait == :run) <= stock(spares, :run, audible)
+    invariant pieces[done..].count(it => it.gait == :walk) <= stock(spares, :walk, audible)
 
     invariant chosen.size == done and every at in 0..done {
-      is_filled(pieces, chosen[at], at, needs_file, lost)
+      is_filled(pieces, chosen[at], at, audible)
         and (pieces[at].start + chosen[at].played.seconds() <= 4500 or not must_be_saveable)
     }
 
-    song = take_song(edit spares, piece.gait, needs_file, lost)
+    song = take_song(edit spares, piece.gait, audible)
 
     // The song that brings her home is left to finish, if the mix has room.
     seconds = if done < pieces.size - 1 {
@@ -129,13 +123,13 @@ fn fill(
 }
 
 // Takes the first song that suits, though a walk has a calm one sooner than a steady one.
-fn take_song(edit spares: List<Song>, gait: Gait, needs_file: Bool, lost: [FileKey]) -> Song {
-  proved require stock(spares, gait, needs_file, lost) > 0
-  claim suits(result, gait, needs_file, lost)
+fn take_song(edit spares: List<Song>, gait: Gait, audible: Audible) -> Song {
+  proved require stock(spares, gait, audible) > 0
+  claim suits(result, gait, audible)
   claim any at, song in old spares { song == result and spares == (old spares).without(at) }
 
-  at = spares.find_where(song => suits(song, gait, needs_file, lost) and song.energy != :steady)
-    else spares.find_where(song => suits(song, gait, needs_file, lost))
+  at = spares.find_where(song => suits(song, gait, audible) and song.energy != :steady)
+    else spares.find_where(song => suits(song, gait, audible))
     else panic("she has enough songs")
   spares.remove(at)
 }

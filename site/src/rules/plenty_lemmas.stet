@@ -1,18 +1,19 @@
 // Why songs that fill a workout's pieces make a flawless fit. Nothing here is built into the page.
+import ./audible { Audible }
 import ./flaws { cues_every_switch, has_music_at, has_no_flaw, is_lively_in }
 import ./mix { Mix }
 import ./nudge
 import ./outing { Outing, is_song_change }
 import ./pieces { Piece, are_cut_from, lies_in }
 import ./plenty { are_filled, suits }
-import ./song { FileKey, Song }
+import ./song { Song }
 import ./workout { total_time }
 
 // The first songs play just when their pieces do, though the last of them may play on.
-spec fn follows(outing: Outing, pieces: [Piece], needs_file: Bool, lost: [FileKey]) -> Bool {
+spec fn follows(outing: Outing, pieces: [Piece], audible: Audible) -> Bool {
   pieces.size <= outing.plays.size and every at in 0..pieces.size {
     play = outing.plays[at]
-    suits(play.song, pieces[at].gait, needs_file, lost)
+    suits(play.song, pieces[at].gait, audible)
       and play.start == pieces[at].start
       and (play.end == pieces[at].end or (play.end > pieces[at].end and at == pieces.size - 1))
   }
@@ -32,23 +33,17 @@ proof fn switches_stay(outing: Outing, count: Int) {
   if count > 0 { switches_stay(outing, count - 1) }
 }
 
-proof fn pieces_have_music(
-  outing: Outing,
-  pieces: [Piece],
-  needs_file: Bool,
-  lost: [FileKey],
-  at: Int,
-) {
-  require 0 <= at < pieces.size and follows(outing, pieces, needs_file, lost)
-  claim every second in 0..outing.plays[at].end { has_music_at(outing, second, needs_file, lost) }
+proof fn pieces_have_music(outing: Outing, pieces: [Piece], audible: Audible, at: Int) {
+  require 0 <= at < pieces.size and follows(outing, pieces, audible)
+  claim every second in 0..outing.plays[at].end { has_music_at(outing, second, audible) }
 
-  if at > 0 { pieces_have_music(outing, pieces, needs_file, lost, at - 1) }
+  if at > 0 { pieces_have_music(outing, pieces, audible, at - 1) }
 }
 
-proof fn follows_without_flaw(outing: Outing, pieces: [Piece], needs_file: Bool, lost: [FileKey]) {
+proof fn follows_without_flaw(outing: Outing, pieces: [Piece], audible: Audible) {
   require outing.entered.size > 0 and are_cut_from(pieces, outing.entered)
-  require follows(outing, pieces, needs_file, lost)
-  claim has_no_flaw(outing, needs_file, lost)
+  require follows(outing, pieces, audible)
+  claim has_no_flaw(outing, audible)
   claim total_time(outing.fitted) <= outing.plays[pieces.size - 1].end
   claim total_time(outing.fitted[..outing.entered.size - 1])
     == total_time(outing.entered[..outing.entered.size - 1])
@@ -81,25 +76,18 @@ proof fn follows_without_flaw(outing: Outing, pieces: [Piece], needs_file: Bool,
   }
 
   prove total_time(outing.fitted) <= end
-  pieces_have_music(outing, pieces, needs_file, lost, pieces.size - 1)
+  pieces_have_music(outing, pieces, audible, pieces.size - 1)
   prove every run in 0..outing.fitted.size {
     every at in 0..outing.plays.size { is_lively_in(outing, run, outing.plays[at]) }
   } by {
-    is_lively_under(outing, pieces, needs_file, lost, run, at)
+    is_lively_under(outing, pieces, audible, run, at)
   }
 }
 
 // A song that isn't lively is in one of the walks, or else is a spare.
-proof fn is_lively_under(
-  outing: Outing,
-  pieces: [Piece],
-  needs_file: Bool,
-  lost: [FileKey],
-  run: Int,
-  at: Int,
-) {
+proof fn is_lively_under(outing: Outing, pieces: [Piece], audible: Audible, run: Int, at: Int) {
   require 0 <= run < outing.fitted.size and 0 <= at < outing.plays.size
-  require are_cut_from(pieces, outing.entered) and follows(outing, pieces, needs_file, lost)
+  require are_cut_from(pieces, outing.entered) and follows(outing, pieces, audible)
   require every it in 0..outing.entered.size {
     total_time(outing.fitted[..it]) == total_time(outing.entered[..it])
   }
@@ -136,8 +124,7 @@ pub proof fn filled_pieces_fit(
   outing: Outing,
   songs: [Song],
   pieces: [Piece],
-  needs_file: Bool,
-  lost: [FileKey],
+  audible: Audible,
   must_be_saveable: Bool,
 ) {
   require 0 < total_time(outing.entered) <= 4200 and are_cut_from(pieces, outing.entered)
@@ -145,16 +132,14 @@ pub proof fn filled_pieces_fit(
     interval.seconds >= 10 and nudge.is_close(outing.fitted[at], interval, 30)
   }
 
-  require outing.plays.map(play => play.song) == songs
-    and are_filled(pieces, songs, needs_file, lost)
+  require outing.plays.map(play => play.song) == songs and are_filled(pieces, songs, audible)
   require if must_be_saveable {
     every at, piece in pieces { piece.start + songs[at].played.seconds() <= 4500 }
   }
 
-  claim has_no_flaw(outing, needs_file, lost)
-    and has_music_at(outing, outing.turn, needs_file, lost)
+  claim has_no_flaw(outing, audible) and has_music_at(outing, outing.turn, audible)
   claim if must_be_saveable and Mix(outing) returns made { made.refusal() is none }
 
-  follows_without_flaw(outing, pieces, needs_file, lost)
+  follows_without_flaw(outing, pieces, audible)
   if must_be_saveable { mix_fits(outing) }
 }

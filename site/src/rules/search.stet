@@ -85,7 +85,7 @@ pub fn find_wishes(
   intervals = plan.workout.intervals()
   if intervals.is_empty() or plan.songs.is_empty() { return wishes }
 
-  has_gaps = plan.has_only_some_files(lost)
+  has_only_some_files = plan.has_only_some_files(lost)
   search = Search {
     intervals,
     leeway: plan.leeway,
@@ -93,11 +93,11 @@ pub fn find_wishes(
     freedom,
     most_silence: fit.of(plan).silence,
     must_be_saveable: overrun.can_save(plan),
-    mix: if has_gaps { MixLimits(plan, lost, freedom) } else { none },
+    mix: if has_only_some_files { MixLimits(plan, lost, freedom) } else { none },
   }
 
   affordable = min(tries, most_comparisons / (intervals.size * plan.songs.size))
-  hers = plan.songs.map(song => slot_for(song, has_gaps and not song.has_file(lost)))
+  hers = plan.songs.map(song => slot_for(song, has_only_some_files and not song.has_file(lost)))
   slots = search.refine(search.first_guess(hers), seed, affordable)
   for place, sound in search.try_out(slots).sounds {
     wishes[slots[place].id] = Wish { place, seconds: sound.seconds }

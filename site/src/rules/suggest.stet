@@ -1,5 +1,6 @@
 // Suggests an order and fade points. The search is free to be clever, or wrong, since all that it
 // returns is a wish for each song's place and length. The songs themselves decide what's allowed.
+import ./audible { Audible }
 import ./fit
 import ./flaws { has_no_flaw, is_flawless }
 import ./mix { Mix }
@@ -32,7 +33,7 @@ fn keeps_music(plan: Plan, suggested: Plan, lost: [FileKey]) -> Bool {
   if turns_to_music(before) and not turns_to_music(after) { return false }
   if turns_to_music_in_mix(before, lost) and not turns_to_music_in_mix(after, lost) { return false }
   if after.silence() > before.silence() { return false }
-  if not plan.songs.any(song => song.has_file(lost)) { return true }
+  if not plan.has_any_file(lost) { return true }
   after.mix_silence(lost) <= before.mix_silence(lost)
 }
 
@@ -74,7 +75,7 @@ pub fn improve(
 
   // With enough songs, "Suggest a fit" cues every switch and gives all her running a lively song.
   claim if freedom == :order_and_fades and has_enough(plan, lost) {
-    has_no_flaw(Outing(result), plan.has_any_file(lost), lost)
+    has_no_flaw(Outing(result), Audible(plan, lost))
   }
 
   // "Suggest a fit" leaves no more than if her files came first, unless that would break a rule.
@@ -93,9 +94,9 @@ pub fn improve(
 
   found = best_found(plan, lost, freedom, seed, tries)
   if freedom == :fades_only or not has_enough(plan, lost) { return found }
-  needs_file = plan.has_any_file(lost)
-  if is_flawless(Outing(found), needs_file, lost) { return found }
-  if is_flawless(Outing(plan), needs_file, lost) { plan } else { built_fit(plan, lost) }
+  audible = Audible(plan, lost)
+  if is_flawless(Outing(found), audible) { return found }
+  if is_flawless(Outing(plan), audible) { plan } else { built_fit(plan, lost) }
 }
 
 // It's checked like any other suggestion, and the claims show that it always passes.
@@ -105,13 +106,13 @@ fn built_fit(plan: Plan, lost: [FileKey]) -> Plan {
     and result.paces == plan.paces
     and result.leeway == plan.leeway
   claim is_permutation(result.songs.map(as_entered), plan.songs.map(as_entered))
-  claim has_no_flaw(Outing(result), plan.has_any_file(lost), lost)
+  claim has_no_flaw(Outing(result), Audible(plan, lost))
   claim keeps_music(plan, result, lost)
   claim if plan.has_any_file(lost) { Outing(result).mix_silence(lost) == 0 }
 
   built = plenty.fit(plan, lost)
   (before, after) = (Outing(plan), Outing(built))
-  prove has_no_flaw(after, plan.has_any_file(lost), lost)
+  prove has_no_flaw(after, Audible(plan, lost))
   prove if is_music_in_mix(before.plays, lost, before.turn) { plan.has_any_file(lost) }
   prove if after.silence() returns silence { silence == 0 }
   prove if plan.has_any_file(lost) and after.mix_silence(lost) returns silence { silence == 0 }
