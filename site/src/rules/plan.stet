@@ -174,8 +174,9 @@ pub fn Plan.rearranged(self, take songs: List<Song>) -> Plan {
   Plan { ..copy self, songs }
 }
 
-// The songs that have their files, then those that don't, each in her order and played whole.
-pub fn Plan.files_first(self, lost: [FileKey]) -> Plan {
+// The plain order has the songs that have their files, then those that don't, each group in her
+// order and played whole.
+pub fn Plan.in_plain_order(self, lost: [FileKey]) -> Plan {
   spec with_files = @songs.filter(song => song.has_file(lost))
   spec without_files = @songs.filter(song => not song.has_file(lost))
   claim identical(result, Plan { ..self, songs: result.songs })

@@ -86,6 +86,6 @@ test "putting her files first keeps her order on each side, and takes back her t
     plan.change_song(id, song => song.fade_in_at(20))
   }
 
-  songs = plan.files_first(["lost"]).songs
+  songs = plan.in_plain_order(["lost"]).songs
   expect songs.map(song => (song.id, song.played.seconds())) == [(2, 60), (4, 60), (1, 60), (3, 60)]
 }

@@ -54,7 +54,7 @@ fn MixLimits.new(plan: Plan, lost: [FileKey], freedom: Freedom) -> MixLimits {
   outing = Outing(plan)
   most_silence = outing.mix_silence(lost)
   at_turn = outing.play_at(outing.turn)
-  plain_silence = Outing(plan.files_first(lost)).mix_silence(lost)
+  plain_silence = Outing(plan.in_plain_order(lost)).mix_silence(lost)
   MixLimits {
     most_silence,
     wanted_silence: match freedom {

@@ -1,5 +1,5 @@
-// Suggests an order and fade points. The search is free to be clever, or wrong, since all that it
-// returns is a wish for each song's place and length. The songs themselves decide what's allowed.
+// Suggests an order and fade points. `improve` says what every suggestion promises, and `choose`
+// says which candidate wins.
 import ./audible { Audible }
 import ./fit
 import ./flaws { has_no_flaw, is_flawless }
@@ -12,30 +12,6 @@ import ./search { Freedom, Wish }
 import ./song { FileKey, Song, as_entered }
 
 const usual_tries = 30_000
-
-fn turns_to_music(outing: Outing) -> Bool {
-  claim result == any play in outing.plays { is_playing(play, outing.turn) }
-
-  outing.play_at(outing.turn) is not none
-}
-
-fn turns_to_music_in_mix(outing: Outing, lost: [FileKey]) -> Bool {
-  claim result == is_music_in_mix(outing.plays, lost, outing.turn)
-
-  outing.play_at(outing.turn) is some(play) and play.song.has_file(lost)
-}
-
-// Whether a suggestion leaves her the music that she had, on the card and in a mix that she can
-// save.
-fn keeps_music(plan: Plan, suggested: Plan, lost: [FileKey]) -> Bool {
-  if can_save(plan) and not can_save(suggested) { return false }
-  (before, after) = (Outing(plan), Outing(suggested))
-  if turns_to_music(before) and not turns_to_music(after) { return false }
-  if turns_to_music_in_mix(before, lost) and not turns_to_music_in_mix(after, lost) { return false }
-  if after.silence() > before.silence() { return false }
-  if not plan.has_any_file(lost) { return true }
-  after.mix_silence(lost) <= before.mix_silence(lost)
-}
 
 // Returns the plan unchanged if it finds nothing better. `lost` has the files that the browser
 // no longer has.
@@ -78,9 +54,10 @@ pub fn improve(
     has_no_flaw(Outing(result), Audible(plan, lost))
   }
 
-  // "Suggest a fit" leaves no more than if her files came first, unless that would break a rule.
+  // "Suggest a fit" leaves no more silence in her mix than the plain order, if that's allowed.
+  // This doesn't call `is_allowed`, so that a slip there can't excuse itself.
   spec hers = Outing(plan)
-  spec plain = Outing(overrun.trim(plan.files_first(lost), plan))
+  spec plain = Outing(overrun.trim(plan.in_plain_order(lost), plan))
   spec is_plain_allowed = plain.silence() <= hers.silence()
     and (turns_to_music(plain) or not turns_to_music(hers))
     and (turns_to_music_in_mix(plain, lost) or not turns_to_music_in_mix(hers, lost))
@@ -92,58 +69,89 @@ pub fn improve(
     Outing(result).mix_silence(lost) <= plain.mix_silence(lost)
   }
 
-  found = best_found(plan, lost, freedom, seed, tries)
-  if freedom == :fades_only or not has_enough(plan, lost) { return found }
-  audible = Audible(plan, lost)
-  if is_flawless(Outing(found), audible) { return found }
-  if is_flawless(Outing(plan), audible) { plan } else { built_fit(plan, lost) }
+  choose(plan, searched_fit(plan, lost, freedom, seed, tries), lost, freedom)
 }
 
-// It's checked like any other suggestion, and the claims show that it always passes.
-fn built_fit(plan: Plan, lost: [FileKey]) -> Plan {
-  proved require has_enough(plan, lost)
-  claim result.workout == plan.workout
-    and result.paces == plan.paces
-    and result.leeway == plan.leeway
-  claim is_permutation(result.songs.map(as_entered), plan.songs.map(as_entered))
-  claim has_no_flaw(Outing(result), Audible(plan, lost))
-  claim keeps_music(plan, result, lost)
-  claim if plan.has_any_file(lost) { Outing(result).mix_silence(lost) == 0 }
-
-  built = plenty.fit(plan, lost)
-  (before, after) = (Outing(plan), Outing(built))
-  prove has_no_flaw(after, Audible(plan, lost))
-  prove if is_music_in_mix(before.plays, lost, before.turn) { plan.has_any_file(lost) }
-  prove if after.silence() returns silence { silence == 0 }
-  prove if plan.has_any_file(lost) and after.mix_silence(lost) returns silence { silence == 0 }
-  if keeps_music(plan, built, lost) { built } else { plan }
-}
-
-// The best of her own plan, the search's and the plain order.
-fn best_found(plan: Plan, lost: [FileKey], freedom: Freedom, seed: u64, tries: Size) -> Plan {
-  wishes = search.find_wishes(plan, lost, freedom, seed, tries)
-  suggested = overrun.trim(plan.rearranged(arrange(plan.songs, wishes, freedom)), plan)
-  is_allowed = keeps_music(plan, suggested, lost)
-  if freedom == :fades_only or not plan.has_only_some_files(lost) {
-    return if is_allowed and fit.of(suggested).cost < fit.of(plan).cost { suggested } else { plan }
+// There are four candidates. Her own plan stands until one of the others takes its place:
+//
+// 1. The search's does, if it's allowed and ranks better.
+// 2. So does the plain order, which is only tried by "Suggest a fit", when only some songs have
+//    files.
+// 3. With enough songs, "Suggest a fit" has to be flawless, whatever that costs. If the best so far
+//    isn't, she keeps her own plan if that is, and otherwise gets the built fit.
+fn choose(hers: Plan, searched: Plan, lost: [FileKey], freedom: Freedom) -> Plan {
+  may_reorder = freedom == :order_and_fades
+  plain: Plan? = if may_reorder and hers.has_only_some_files(lost) {
+    overrun.trim(hers.in_plain_order(lost), hers)
+  } else {
+    none
   }
 
-  files_first = overrun.trim(plan.files_first(lost), plan)
-  wanted = Outing(files_first).mix_silence(lost)
-  best = if is_allowed { better_of(plan, suggested, lost, wanted) } else { plan }
-  if not keeps_music(plan, files_first, lost) { return best }
-  better_of(best, files_first, lost, wanted)
+  ranking = Ranking { lost, plain_silence: plain.map(order => Outing(order).mix_silence(lost)) }
+  var best = hers
+  if is_allowed(searched, hers, lost) and ranking.prefers(searched, best) { best = searched }
+  if plain is some(order) and is_allowed(order, hers, lost) and ranking.prefers(order, best) {
+    best = order
+  }
+
+  audible = Audible(hers, lost)
+  if may_reorder and has_enough(hers, lost) and not is_flawless(Outing(best), audible) {
+    best = if is_flawless(Outing(hers), audible) { hers } else { built_fit(hers, lost) }
+  }
+
+  best
 }
 
-// A second of silence in the mix beyond what's `wanted` outweighs any fit. The first wins a tie.
-fn better_of(first: Plan, second: Plan, lost: [FileKey], wanted: Int) -> Plan {
-  claim identical(result, first) or identical(result, second)
-  claim Outing(result).mix_silence(lost) <= max(wanted, Outing(first).mix_silence(lost))
-  claim Outing(result).mix_silence(lost) <= max(wanted, Outing(second).mix_silence(lost))
+// `plain_silence` is the silence in the mix of the plain order, if that's a candidate.
+type Ranking { lost: [FileKey], plain_silence: Int? }
 
-  first_rank = (max(wanted, Outing(first).mix_silence(lost)), fit.of(first).cost)
-  second_rank = (max(wanted, Outing(second).mix_silence(lost)), fit.of(second).cost)
-  if second_rank < first_rank { second } else { first }
+// Each second of silence in the mix beyond the plain order's outweighs any cost. `best` wins a tie.
+fn Ranking.prefers(self, rival: Plan, best: Plan) -> Bool {
+  spec winner = if result { rival } else { best }
+  spec loser = if result { best } else { rival }
+  claim if @plain_silence is some(wanted) {
+    Outing(winner).mix_silence(@lost) <= max(wanted, Outing(loser).mix_silence(@lost))
+  }
+
+  (@excess_silence(rival), fit.of(rival).cost) < (@excess_silence(best), fit.of(best).cost)
+}
+
+fn Ranking.excess_silence(self, plan: Plan) -> Int {
+  wanted = @plain_silence else return 0
+  max(0, Outing(plan).mix_silence(@lost) - wanted)
+}
+
+fn is_allowed(candidate: Plan, hers: Plan, lost: [FileKey]) -> Bool {
+  stays_saveable = not can_save(hers) or can_save(candidate)
+  stays_saveable and keeps_music(candidate, hers, lost)
+}
+
+// Whether a candidate leaves her the music that she had, on the card and in her mix.
+fn keeps_music(candidate: Plan, hers: Plan, lost: [FileKey]) -> Bool {
+  (before, after) = (Outing(hers), Outing(candidate))
+  if turns_to_music(before) and not turns_to_music(after) { return false }
+  if turns_to_music_in_mix(before, lost) and not turns_to_music_in_mix(after, lost) { return false }
+  if after.silence() > before.silence() { return false }
+  not hers.has_any_file(lost) or after.mix_silence(lost) <= before.mix_silence(lost)
+}
+
+fn turns_to_music(outing: Outing) -> Bool {
+  claim result == any play in outing.plays { is_playing(play, outing.turn) }
+
+  outing.play_at(outing.turn) is not none
+}
+
+fn turns_to_music_in_mix(outing: Outing, lost: [FileKey]) -> Bool {
+  claim result == is_music_in_mix(outing.plays, lost, outing.turn)
+
+  outing.play_at(outing.turn) is some(play) and play.song.has_file(lost)
+}
+
+// The search is free to be clever, or wrong, since all that it returns is a wish for each song's
+// place and length. The songs themselves decide how they may be trimmed.
+fn searched_fit(plan: Plan, lost: [FileKey], freedom: Freedom, seed: u64, tries: Size) -> Plan {
+  wishes = search.find_wishes(plan, lost, freedom, seed, tries)
+  overrun.trim(plan.rearranged(arrange(plan.songs, wishes, freedom)), plan)
 }
 
 fn arrange(songs: [Song], wishes: Map<Int, Wish>, freedom: Freedom) -> List<Song> {
@@ -158,4 +166,24 @@ fn arrange(songs: [Song], wishes: Map<Int, Wish>, freedom: Freedom) -> List<Song
   if freedom == :fades_only { return arranged }
   arranged.sort_by(song => wishes.get(song.id)?.place else songs.size)
   arranged
+}
+
+// It's checked like any other candidate, and the claims show that it always passes.
+fn built_fit(plan: Plan, lost: [FileKey]) -> Plan {
+  proved require has_enough(plan, lost)
+  claim result.workout == plan.workout
+    and result.paces == plan.paces
+    and result.leeway == plan.leeway
+  claim is_permutation(result.songs.map(as_entered), plan.songs.map(as_entered))
+  claim has_no_flaw(Outing(result), Audible(plan, lost))
+  claim is_allowed(result, plan, lost)
+  claim if plan.has_any_file(lost) { Outing(result).mix_silence(lost) == 0 }
+
+  built = plenty.fit(plan, lost)
+  (before, after) = (Outing(plan), Outing(built))
+  prove has_no_flaw(after, Audible(plan, lost))
+  prove if is_music_in_mix(before.plays, lost, before.turn) { plan.has_any_file(lost) }
+  prove if after.silence() returns silence { silence == 0 }
+  prove if plan.has_any_file(lost) and after.mix_silence(lost) returns silence { silence == 0 }
+  if is_allowed(built, plan, lost) { built } else { plan }
 }

@@ -120,7 +120,7 @@ test "no suggestion adds silence, whatever she had trimmed" (
 }
 
 // Every way to play the songs from this place on, each of them whole or as far as a switch.
-fn plain_fits(plan: Plan, freedom: Freedom, place: Size = 0) -> List<Plan> {
+fn simple_fits(plan: Plan, freedom: Freedom, place: Size = 0) -> List<Plan> {
   if place == plan.songs.size { return [plan] }
   start = plan.songs[..place].sum(song => song.played.seconds())
   last_choice = if freedom == :fades_only { place } else { plan.songs.size - 1 }
@@ -132,21 +132,21 @@ fn plain_fits(plan: Plan, freedom: Freedom, place: Size = 0) -> List<Plan> {
       var tried = copy plan
       tried.move_song(next.id, place)
       tried.change_song(next.id, song => song.fade_out_at(seconds))
-      fits += plain_fits(tried, freedom, place: place + 1)
+      fits += simple_fits(tried, freedom, place: place + 1)
     }
   }
 
   fits
 }
 
-test "a suggestion is as good as any plain fit that adds no silence" (
+test "a suggestion is as good as any simple fit that adds no silence" (
   tunes: [(u8, Energy); 3],
   freedom: Freedom,
 ) {
   plan = plan_with(tunes)
   (before, after) = (fit.of(plan), fit.of(improve(plan, [], freedom, 1, tries: 3000)))
-  for plain in plain_fits(plan, freedom).map(it => fit.of(it)) {
-    if plain.silence <= before.silence { expect after.cost <= plain.cost }
+  for simple in simple_fits(plan, freedom).map(it => fit.of(it)) {
+    if simple.silence <= before.silence { expect after.cost <= simple.cost }
   }
 }
 
@@ -200,7 +200,7 @@ test "no suggestion adds silence to her mix, whichever songs have files" (
 }
 
 // Her songs with those that have files first, and none of them trimmed.
-fn filed_first(tracks: [Track], leeway: Leeway) -> Plan {
+fn plain_order_of(tracks: [Track], leeway: Leeway) -> Plan {
   in_order = tracks.sorted_by(track => track.source != :filed)
   plan_of(in_order.map(track => Track { ..track, trim: 0 }), leeway)
 }
@@ -211,7 +211,7 @@ fn has_file_at_turn(plan: Plan) -> Bool {
   Mix(Outing(plan)).at(Outing(plan).turn).music?.file == "filed"
 }
 
-fn is_allowed(before: Plan, after: Plan) -> Bool {
+fn breaks_no_rule(before: Plan, after: Plan) -> Bool {
   silent_seconds(after) <= silent_seconds(before)
     and silent_in_mix(after) <= silent_in_mix(before)
     and (has_song_at_turn(after) or not has_song_at_turn(before))
@@ -222,8 +222,8 @@ test "a suggested order leaves no more silence in her mix than putting her files
   tracks: Tracks,
   leeway: Leeway,
 ) {
-  (plan, plain) = (plan_of(tracks, leeway), filed_first(tracks, leeway))
-  if not plan.has_only_some_files(gone) or not is_allowed(plan, plain) { return }
+  (plan, plain) = (plan_of(tracks, leeway), plain_order_of(tracks, leeway))
+  if not plan.has_only_some_files(gone) or not breaks_no_rule(plan, plain) { return }
   improved = improve(plan, gone, :order_and_fades, 1, tries: 100)
   expect silent_in_mix(improved) <= silent_in_mix(plain)
 }
@@ -254,24 +254,25 @@ test "no suggestion trims the last song of her mix" (tracks: Tracks, freedom: Fr
 test "the song at the turn is kept, even if putting her file first would leave less silence" {
   // To reach the turn, the file has to start so late that the first walk is nudged longer.
   tracks = [whole(:typed, 25), whole(:filed, 14), whole(:typed, 28)]
-  (plan, plain) = (plan_of(tracks, 10), filed_first(tracks, 10))
+  (plan, plain) = (plan_of(tracks, 10), plain_order_of(tracks, 10))
   expect silent_in_mix(plain) == 56 and not has_file_at_turn(plain)
   improved = improve(plan, gone, :order_and_fades, 1, tries: 300)
   expect has_file_at_turn(improved) and silent_in_mix(improved) == 61
 }
 
-test "with only some files, a suggestion is as good as any plain fit that keeps the rules" (
+test "with only some files, a suggestion is as good as any simple fit that keeps the rules" (
   tracks: [Track; 3],
   freedom: Freedom,
 ) {
   plan = plan_of(tracks, 0)
   if not plan.has_only_some_files(gone) { return }
-  most = silent_in_mix(if freedom == :fades_only { plan } else { filed_first(tracks, 0) })
+  most = silent_in_mix(if freedom == :fades_only { plan } else { plain_order_of(tracks, 0) })
   cost = fit.of(improve(plan, gone, freedom, 1)).cost
-  for plain in plain_fits(plan, freedom) {
-    is_rival =
-      are_last_songs_whole(plain) and is_allowed(plan, plain) and silent_in_mix(plain) <= most
-    if is_rival { expect cost <= fit.of(plain).cost }
+  for simple in simple_fits(plan, freedom) {
+    is_rival = are_last_songs_whole(simple)
+      and breaks_no_rule(plan, simple)
+      and silent_in_mix(simple) <= most
+    if is_rival { expect cost <= fit.of(simple).cost }
   }
 }
 
@@ -368,9 +369,9 @@ test "trimming for the mix moves no switch and adds no silence, and is enough if
   leeway: Leeway,
 ) {
   plan = long_plan(tracks.map(track => LongTrack { ..track, kept: none }), run, walk_less, leeway)
-  whole = Outing(plan.files_first(gone))
+  whole = Outing(plan.in_plain_order(gone))
   if mix_seconds(plan) > 4500 or whole.duration() > 4498 { return }
-  trimmed = Outing(overrun.trim(plan.files_first(gone), plan))
+  trimmed = Outing(overrun.trim(plan.in_plain_order(gone), plan))
   expect trimmed.fitted == whole.fitted and Mix(trimmed).seconds <= 4500
   expect trimmed.silence() == whole.silence()
   expect trimmed.mix_silence(gone) == whole.mix_silence(gone)
@@ -433,7 +434,7 @@ test "putting her files first gives way, if a kept part would then make the mix 
   plan.change_song(3, song => song.keep(Part { from: 0, to: 3600 }))
   for id in [1, 3] { give_file(edit plan, id, "filed") }
   improved = improve(plan, gone, :order_and_fades, 1, tries: each(0, 300))
-  expect mix_seconds(plan.files_first(gone)) == 5400
+  expect mix_seconds(plan.in_plain_order(gone)) == 5400
   expect mix_seconds(plan) == 2102 and mix_seconds(improved) <= 4500
   expect silent_in_mix(improved) <= silent_in_mix(plan)
 }
@@ -547,6 +548,7 @@ test "a flawless fit stays, even if the search finds one that costs less" {
   plan.workout.cool_down = 0
   once = improve(plan, [], :order_and_fades, 1, tries: 300)
   expect scores(once) == (1, 1, 100, 0)
-  expect fit.of(best_found(once, [], :order_and_fades, 2, 300)).cost < fit.of(once).cost
+  searched = searched_fit(once, [], :order_and_fades, 2, 300)
+  expect is_allowed(searched, once, []) and fit.of(searched).cost < fit.of(once).cost
   expect improve(once, [], :order_and_fades, 2, tries: 300) == once
 }
