@@ -1,12 +1,11 @@
 // Looks for the order and the fade points that cost least. Nothing here is proved, or needs to be.
 import random { Rng }
 import ./fades { Slot }
-import ./fit { Sound }
+import ./fit { Fit, Sound }
 import ./gaps { Gap }
-import ./mix { latest_home, longest_mix }
+import ./limits { Limits }
 import ./nudge { Leeway }
 import ./outing { Outing }
-import ./overrun
 import ./plan { Plan }
 import ./route { Paces }
 import ./song { FileKey, Song }
@@ -35,42 +34,23 @@ type Search {
   leeway: Leeway,
   paces: Paces,
   freedom: Freedom,
-  most_silence: Int,
-  must_be_saveable: Bool,
-  // This is none if every song has its file, or none does.
-  mix: MixLimits?,
+  limits: Limits,
+  // This is none if every song has its file, or none does, since files then make no difference.
+  mix_goal: MixGoal?,
 }
 
-// What the rules ask of her mix. It's held to `wanted_silence` if that breaks none of the others.
-type MixLimits {
-  most_silence: Int,
-  wanted_silence: Int,
-  needs_song_at_turn: Bool,
-  needs_file_at_turn: Bool,
-  has_too_few_files: Bool,
-}
+// The search brings the silence in her mix down to `wanted_silence`, if her limits allow that.
+type MixGoal { wanted_silence: Int, has_too_few_files: Bool }
 
-fn MixLimits.new(plan: Plan, lost: [FileKey], freedom: Freedom) -> MixLimits {
-  outing = Outing(plan)
-  most_silence = outing.mix_silence(lost)
-  at_turn = outing.play_at(outing.turn)
+fn MixGoal.new(plan: Plan, lost: [FileKey], freedom: Freedom, limits: Limits) -> MixGoal {
   plain_silence = Outing(plan.in_plain_order(lost)).mix_silence(lost)
-  MixLimits {
-    most_silence,
+  MixGoal {
     wanted_silence: match freedom {
-      :order_and_fades => min(most_silence, plain_silence)
-      :fades_only => most_silence
+      :order_and_fades => min(limits.most_mix_silence, plain_silence)
+      :fades_only => limits.most_mix_silence
     },
-    needs_song_at_turn: at_turn is not none,
-    needs_file_at_turn: at_turn?.song.has_file(lost) == true,
     has_too_few_files: plain_silence > 0,
   }
-}
-
-fn MixLimits.allow(self, silent: [Gap], turn: Int, music_end: Int) -> Bool {
-  if @needs_song_at_turn and music_end <= turn { return false }
-  if @needs_file_at_turn and silent.any(gap => gap.start <= turn < gap.end) { return false }
-  gaps.total(silent) <= @most_silence
 }
 
 // Returns a wish for each song's id.
@@ -86,14 +66,14 @@ pub fn find_wishes(
   if intervals.is_empty() or plan.songs.is_empty() { return wishes }
 
   has_only_some_files = plan.has_only_some_files(lost)
+  limits = Limits(plan, lost)
   search = Search {
     intervals,
     leeway: plan.leeway,
     paces: plan.paces,
     freedom,
-    most_silence: fit.of(plan).silence,
-    must_be_saveable: overrun.can_save(plan),
-    mix: if has_only_some_files { MixLimits(plan, lost, freedom) } else { none },
+    limits,
+    mix_goal: if has_only_some_files { MixGoal(plan, lost, freedom, limits) } else { none },
   }
 
   affordable = min(tries, most_comparisons / (intervals.size * plan.songs.size))
@@ -108,47 +88,64 @@ pub fn find_wishes(
 
 type Trial { sounds: List<Sound>, cost: Int, tries: Int }
 
-// Chooses the fades, and then takes back those that would add to her silence. That changes the
-// nudges, which may bring her home later, so it can take a few tries.
+// Chooses the fades, gives back any trims that would add to her silence, and prices what's left.
+// Giving one back changes the nudges, which may bring her home later, so it can take a few tries.
 fn Search.try_out(self, slots: [Slot]) -> Trial {
   var sounds = fades.choose(slots, @intervals, @leeway), tries = 0
   loop {
     tries += 1
-    (found, fitted) = fit.measure(@intervals, sounds, @leeway, @paces)
-    home = workout.duration(fitted)
-    var cost = found.cost
-    if @must_be_saveable and overruns(slots, sounds, home) { cost += cost_of_broken_rule }
-    if @mix is some(limits) {
-      silent = gaps.find(slots, sounds, home)
-      excess = gaps.beyond(silent, limits.wanted_silence)
-      if excess.first() is some(gap) {
-        // The files before it play for longer, so as to push it past her door.
-        earlier = slots[..gap.songs_before]
-        if fades.give_back(edit sounds, earlier, home - gap.start, skips_silent: true) { continue }
-      }
-
-      cost += gaps.total(excess) * cost_of_excess_second
-      (turn, music_end) = (route.turnaround(fitted, @paces), sounds.sum(sound => sound.seconds))
-      if not limits.allow(silent, turn, music_end) { cost += cost_of_broken_rule }
-    }
-
-    if found.silence <= @most_silence { return Trial { sounds, cost, tries } }
-    if not fades.give_back(edit sounds, slots, found.silence - @most_silence) {
-      return Trial { sounds, cost: cost + cost_of_broken_rule, tries }
-    }
+    outcome = @measure(slots, sounds)
+    if give_back_for_mix(edit sounds, slots, outcome) { continue }
+    if @give_back_for_card(edit sounds, slots, outcome) { continue }
+    cost = @price(slots, sounds, outcome)
+    return Trial { sounds, cost, tries }
   }
 }
 
-// Whether the mix would be too long, even with the song that brings her home trimmed.
-fn overruns(slots: [Slot], sounds: [Sound], home: Int) -> Bool {
-  var start = 0
-  for at, sound in sounds {
-    if start >= home { break }
-    if start + slots[at].shortest > longest_mix { return true }
-    start += sound.seconds
-  }
+// What some fades come to. `mix` is only worked out if the search has a goal for it.
+type Outcome { fit: Fit, fitted: List<Interval>, home: Int, mix: MixGaps? }
 
-  home > latest_home
+// All the silence in her mix, and the part of it that's beyond the goal.
+type MixGaps { silent: List<Gap>, excess: List<Gap> }
+
+fn Search.measure(self, slots: [Slot], sounds: [Sound]) -> Outcome {
+  (found, fitted) = fit.measure(@intervals, sounds, @leeway, @paces)
+  home = workout.duration(fitted)
+  goal = @mix_goal else return Outcome { fit: found, fitted, home, mix: none }
+  silent = gaps.find(slots, sounds, home)
+  excess = gaps.beyond(silent, goal.wanted_silence)
+  Outcome { fit: found, fitted, home, mix: MixGaps { silent, excess } }
+}
+
+// The files before the first gap too many play for longer, so as to push it past her door. Returns
+// whether any could.
+fn give_back_for_mix(edit sounds: List<Sound>, slots: [Slot], outcome: Outcome) -> Bool {
+  gap = outcome.mix?.excess.first() else return false
+  earlier = slots[..gap.songs_before]
+  fades.give_back(edit sounds, earlier, outcome.home - gap.start, skips_silent: true)
+}
+
+// If the music stops sooner than hers did, any songs play for longer. Returns whether any did.
+fn Search.give_back_for_card(
+  self,
+  edit sounds: List<Sound>,
+  slots: [Slot],
+  outcome: Outcome,
+) -> Bool {
+  lacking = outcome.fit.silence - @limits.most_card_silence
+  lacking > 0 and fades.give_back(edit sounds, slots, lacking)
+}
+
+fn Search.price(self, slots: [Slot], sounds: [Sound], outcome: Outcome) -> Int {
+  var cost = outcome.fit.cost
+  if outcome.fit.silence > @limits.most_card_silence { cost += cost_of_broken_rule }
+  if not @limits.allow_length(slots, sounds, outcome.home) { cost += cost_of_broken_rule }
+
+  // Without a goal for the mix, the turn is left to the fit's own cost for a silent one.
+  mix = outcome.mix else return cost
+  turn = route.turnaround(outcome.fitted, @paces)
+  if not @limits.allow_mix(sounds, mix.silent, turn) { cost += cost_of_broken_rule }
+  cost + gaps.total(mix.excess) * cost_of_excess_second
 }
 
 // A few more switches than a song of this length would usually span.
@@ -156,15 +153,22 @@ fn Search.most_passes(self, length: Int) -> Int {
   length * @intervals.size / workout.duration(@intervals) + 2
 }
 
-// Her own order, with every song playing through the same number of switches, or else whole, or
-// whole but for the silent ones. Each is tried with her files first too, if it may be.
+// The search starts from the cheapest of a few simple guesses, which treat all her songs alike.
 fn Search.first_guess(self, slots: [Slot]) -> List<Slot> {
   usual_length = slots.sum(slot => slot.longest) / slots.size
+
+  // Every song ends on the first switch that it can, or on the second, and so on.
   var guesses =
     List.filled_by(@most_passes(usual_length), passes => slots.map(slot => Slot { ..slot, passes }))
+
+  // Every song plays whole.
   guesses.push(slots.map(slot => Slot { ..slot, is_whole: true }))
+
+  // Her files play whole, and the songs that have none are cut as short as they can be.
   guesses.push(slots.map(slot => Slot { ..slot, is_whole: true, is_cut_short: slot.is_silent }))
-  if @freedom == :order_and_fades and @mix is not none {
+
+  // Those are in her own order. If that may change, each is also tried with her files first.
+  if @freedom == :order_and_fades and @mix_goal is not none {
     guesses += guesses.map(guess => guess.sorted_by(slot => slot.is_silent))
   }
 
@@ -191,7 +195,7 @@ fn Search.refine(self, first: List<Slot>, seed: u64, tries: Int) -> List<Slot> {
     var candidate = @vary(current, edit rng)
 
     // The rules for her mix can bar every single change, and still allow two at once.
-    if @mix is not none and rng.below(4) == 0 { candidate = @vary(candidate, edit rng) }
+    if @mix_goal is not none and rng.below(4) == 0 { candidate = @vary(candidate, edit rng) }
     trial = @try_out(candidate)
     left = max(0, left - trial.tries)
     if trial.cost > current_cost + rng.below(1 + first_tolerance * left / tries) { continue }
@@ -206,7 +210,7 @@ fn Search.vary(self, take slots: List<Slot>, edit rng: Rng) -> List<Slot> {
   (one, other) = (rng.below(slots.size), rng.below(slots.size))
 
   // If her files can't last the trip, trimming one nearly always adds silence.
-  is_usually_whole = @mix?.has_too_few_files == true and not slots[one].is_silent
+  is_usually_whole = @mix_goal?.has_too_few_files == true and not slots[one].is_silent
   slots[one].is_whole = (rng.below(8) == 0) != is_usually_whole
   slots[one].is_cut_short = slots[one].is_silent and rng.below(8) == 0
   if @freedom == :fades_only or rng.below(4) == 0 {
