@@ -2,6 +2,7 @@
 import ./mix { Mix, latest_home, longest_mix }
 import ./outing { Outing, is_playing }
 import ./plan { Plan }
+import ./promised
 import ./song { as_entered }
 
 pub fn can_save(plan: Plan) -> Bool { Mix(Outing(plan)).refusal() is none }
@@ -18,7 +19,8 @@ pub fn trim(suggested: Plan, hers: Plan) -> Plan {
   // No other song is trimmed, and none for any other purpose.
   claim if can_save(suggested) or not can_save(hers) { identical(result, suggested) }
   claim every at, play in before.plays {
-    result.songs[at] == play.song or (is_playing(play, before.duration()) and play.end > 4500)
+    result.songs[at] == play.song
+      or (is_playing(play, before.duration()) and play.end > promised.longest_mix)
   }
 
   if can_save(suggested) or not can_save(hers) { return suggested }

@@ -1,4 +1,5 @@
 // Cuts a workout into pieces that any song of 3:00 can be trimmed to.
+import ./promised
 import ./song { shortest_play }
 import ./workout { Gait, Interval, total_time }
 
@@ -12,6 +13,8 @@ pub fn songs_needed(intervals: [Interval], gait: Gait) -> Int {
   intervals.sum(it => if it.gait == gait { it.seconds.ceil_div(longest_piece) } else { 0 })
 }
 
+// A song for each 3:00, or part of that, which is what adding 179 allows for. It's spelled out on
+// purpose, so that it shares neither its rounding nor its constant with `songs_needed`.
 spec fn needed(intervals: [Interval], gait: Gait) -> Int {
   intervals.sum(it => if it.gait == gait { (it.seconds + 179) / 180 } else { 0 })
 }
@@ -22,12 +25,16 @@ pub spec fn lies_in(piece: Piece, intervals: [Interval], at: Int) -> Bool {
     and piece.end <= total_time(intervals[..at + 1])
 }
 
-// They go from 0:00 to this second with no gap, and a song that counts can be trimmed to each.
+// Any song that counts can be trimmed to last just as long as this piece.
+pub spec fn is_song_sized(piece: Piece) -> Bool {
+  promised.shortest_piece <= piece.end - piece.start <= promised.longest_piece
+}
+
+// They go from 0:00 to this second with no gap, and each is the size of a song.
 spec fn run_until(pieces: [Piece], end: Int) -> Bool {
   end == (if pieces.is_empty() { 0 } else { pieces[pieces.size - 1].end })
     and every at, piece in pieces {
-      piece.start == (if at == 0 { 0 } else { pieces[at - 1].end })
-        and 10 <= piece.end - piece.start <= 180
+      piece.start == (if at == 0 { 0 } else { pieces[at - 1].end }) and is_song_sized(piece)
     }
 }
 
@@ -64,7 +71,7 @@ fn share_out(interval: Interval, from: Int) -> List<Piece> {
   claim every at, piece in result {
     piece.gait == interval.gait
       and piece.start == (if at == 0 { from } else { result[at - 1].end })
-      and 10 <= piece.end - piece.start <= 180
+      and is_song_sized(piece)
       and from <= piece.start
       and piece.end <= from + interval.seconds
   }
@@ -72,7 +79,9 @@ fn share_out(interval: Interval, from: Int) -> List<Piece> {
   (count, end) = (interval.seconds.ceil_div(longest_piece), from + interval.seconds)
   var pieces = List<Piece>(), start = from
   for done in 0..count {
-    invariant 10 * (count - done) <= end - start <= 180 * (count - done)
+    invariant promised.shortest_piece * (count - done)
+      <= end - start
+      <= promised.longest_piece * (count - done)
 
     seconds = (end - start) / (count - done)
     pieces.push(Piece { gait: interval.gait, start, end: start + seconds })

@@ -5,9 +5,10 @@ import ./flaws { has_music_at, has_no_flaw }
 import ./mix { Mix, longest_mix }
 import ./outing { Outing }
 import ./overrun { can_save }
-import ./pieces { Piece, cut_up, longest_piece, songs_needed }
+import ./pieces { Piece, cut_up, is_song_sized, longest_piece, songs_needed }
 import ./plan { Plan }
 import ./plenty_lemmas { filled_pieces_fit }
+import ./promised
 import ./song { FileKey, Song, as_entered, shortest_play }
 import ./workout { Gait }
 
@@ -80,7 +81,7 @@ pub spec fn are_filled(pieces: [Piece], songs: [Song], audible: Audible) -> Bool
 // Gives each piece a song, and puts the spares after them.
 fn fill(pieces: [Piece], songs: [Song], audible: Audible, must_be_saveable: Bool) -> List<Song> {
   proved require every piece in pieces {
-    10 <= piece.end - piece.start <= 180 and piece.end <= 4200
+    is_song_sized(piece) and piece.end <= promised.longest_workout
   }
 
   proved require pieces.count(piece => piece.gait == :run) <= stock(songs, :run, audible)
@@ -88,7 +89,9 @@ fn fill(pieces: [Piece], songs: [Song], audible: Audible, must_be_saveable: Bool
   claim is_permutation(result.map(as_entered), songs.map(as_entered))
   claim are_filled(pieces, result, audible)
   claim if must_be_saveable {
-    every at, piece in pieces { piece.start + result[at].played.seconds() <= 4500 }
+    every at, piece in pieces {
+      piece.start + result[at].played.seconds() <= promised.longest_mix
+    }
   }
 
   var spares: List<Song> = copy songs, chosen = List<Song>()
@@ -99,7 +102,8 @@ fn fill(pieces: [Piece], songs: [Song], audible: Audible, must_be_saveable: Bool
 
     invariant chosen.size == done and every at in 0..done {
       is_filled(pieces, chosen[at], at, audible)
-        and (pieces[at].start + chosen[at].played.seconds() <= 4500 or not must_be_saveable)
+        and (pieces[at].start + chosen[at].played.seconds() <= promised.longest_mix
+          or not must_be_saveable)
     }
 
     song = take_song(edit spares, piece.gait, audible)

@@ -6,6 +6,7 @@ import ./nudge
 import ./outing { Outing, is_song_change }
 import ./pieces { Piece, are_cut_from, lies_in }
 import ./plenty { are_filled, suits }
+import ./promised
 import ./song { Song }
 import ./workout { total_time }
 
@@ -114,9 +115,16 @@ proof fn is_lively_under(outing: Outing, pieces: [Piece], audible: Audible, run:
   }
 }
 
+// No switch moves, so only her last walk can be drawn out, and by her leeway at most. That brings
+// her home by 70:30, which leaves plenty of the mix for the Home call.
+const latest_finish = promised.longest_workout + promised.most_leeway
+
 proof fn mix_fits(outing: Outing) {
-  require total_time(outing.fitted) <= 4230 and outing.entered.size > 0
-  require every play in outing.plays { play.start >= total_time(outing.fitted) or play.end <= 4500 }
+  require total_time(outing.fitted) <= latest_finish and outing.entered.size > 0
+  require every play in outing.plays {
+    play.start >= total_time(outing.fitted) or play.end <= promised.longest_mix
+  }
+
   claim if Mix(outing) returns made { made.refusal() is none }
 }
 
@@ -127,14 +135,18 @@ pub proof fn filled_pieces_fit(
   audible: Audible,
   must_be_saveable: Bool,
 ) {
-  require 0 < total_time(outing.entered) <= 4200 and are_cut_from(pieces, outing.entered)
+  require 0 < total_time(outing.entered) <= promised.longest_workout
+    and are_cut_from(pieces, outing.entered)
   require every at, interval in outing.entered {
-    interval.seconds >= 10 and nudge.is_close(outing.fitted[at], interval, 30)
+    interval.seconds >= promised.shortest_piece
+      and nudge.is_close(outing.fitted[at], interval, promised.most_leeway)
   }
 
   require outing.plays.map(play => play.song) == songs and are_filled(pieces, songs, audible)
   require if must_be_saveable {
-    every at, piece in pieces { piece.start + songs[at].played.seconds() <= 4500 }
+    every at, piece in pieces {
+      piece.start + songs[at].played.seconds() <= promised.longest_mix
+    }
   }
 
   claim has_no_flaw(outing, audible) and has_music_at(outing, outing.turn, audible)
