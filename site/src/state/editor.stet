@@ -89,6 +89,12 @@ pub fn settle() {
 
 pub fn abandon() { @draft = none }
 
+// Ends a gesture, given what its control was holding. A control that held nothing has none to end.
+pub fn finish<Held>(held: Held?, is_wanted: Bool) {
+  if held is none { return }
+  if is_wanted { settle() } else { abandon() }
+}
+
 // Whether the plan that was saved last, by any tab, has this file. One that can't be read may.
 pub fn may_use(key: FileKey) -> Bool {
   @saved.read_again()

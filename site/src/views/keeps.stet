@@ -1,16 +1,14 @@
 // Marking the parts of a song to keep, by dragging across it or by typing their times.
 import icons { Icon }
 import ../rules/clock
+import ../rules/press { Press, least_pixels_to_keep }
 import ../rules/song { Part, Song }
 import ../state/editor
 import ./wave { Wave, percent_of }
 
-// A press that moves less than this is a click, and marks nothing.
-const least_drag_pixels = 5.0
-
 // The song from end to end, with what's trimmed away dimmed.
 pub view WholeSong(item: Song) {
-  var pressed_x: F64? = none
+  var pressed: Press? = none
   live whole = Part { from: 0, to: item.length }
 
   fn second_at(x: F64, width: F64) -> Int {
@@ -18,26 +16,23 @@ pub view WholeSong(item: Song) {
   }
 
   fn stretch(event: PointerEvent) {
-    start = @pressed_x else return
-    from = second_at(min(start, event.x), event.width)
-    to = second_at(max(start, event.x), event.width)
-    if from == to or (event.x - start).abs() < least_drag_pixels { return editor.abandon() }
-    editor.try_song(item.id, song => song.keep(Part { from, to }))
-  }
+    held = @pressed else return
+    from = second_at(min(held.start_x, event.x), event.width)
+    to = second_at(max(held.start_x, event.x), event.width)
 
-  fn finish(is_wanted: Bool) {
-    if @pressed_x.take() is none { return }
-    if is_wanted { editor.settle() } else { editor.abandon() }
+    // Unlike a fade, a part is given up again if the pointer comes back.
+    if from == to or held.is_near(event.x) { return editor.abandon() }
+    editor.try_song(item.id, song => song.keep(Part { from, to }))
   }
 
   <div
     class="whole-song"
     tabindex="-1"
-    on.pointerdown={if event.button == 0 { @pressed_x = event.x }}
+    on.pointerdown={if event.button == 0 { @pressed = Press(event.x, least_pixels_to_keep) }}
     on.pointermove={stretch(event)}
-    on.pointerup={finish(true)}
-    on.pointercancel={finish(false)}
-    on.keydown.escape={finish(false)}
+    on.pointerup={editor.finish(@pressed.take(), is_wanted: true)}
+    on.pointercancel={editor.finish(@pressed.take(), is_wanted: false)}
+    on.keydown.escape={editor.finish(@pressed.take(), is_wanted: false)}
   >
     <Wave item={item} shown={@whole} seconds_per_bar={1 + item.length / 150}/>
     <span

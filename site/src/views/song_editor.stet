@@ -4,13 +4,13 @@ import uploads
 import widgets/range_slider { Range }
 import widgets/toasts
 import ../rules/clock
+import ../rules/press { Press, least_pixels_to_fade }
 import ../rules/song { Energy, Song, SongLength, longest_song, shortest_play }
 import ../state/editor
 import ../state/intake
 import ../state/selection
 import ../state/shelf
 import ./keeps { KeptParts, WholeSong }
-import ./song_track { least_drag_pixels }
 import ./time_field { TimeField }
 
 pub view SongEditor(item: Song) {
@@ -122,12 +122,9 @@ view FadeFields(item: Song) {
 
 fn played_range(item: Song) -> Range { Range { low: item.played.from, high: item.played.to } }
 
-// A press on the slider that hasn't become a drag. One on its track moves a thumb before any slip.
-type Click { client_x: F64, has_slipped: Bool = false }
-
 view FadeSlider(item: Song) {
   var thumbs = played_range(item)
-  var click: Click? = none
+  var pressed: Press? = none
 
   task follow_song {
     restart on item.played
@@ -135,15 +132,9 @@ view FadeSlider(item: Song) {
     @thumbs = played_range(item)
   }
 
-  fn follow_pointer(event: PointerEvent) {
-    held = @click.take() else return
-    if (event.client_x - held.client_x).abs() < least_drag_pixels {
-      @click = Click { ..held, has_slipped: true }
-    }
-  }
-
   fn slide() {
-    if @click?.has_slipped != true {
+    // A press on the track moves a thumb while it's still, so only a slip is ignored.
+    if @pressed?.stage != :slipped {
       editor.try_song(item.id, song => {
         song.fade_in_at(@thumbs.low)
         song.fade_out_at(@thumbs.high)
@@ -155,7 +146,7 @@ view FadeSlider(item: Song) {
   }
 
   fn cancel() {
-    @click = none
+    @pressed = none
     editor.abandon()
   }
 
@@ -168,9 +159,9 @@ view FadeSlider(item: Song) {
     value={edit @thumbs}
     on.input={slide()}
     on.change={editor.settle()}
-    on.pointerdown={if event.button == 0 { @click = Click { client_x: event.client_x } }}
-    on.pointermove={follow_pointer(event)}
-    on.pointerup={@click = none}
+    on.pointerdown={if event.button == 0 { @pressed = Press(event.client_x, least_pixels_to_fade) }}
+    on.pointermove={@pressed = @pressed.map(held => held.moved_to(event.client_x))}
+    on.pointerup={@pressed = none}
     on.pointercancel={cancel()}
   />
 }

@@ -2,6 +2,7 @@
 import page
 import extra/sortable { Sortable }
 import ../rules/clock
+import ../rules/press { Press, least_pixels_to_fade }
 import ../rules/scale { Scale }
 import ../rules/snap
 import ../rules/song { Song }
@@ -11,11 +12,8 @@ import ./wave { Wave }
 
 const snap_pixels = 7.0
 
-// A press on a fade's handle is only a click until the pointer has gone this far sideways.
-pub const least_drag_pixels = 4.0
-
-// Where a fade-out's handle was pressed, and how long its song played then.
-type Grip { client_x: F64, seconds: Int, seconds_per_pixel: F64, is_drag: Bool = false }
+// A press on a fade-out's handle, and how long its song played then.
+type Grip { press: Press, seconds: Int, seconds_per_pixel: F64 }
 
 pub view SongTrack(across: Scale) {
   live songs = editor.outing.heard().map(play => play.song)
@@ -66,7 +64,7 @@ view FadeHandle(item: Song, across: Scale) {
     if event.button != 0 { return }
     tracks = page.rect("#tracks") else return
     @grip = Grip {
-      client_x: event.client_x,
+      press: Press(event.client_x, least_pixels_to_fade),
       seconds: item.played.seconds(),
       seconds_per_pixel: F64(across.seconds) / tracks.width,
     }
@@ -74,16 +72,12 @@ view FadeHandle(item: Song, across: Scale) {
 
   fn follow(event: PointerEvent) {
     held = @grip else return
-    if not held.is_drag and (event.client_x - held.client_x).abs() < least_drag_pixels { return }
-    @grip = Grip { ..held, is_drag: true }
-    dragged = held.seconds + held.to_seconds(event.client_x - held.client_x)
+    moved = held.press.moved_to(event.client_x)
+    @grip = Grip { ..held, press: moved }
+    if moved.stage != :dragged { return }
+    dragged = held.seconds + held.to_seconds(event.client_x - moved.start_x)
     seconds = snap.to_switch(editor.current, item.id, dragged, held.to_seconds(snap_pixels))
     editor.try_song(item.id, song => song.fade_out_at(song.played.from + seconds))
-  }
-
-  fn finish(is_wanted: Bool) {
-    if @grip.take() is none { return }
-    if is_wanted { editor.settle() } else { editor.abandon() }
   }
 
   fn step(seconds: Int) {
@@ -101,9 +95,9 @@ view FadeHandle(item: Song, across: Scale) {
     aria-valuetext={clock.show(item.played.to)}
     on.pointerdown={grab(event)}
     on.pointermove={follow(event)}
-    on.pointerup={finish(true)}
-    on.pointercancel={finish(false)}
-    on.keydown.escape={finish(false)}
+    on.pointerup={editor.finish(@grip.take(), is_wanted: true)}
+    on.pointercancel={editor.finish(@grip.take(), is_wanted: false)}
+    on.keydown.escape={editor.finish(@grip.take(), is_wanted: false)}
     on.keydown.left.prevent={step(-1)}
     on.keydown.right.prevent={step(1)}
   ></div>
