@@ -9,7 +9,7 @@ pub fn walk(seconds: Int) -> Interval { Interval { gait: :walk, seconds } }
 
 // Two minutes of walking, six of running and six of walking, which come to 1.67 km. It has a song
 // for each length and energy that's given, named "Song 1", "Song 2" and so on.
-pub fn small_plan(songs: [(Int, Energy)], leeway: Leeway = 10) -> Plan {
+pub fn six_minute_run(songs: [(Int, Energy)], leeway: Leeway = 10) -> Plan {
   workout = Workout { warm_up: 120, rounds: [Round { run: 360, walk: 60 }], cool_down: 300 }
   var plan = Plan(workout, Paces { run: 360, walk: 720 }, leeway)
   for at, (length, energy) in songs { plan.add_song("Song {at + 1}", length, energy) }
@@ -17,8 +17,8 @@ pub fn small_plan(songs: [(Int, Energy)], leeway: Leeway = 10) -> Plan {
 }
 
 // Two minutes of walking, three of running and two of walking, at 7:30 and 12:00 a kilometer.
-pub fn short_plan(songs: [(Int, Energy)]) -> Plan {
-  var plan = small_plan(songs)
+pub fn three_minute_run(songs: [(Int, Energy)]) -> Plan {
+  var plan = six_minute_run(songs)
   plan.workout = Workout { warm_up: 120, rounds: [Round { run: 180, walk: 0 }], cool_down: 120 }
   plan.paces.run = 450
   plan
@@ -26,7 +26,7 @@ pub fn short_plan(songs: [(Int, Energy)]) -> Plan {
 
 // She walks 0:20, runs 0:30 and walks 0:20, with no leeway. Her songs are steady, and are named
 // "A", "B" and so on.
-pub fn brief_plan(lengths: [Int] = []) -> Plan {
+pub fn half_minute_run(lengths: [Int] = []) -> Plan {
   workout = Workout { warm_up: 20, rounds: [Round { run: 30, walk: 20 }], cool_down: 0 }
   var plan = Plan(workout, Paces { run: 450, walk: 720 }, 0)
   for at, length in lengths { plan.add_song("{Char(u8(65 + at))}", length, :steady) }
@@ -35,7 +35,7 @@ pub fn brief_plan(lengths: [Int] = []) -> Plan {
 
 // A lasts 0:20, B plays from 0:10 to 0:40 of its 1:00, C lasts 0:30, and D is a spare.
 pub fn four_songs() -> Plan {
-  var plan = brief_plan(lengths: [20, 60, 30, 30])
+  var plan = half_minute_run(lengths: [20, 60, 30, 30])
   plan.change_song(2, song => song.fade_in_at(10))
   plan.change_song(2, song => song.fade_out_at(40))
   plan

@@ -1,6 +1,6 @@
 import ./card
 import ./fit
-import ./helpers { brief_plan, fade_points, minute_runs }
+import ./helpers { fade_points, half_minute_run, minute_runs }
 import ./nudge { Leeway }
 import ./song { Energy, Part, Song }
 
@@ -13,7 +13,7 @@ test "only the lively songs on the card skip their intros" {
 
 test "a song that starts just as she's home is a spare" {
   (start, changed) = each((69, 1), (70, 0))
-  var plan = brief_plan(lengths: [start, 60])
+  var plan = half_minute_run(lengths: [start, 60])
   plan.change_song(2, song => song.energy = :lively)
   plan.change_song(2, song => song.fade_out_at(30))
   expect skip(edit plan) == changed
@@ -22,7 +22,7 @@ test "a song that starts just as she's home is a spare" {
 test "a song that only a nudge puts on the card skips its intro too" {
   // With leeway, the first walk lasts until 0:25, so she's home at 1:15 and not at 1:10.
   (leeway, changed) = each((0, 0), (5, 1))
-  var plan = brief_plan(lengths: [25, 47, 60])
+  var plan = half_minute_run(lengths: [25, 47, 60])
   plan.leeway = leeway
   plan.change_song(3, song => song.energy = :lively)
   plan.change_song(3, song => song.fade_out_at(30))
@@ -30,21 +30,21 @@ test "a song that only a nudge puts on the card skips its intro too" {
 }
 
 // Times are short, so that the intro's end, the song's end and a kept part often meet.
-type Brief = Int where 0 <= it <= 25
-type Tunes = List<Tune> where it.size <= 8
+type UpTo25 = Int where 0 <= it <= 25
+type Excerpts = List<Excerpt> where it.size <= 8
 
-data Tune { before: Brief, extra: Brief, after: Brief, kept_at: Brief?, energy: Energy }
+data Excerpt { before: UpTo25, extra: UpTo25, after: UpTo25, kept_at: UpTo25?, energy: Energy }
 
-fn plan_of(tunes: Tunes, leeway: Leeway) -> Plan {
-  var plan = brief_plan()
+fn plan_of_excerpts(excerpts: Excerpts, leeway: Leeway) -> Plan {
+  var plan = half_minute_run()
   plan.leeway = leeway
-  for at, tune in tunes {
-    to = tune.before + 10 + tune.extra
-    plan.add_song("Song", to + tune.after, tune.energy)
+  for at, excerpt in excerpts {
+    to = excerpt.before + 10 + excerpt.extra
+    plan.add_song("Song", to + excerpt.after, excerpt.energy)
     plan.change_song(at + 1, song => {
-      song.fade_in_at(tune.before)
+      song.fade_in_at(excerpt.before)
       song.fade_out_at(to)
-      if tune.kept_at is some(from) and from < to { song.keep(Part { from, to: from + 1 }) }
+      if excerpt.kept_at is some(from) and from < to { song.keep(Part { from, to: from + 1 }) }
     })
   }
 
@@ -62,8 +62,11 @@ fn slide(song: Song) -> Part {
   Part { from, to }
 }
 
-test "any playlist is changed as it would be a second at a time" (tunes: Tunes, leeway: Leeway) {
-  var plan = plan_of(tunes, leeway)
+test "any playlist is changed as it would be a second at a time" (
+  excerpts: Excerpts,
+  leeway: Leeway,
+) {
+  var plan = plan_of_excerpts(excerpts, leeway)
   on_card = card.cues(Outing(plan)).filter_map(cue => cue.song?.id)
   wanted = plan.songs.map(song => {
     if song.energy == :lively and on_card.has(song.id) { slide(song) } else { song.played }
@@ -78,8 +81,8 @@ fn timings(plan: Plan) -> List<(Int, card.Call?, Int?)> {
   card.cues(Outing(plan)).map(cue => (cue.second, cue.call, cue.song?.id))
 }
 
-test "no time or score moves, and a second skip does nothing" (tunes: Tunes, leeway: Leeway) {
-  before = plan_of(tunes, leeway)
+test "no time or score moves, and a second skip does nothing" (excerpts: Excerpts, leeway: Leeway) {
+  before = plan_of_excerpts(excerpts, leeway)
   var plan = copy before
   _ = skip(edit plan)
   expect timings(plan) == timings(before) and fit.of(plan) == fit.of(before)

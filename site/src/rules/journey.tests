@@ -3,7 +3,7 @@
 import json
 import ./card
 import ./fit
-import ./helpers { small_plan }
+import ./helpers { six_minute_run }
 import ./nudge { Leeway }
 import ./outing { Outing }
 import ./plan { Plan }
@@ -13,17 +13,17 @@ import ./song { Energy, Part }
 import ./workout { Gait, Interval, Round, Workout }
 
 // Times are short, so that switches, song changes and the turn often meet.
-type Brief = Int where 0 <= it <= 40
+type UpTo40 = Int where 0 <= it <= 40
 type Few = Int where 1 <= it <= 3
-type Rounds = List<(Brief, Brief, Few)> where 1 <= it.size <= 3
+type Rounds = List<(UpTo40, UpTo40, Few)> where 1 <= it.size <= 3
 type Tunes = List<Tune> where it.size <= 12
 
-data Tune { intro: Brief, middle: Brief, outro: Brief, energy: Energy }
+data Tune { intro: UpTo40, middle: UpTo40, outro: UpTo40, energy: Energy }
 
 data Entries {
-  warm_up: Brief,
+  warm_up: UpTo40,
   rounds: Rounds,
-  cool_down: Brief,
+  cool_down: UpTo40,
   paces: Paces,
   leeway: Leeway,
   tunes: Tunes,
@@ -215,7 +215,7 @@ test "the scores, the readout and the timeline agree with the card" (entries: En
 }
 
 test "the timeline reaches home when every walk takes all of its leeway" {
-  outing = Outing(small_plan([(150, :calm), (750, :calm), (100, :calm)], leeway: 30))
+  outing = Outing(six_minute_run([(150, :calm), (750, :calm), (100, :calm)], leeway: 30))
   expect outing.legs().map(leg => leg.nudge) == [30, 0, 30]
   expect outing.duration() < Scale(outing.entered, 30).seconds
 }

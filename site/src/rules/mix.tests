@@ -1,5 +1,5 @@
 import ./clock
-import ./helpers { brief_plan, four_songs }
+import ./helpers { four_songs, half_minute_run }
 import ./plan { Plan }
 import ./song { Part }
 import ./workout { Round, Workout }
@@ -11,7 +11,7 @@ fn calls_of(mix: Mix) -> Text {
 }
 
 fn without_songs(warm_up: Int, rounds: List<Round>) -> Mix {
-  var plan = brief_plan()
+  var plan = half_minute_run()
   plan.workout = Workout { warm_up, rounds, cool_down: 0 }
   mix_of(plan)
 }
@@ -24,12 +24,12 @@ test "the song that's playing as she gets home plays out, and a spare is left ou
 }
 
 test "a song that would start just as she's home doesn't play under the last call" {
-  mix = mix_of(brief_plan(lengths: [70, 30]))
+  mix = mix_of(half_minute_run(lengths: [70, 30]))
   expect mix.seconds == 72 and mix.at(69).music is not none and mix.at(70).music is none
 }
 
 test "the calls follow the nudged intervals" {
-  var plan = brief_plan(lengths: [24, 27, 40])
+  var plan = half_minute_run(lengths: [24, 27, 40])
   plan.leeway = 10
   expect calls_of(mix_of(plan)) == "Walk 0:00, Run 0:24, Turn 0:36, Walk 0:51, Home 1:11"
   expect mix_of(plan).seconds == 91
@@ -49,7 +49,7 @@ test "the turn's call is finished, even if it outlasts the call home" {
 test "a mix may last 75:00 and no longer, and needs a workout" {
   expect without_songs(0, [Round { run: 4498, walk: 0 }]).refusal() is none
   expect without_songs(0, [Round { run: 4499, walk: 0 }]).refusal() == :too_long_to_save
-  expect mix_of(brief_plan(lengths: [69, 3600])).refusal() is none
+  expect mix_of(half_minute_run(lengths: [69, 3600])).refusal() is none
   expect without_songs(0, []).refusal() == :no_workout
 }
 

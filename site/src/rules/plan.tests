@@ -1,9 +1,9 @@
 import ./first_visit { first_plan }
-import ./helpers { small_plan }
+import ./helpers { six_minute_run }
 import ./song { Part }
 
 test "songs are moved and removed by id, and one that has gone is ignored" {
-  var plan = small_plan([(100, :calm), (100, :calm), (100, :calm)])
+  var plan = six_minute_run([(100, :calm), (100, :calm), (100, :calm)])
   plan.move_song(1, 9)
   expect plan.songs.map(song => song.id) == [2, 3, 1]
   plan.remove_song(2)
@@ -14,7 +14,7 @@ test "songs are moved and removed by id, and one that has gone is ignored" {
 }
 
 test "whatever ids were saved, the plan is read whole, and takes a new song" (ids: List<Int>) {
-  plan = small_plan(List.filled_by(ids.size, at => (100 + at % 100, Energy.calm)))
+  plan = six_minute_run(List.filled_by(ids.size, at => (100 + at % 100, Energy.calm)))
   var saved = copy plan
   for at, id in ids { saved.songs[at] = plan.songs[at].with_id(id) }
   var loaded = from_saved(json.encode(saved)) else panic("it was refused")
@@ -37,7 +37,7 @@ fn file_of(title: Str, length: SongLength, key: Str = "new") -> SongFile {
 }
 
 test "a file goes to the first song of its title that has none, or whose file is lost" {
-  var plan = small_plan([])
+  var plan = six_minute_run([])
   for title in ["Été", "Other", "ÉTÉ"] { plan.add_song(title, 45, :lively) }
   for key in ["a", "b", "c"] {
     expect plan.add_file(file_of("été", 42, key: key), []) is none
@@ -50,7 +50,7 @@ test "a file goes to the first song of its title that has none, or whose file is
 }
 
 test "a file may end with a kept part, but not inside it, and doesn't go to another song instead" {
-  var plan = small_plan([(45, :lively)])
+  var plan = six_minute_run([(45, :lively)])
   plan.add_song("Song 1", 45, :calm)
   plan.change_song(1, song => song.keep(Part { from: 30, to: 40 }))
   before = copy plan
@@ -63,7 +63,7 @@ test "a file may end with a kept part, but not inside it, and doesn't go to anot
 }
 
 test "a full playlist takes a file for one of its songs, but no new song" {
-  var plan = small_plan(List.filled(60, (45, Energy.calm)))
+  var plan = six_minute_run(List.filled(60, (45, Energy.calm)))
   expect plan.add_file(file_of("Song 61", 45), []) == :no_room
   expect plan.add_file(file_of("Song 60", 45), []) is none
   expect plan.songs.size == 60
@@ -80,7 +80,7 @@ test "a plan without files is saved as it always was, and one with them comes ba
 }
 
 test "putting her files first keeps her order on each side, and takes back her trims" {
-  var plan = small_plan(List.filled(4, (60, Energy.calm)))
+  var plan = six_minute_run(List.filled(4, (60, Energy.calm)))
   for (id, key) in [(1, "lost"), (2, "b"), (4, "d")] {
     expect plan.choose_file(id, SongFile { key, title: "", length: 60 }) is none
     plan.change_song(id, song => song.fade_in_at(20))

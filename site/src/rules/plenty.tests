@@ -1,17 +1,19 @@
-import ./helpers { fade_points, short_plan }
+import ./helpers { fade_points, three_minute_run }
 import ./song { Energy, Part }
 import ./song_file { SongFile }
 import ./workout { Round, Workout }
 
 // She walks 2:00, runs 3:00 and walks 2:00, and has a song of 3:00 for each.
-fn just_enough() -> Plan { short_plan([(180, :lively), (180, :steady), (180, :calm)]) }
+fn a_song_for_each_interval() -> Plan {
+  three_minute_run([(180, :lively), (180, :steady), (180, :calm)])
+}
 
 fn give_file(edit plan: Plan, id: Int) {
   expect plan.choose_file(id, SongFile { key: "{id}", title: "", length: 180 }) is none
 }
 
 test "a song doesn't count if it's under 3:00, has a kept part, or is of the other energy" {
-  var plan = just_enough()
+  var plan = a_song_for_each_interval()
   expect has_enough(plan, [])
   id = each(1..=3)
   match each(0..3) {
@@ -24,7 +26,7 @@ test "a song doesn't count if it's under 3:00, has a kept part, or is of the oth
 }
 
 test "once any song has its file, only those that have theirs count" {
-  var plan = just_enough()
+  var plan = a_song_for_each_interval()
   for id in 1..=3 {
     give_file(edit plan, id)
     expect has_enough(plan, []) == (id == 3)
@@ -34,7 +36,7 @@ test "once any song has its file, only those that have theirs count" {
 }
 
 test "an interval needs a song for each 3:00 or part of that" {
-  var plan = just_enough()
+  var plan = a_song_for_each_interval()
   plan.workout.rounds[0].run = 181
   expect not has_enough(plan, [])
   plan.add_song("Another", 180, :lively)
@@ -42,14 +44,14 @@ test "an interval needs a song for each 3:00 or part of that" {
 }
 
 test "the promise is for workouts of up to 70:00, with no interval under 0:10" {
-  var plan = short_plan(List.filled_by(60, at => (180, Energy.all[1 + at % 2])))
+  var plan = three_minute_run(List.filled_by(60, at => (180, Energy.all[1 + at % 2])))
   (warm_up, run, is_covered) = each((10, 4190, true), (10, 4191, false), (9, 60, false))
   plan.workout = Workout { warm_up, rounds: [Round { run, walk: 0 }], cool_down: 0 }
   expect has_enough(plan, []) == is_covered
 }
 
 test "an interval is shared evenly, walks get the calm songs first, and the spares keep her order" {
-  var plan = short_plan(
+  var plan = three_minute_run(
     [Energy.steady, :lively, :steady, :calm, :lively, :lively, :steady].map(it => (200, it))
   )
   plan.workout.rounds[0].run = 181

@@ -1,6 +1,6 @@
 import random
 import ./first_visit { first_plan }
-import ./helpers { brief_plan, fade_points, short_plan, small_plan }
+import ./helpers { fade_points, half_minute_run, six_minute_run, three_minute_run }
 import ./nudge { Leeway }
 import ./outing { Outing }
 import ./presets { Preset }
@@ -14,7 +14,7 @@ test "the sample gets a song change at every switch, and lively songs for all it
 }
 
 test "the lively song is moved under the run, unless the order has to stay" {
-  plan = small_plan([(400, :lively), (200, :calm), (400, :calm)])
+  plan = six_minute_run([(400, :lively), (200, :calm), (400, :calm)])
   reordered = improve(plan, [], :order_and_fades, 1, tries: 300).songs
   expect reordered.map(song => (song.id, song.played.to)) == [(2, 120), (1, 360), (3, 400)]
   faded = improve(plan, [], :fades_only, 1, tries: 300).songs
@@ -29,10 +29,10 @@ test "with fewer songs than intervals, the music still lasts until she's home" {
 }
 
 test "a plan that can't be bettered is left alone" {
-  perfect = small_plan([(120, :calm), (360, :lively), (360, :calm)])
+  perfect = six_minute_run([(120, :calm), (360, :lively), (360, :calm)])
   var idle = copy perfect
   idle.workout = workout.Workout { warm_up: 0, rounds: [], cool_down: 0 }
-  plan = each(perfect, small_plan([]), idle)
+  plan = each(perfect, six_minute_run([]), idle)
   expect improve(plan, [], :order_and_fades, 1, tries: 300) == plan
 }
 
@@ -42,7 +42,7 @@ test "any playlist keeps its kept parts, and makes no workout harder" (
   leeway: Leeway,
   freedom: Freedom,
 ) {
-  var plan = small_plan([], leeway: leeway)
+  var plan = six_minute_run([], leeway: leeway)
   plan.workout = preset.workout()
   for at, (from, seconds, energy) in songs {
     kept = Part { from, to: Int(from) + seconds + 1 }
@@ -65,7 +65,7 @@ test "any playlist keeps its kept parts, and makes no workout harder" (
 }
 
 test "the largest plan that the page allows is still improved" {
-  var plan = small_plan(List.filled_by(60, at => (200 + at, Energy.all[at % 3])))
+  var plan = six_minute_run(List.filled_by(60, at => (200 + at, Energy.all[at % 3])))
   plan.workout.rounds = List.filled(8, workout.Round { run: 20, walk: 30, repeats: 30 })
   expect fit.of(improve(plan, [], :order_and_fades, 1)).cued > fit.of(plan).cued
 }
@@ -79,27 +79,30 @@ test "with half-minute intervals, songs span many switches and still end on one"
 
 test "a suggestion doesn't trim away the song that plays at the turn" {
   // The music lasts 6:20 and the turn is at 6:00. Ending a song as the run starts would take 0:30.
-  plan = small_plan([(150, :calm), (230, :lively)])
+  plan = six_minute_run([(150, :calm), (230, :lively)])
   outing = Outing(improve(plan, [], Freedom.all[each(0..2)], 1, tries: 300))
   expect outing.title_at(outing.turn) == "Song 2"
 }
 
 test "the search looks for a fit that has a song at the turn, and doesn't just give up" {
   // The calm song belongs in the warm-up, but trimming it to fit would stop the music at 5:40.
-  plan = small_plan([(100, :lively), (150, :calm), (120, :steady)])
+  plan = six_minute_run([(100, :lively), (150, :calm), (120, :steady)])
   songs = improve(plan, [], :order_and_fades, 1, tries: 300).songs
   expect songs.map(song => (song.id, song.played.to)) == [(2, 150), (1, 100), (3, 120)]
 }
 
-type Tunes = List<(u8, Energy)> where 1 <= it.size <= 5
+type WholeSongs = List<(u8, Energy)> where 1 <= it.size <= 5
 
-fn plan_with(tunes: Tunes) -> Plan {
-  short_plan(tunes.map(((seconds, energy)) => (Int(seconds) + 60, energy)))
+fn plan_of_whole_songs(songs: WholeSongs) -> Plan {
+  three_minute_run(songs.map(((seconds, energy)) => (Int(seconds) + 60, energy)))
 }
 
-test "no suggestion trims the last song, whose end cues nothing" (tunes: Tunes, freedom: Freedom) {
-  songs = improve(plan_with(tunes), [], freedom, 1, tries: 100).songs
-  expect songs.last()?.played.seconds() == songs.last()?.length
+test "no suggestion trims the last song, whose end cues nothing" (
+  songs: WholeSongs,
+  freedom: Freedom,
+) {
+  last = improve(plan_of_whole_songs(songs), [], freedom, 1, tries: 100).songs.last()
+  expect last?.played.seconds() == last?.length
 }
 
 fn silent_seconds(plan: Plan) -> Int {
@@ -110,11 +113,11 @@ fn silent_seconds(plan: Plan) -> Int {
 }
 
 test "no suggestion adds silence, whatever she had trimmed" (
-  tunes: Tunes,
+  songs: WholeSongs,
   trim: u8,
   freedom: Freedom,
 ) {
-  var plan = plan_with(tunes)
+  var plan = plan_of_whole_songs(songs)
   plan.change_song(1, song => song.fade_in_at(trim))
   expect silent_seconds(improve(plan, [], freedom, 1, tries: 100)) <= silent_seconds(plan)
 }
@@ -140,10 +143,10 @@ fn simple_fits(plan: Plan, freedom: Freedom, place: Size = 0) -> List<Plan> {
 }
 
 test "a suggestion is as good as any simple fit that adds no silence" (
-  tunes: [(u8, Energy); 3],
+  songs: [(u8, Energy); 3],
   freedom: Freedom,
 ) {
-  plan = plan_with(tunes)
+  plan = plan_of_whole_songs(songs)
   (before, after) = (fit.of(plan), fit.of(improve(plan, [], freedom, 1, tries: 3000)))
   for simple in simple_fits(plan, freedom).map(it => fit.of(it)) {
     if simple.silence <= before.silence { expect after.cost <= simple.cost }
@@ -151,8 +154,8 @@ test "a suggestion is as good as any simple fit that adds no silence" (
 }
 
 type Source = filed | typed | gone
-type Brief = Int where 0 <= it <= 50
-data Track { extra: Brief, energy: Energy, source: Source, trim: Brief, kept: Brief }
+type UpTo50 = Int where 0 <= it <= 50
+data Track { extra: UpTo50, energy: Energy, source: Source, trim: UpTo50, kept: UpTo50 }
 type Tracks = List<Track> where 1 <= it.size <= 6
 
 const gone: List<FileKey> = ["gone"]
@@ -163,8 +166,8 @@ fn give_file(edit plan: Plan, id: Int, key: Str) {
 }
 
 // She's out for 1:10 or so, and her songs last from 0:10 to 1:00.
-fn plan_of(tracks: [Track], leeway: Leeway) -> Plan {
-  var plan = brief_plan()
+fn plan_of_tracks(tracks: [Track], leeway: Leeway) -> Plan {
+  var plan = half_minute_run()
   plan.leeway = leeway
   for at, track in tracks {
     length = track.extra + 10
@@ -193,7 +196,7 @@ test "no suggestion adds silence to her mix, whichever songs have files" (
   freedom: Freedom,
 ) {
   if tracks.all(track => track.source != :filed) { return }
-  plan = plan_of(tracks, leeway)
+  plan = plan_of_tracks(tracks, leeway)
   improved = improve(plan, gone, freedom, 1, tries: 100)
   expect silent_in_mix(improved) <= silent_in_mix(plan)
   expect silent_seconds(improved) <= silent_seconds(plan)
@@ -202,7 +205,7 @@ test "no suggestion adds silence to her mix, whichever songs have files" (
 // Her songs with those that have files first, and none of them trimmed.
 fn plain_order_of(tracks: [Track], leeway: Leeway) -> Plan {
   in_order = tracks.sorted_by(track => track.source != :filed)
-  plan_of(in_order.map(track => Track { ..track, trim: 0 }), leeway)
+  plan_of_tracks(in_order.map(track => Track { ..track, trim: 0 }), leeway)
 }
 
 fn has_song_at_turn(plan: Plan) -> Bool { Outing(plan).title_at(Outing(plan).turn) != "No music" }
@@ -222,7 +225,7 @@ test "a suggested order leaves no more silence in her mix than putting her files
   tracks: Tracks,
   leeway: Leeway,
 ) {
-  (plan, plain) = (plan_of(tracks, leeway), plain_order_of(tracks, leeway))
+  (plan, plain) = (plan_of_tracks(tracks, leeway), plain_order_of(tracks, leeway))
   if not plan.has_only_some_files(gone) or not breaks_no_rule(plan, plain) { return }
   improved = improve(plan, gone, :order_and_fades, 1, tries: 100)
   expect silent_in_mix(improved) <= silent_in_mix(plain)
@@ -234,8 +237,10 @@ fn whole(source: Source, length: Int, energy: Energy = :steady) -> Track {
 
 test "a suggestion doesn't put a song with no file at the turn, in place of one that she'd hear" {
   // The best scores would have the first song under the run, from 0:20 to 0:50.
-  plan =
-    plan_of([whole(:typed, 30, :lively), whole(:filed, 20, :calm), whole(:typed, 40, :calm)], 0)
+  plan = plan_of_tracks(
+    [whole(:typed, 30, :lively), whole(:filed, 20, :calm), whole(:typed, 40, :calm)],
+    0,
+  )
   improved = improve(plan, gone, Freedom.all[each(0..2)], 1, tries: 300)
   expect has_file_at_turn(improved) and fit.of(improved).cost <= fit.of(plan).cost
 }
@@ -247,14 +252,14 @@ fn are_last_songs_whole(plan: Plan) -> Bool {
 }
 
 test "no suggestion trims the last song of her mix" (tracks: Tracks, freedom: Freedom) {
-  plan = plan_of(tracks.map(track => Track { ..track, trim: 0 }), 10)
+  plan = plan_of_tracks(tracks.map(track => Track { ..track, trim: 0 }), 10)
   expect are_last_songs_whole(improve(plan, gone, freedom, 1, tries: 100))
 }
 
 test "the song at the turn is kept, even if putting her file first would leave less silence" {
   // To reach the turn, the file has to start so late that the first walk is nudged longer.
   tracks = [whole(:typed, 25), whole(:filed, 14), whole(:typed, 28)]
-  (plan, plain) = (plan_of(tracks, 10), plain_order_of(tracks, 10))
+  (plan, plain) = (plan_of_tracks(tracks, 10), plain_order_of(tracks, 10))
   expect silent_in_mix(plain) == 56 and not has_file_at_turn(plain)
   improved = improve(plan, gone, :order_and_fades, 1, tries: 300)
   expect has_file_at_turn(improved) and silent_in_mix(improved) == 61
@@ -264,7 +269,7 @@ test "with only some files, a suggestion is as good as any simple fit that keeps
   tracks: [Track; 3],
   freedom: Freedom,
 ) {
-  plan = plan_of(tracks, 0)
+  plan = plan_of_tracks(tracks, 0)
   if not plan.has_only_some_files(gone) { return }
   most = silent_in_mix(if freedom == :fades_only { plan } else { plain_order_of(tracks, 0) })
   cost = fit.of(improve(plan, gone, freedom, 1)).cost
@@ -281,7 +286,7 @@ test "the search finds a better order that no single change leads to" {
   // second.
   first = Track { ..whole(:typed, 16), kept: 16 }
   second = Track { ..whole(:typed, 26, energy: :lively), trim: 7 }
-  plan = plan_of([first, second, whole(:filed, 10, energy: :calm)], 0)
+  plan = plan_of_tracks([first, second, whole(:filed, 10, energy: :calm)], 0)
   expect improve(plan, gone, :order_and_fades, 1).songs.map(song => song.id) == [2, 3, 1]
 }
 
@@ -316,7 +321,7 @@ test "too few files are all heard whole, and the other songs are fitted around t
 }
 
 test "the largest plan is still improved when half of its songs have no file" {
-  var plan = small_plan(List.filled_by(60, at => (200 + at, Energy.all[at % 3])))
+  var plan = six_minute_run(List.filled_by(60, at => (200 + at, Energy.all[at % 3])))
   plan.workout.rounds = List.filled(8, workout.Round { run: 20, walk: 30, repeats: 30 })
   for id in 1..=60 by 2 { give_file(edit plan, id, "filed") }
   improved = improve(plan, gone, Freedom.all[each(0..2)], 1)
@@ -329,8 +334,13 @@ data LongTrack { minutes: Minutes, plays: Minutes, kept: Minutes?, energy: Energ
 type LongTracks = List<LongTrack> where 1 <= it.size <= 5
 
 // She walks 5:00, runs for up to an hour, and walks for up to 10:00.
-fn long_plan(tracks: [LongTrack], run: Minutes, walk_less: Brief, leeway: Leeway) -> Plan {
-  var plan = small_plan([], leeway: leeway)
+fn plan_of_long_tracks(
+  tracks: [LongTrack],
+  run: Minutes,
+  walk_less: UpTo50,
+  leeway: Leeway,
+) -> Plan {
+  var plan = six_minute_run([], leeway: leeway)
   round = workout.Round { run: 60 * run, walk: 600 - walk_less }
   plan.workout = workout.Workout { warm_up: 300, rounds: [round], cool_down: 0 }
   for at, track in tracks {
@@ -353,11 +363,11 @@ fn mix_seconds(plan: Plan) -> Int { Mix(Outing(plan)).seconds }
 test "no suggestion takes her mix past 75:00, however long her songs and her workout are" (
   tracks: LongTracks,
   run: Minutes,
-  walk_less: Brief,
+  walk_less: UpTo50,
   leeway: Leeway,
   freedom: Freedom,
 ) {
-  plan = long_plan(tracks, run, walk_less, leeway)
+  plan = plan_of_long_tracks(tracks, run, walk_less, leeway)
   if mix_seconds(plan) > 4500 { return }
   expect mix_seconds(improve(plan, gone, freedom, 1, tries: 100)) <= 4500
 }
@@ -365,10 +375,15 @@ test "no suggestion takes her mix past 75:00, however long her songs and her wor
 test "trimming for the mix moves no switch and adds no silence, and is enough if nothing is kept" (
   tracks: LongTracks,
   run: Minutes,
-  walk_less: Brief,
+  walk_less: UpTo50,
   leeway: Leeway,
 ) {
-  plan = long_plan(tracks.map(track => LongTrack { ..track, kept: none }), run, walk_less, leeway)
+  plan = plan_of_long_tracks(
+    tracks.map(track => LongTrack { ..track, kept: none }),
+    run,
+    walk_less,
+    leeway,
+  )
   whole = Outing(plan.in_plain_order(gone))
   if mix_seconds(plan) > 4500 or whole.duration() > 4498 { return }
   trimmed = Outing(overrun.trim(plan.in_plain_order(gone), plan))
@@ -379,7 +394,7 @@ test "trimming for the mix moves no switch and adds no silence, and is enough if
 
 // "Nearly there", with a calm song of 5:30, a lively one of 25:00, and an hour's trimmed to 5:00.
 fn ending_with_an_hour() -> Plan {
-  var plan = short_plan([(330, :calm), (1500, :lively), (3600, :calm)])
+  var plan = three_minute_run([(330, :calm), (1500, :lively), (3600, :calm)])
   plan.workout = Preset.nearly_there.workout()
   plan.change_song(3, song => song.fade_out_at(300))
   plan
@@ -401,7 +416,7 @@ test "a mix that was already too long to save has no song trimmed for that" {
 }
 
 test "a song whose kept part is too long to bring her home stays a spare, and the rest are fitted" {
-  var plan = short_plan([(330, :calm), (1500, :lively), (400, :steady), (3600, :calm)])
+  var plan = three_minute_run([(330, :calm), (1500, :lively), (400, :steady), (3600, :calm)])
   plan.workout = Preset.nearly_there.workout()
   plan.change_song(4, song => song.keep(Part { from: 0, to: 3600 }))
   improved = improve(plan, [], :order_and_fades, u64(each(0..4)), tries: 1000)
@@ -429,7 +444,7 @@ test "her files still come first when the last of them has to be trimmed for the
 }
 
 test "putting her files first gives way, if a kept part would then make the mix too long" {
-  var plan = short_plan([(1800, :calm), (300, :calm), (3600, :calm)])
+  var plan = three_minute_run([(1800, :calm), (300, :calm), (3600, :calm)])
   plan.workout = Preset.nearly_there.workout()
   plan.change_song(3, song => song.keep(Part { from: 0, to: 3600 }))
   for id in [1, 3] { give_file(edit plan, id, "filed") }
@@ -440,7 +455,7 @@ test "putting her files first gives way, if a kept part would then make the mix 
 }
 
 fn first_steps_with(songs: [(Int, Energy)], leeway: Leeway = 10) -> Plan {
-  var plan = short_plan(songs)
+  var plan = three_minute_run(songs)
   plan.workout = Preset.first_steps.workout()
   plan.leeway = leeway
   plan
@@ -457,12 +472,12 @@ test "with 60 songs of 3:30 or just 24, every first press gives 16 of 16 and 100
   expect scores(improve(plan, [], :order_and_fades, u64(each(0..6)))) == (16, 16, 100, 0)
 }
 
-fn just_enough() -> List<(Int, Energy)> {
+fn songs_for_first_steps() -> List<(Int, Energy)> {
   List.filled(8, (180, Energy.lively)) + List.filled(11, (180, Energy.steady))
 }
 
 test "with just enough songs, every press gives 16 of 16 and 100%, with leeway or none" {
-  var plan = first_steps_with(just_enough(), leeway: each(10, 0))
+  var plan = first_steps_with(songs_for_first_steps(), leeway: each(10, 0))
   for seed in 0..4 {
     plan = improve(plan, [], :order_and_fades, u64(seed))
     expect scores(plan) == (16, 16, 100, 0)
@@ -473,7 +488,7 @@ test "just enough files after the sample songs give 16 of 16 and 100%, and fill 
   var plan = first_plan()
   plan.workout = Preset.first_steps.workout()
   plan.leeway = each(10, 0)
-  for at, (length, energy) in just_enough() {
+  for at, (length, energy) in songs_for_first_steps() {
     plan.add_song("Track {at + 1}", length, energy)
     give_file(edit plan, 13 + at, "filed")
   }
@@ -523,7 +538,7 @@ test "with enough songs, each press cues every switch, is lively for every run, 
   leeway: Leeway,
   seed: u64,
 ) {
-  var plan = long_plan(others, 1, 0, leeway)
+  var plan = plan_of_long_tracks(others, 1, 0, leeway)
   plan.workout = workout_of(warm_up, rounds)
   has_files = others.any(track => track.has_file)
   add_just_enough(edit plan, lengths, has_files, seed)
@@ -542,7 +557,8 @@ test "with enough songs, each press cues every switch, is lively for every run, 
 
 test "a flawless fit stays, even if the search finds one that costs less" {
   // The calm song would suit her warm-up far better, but its kept part runs 0:15 into the run.
-  var plan = short_plan([(615, Energy.calm), (180, :lively)] + List.filled(4, (180, Energy.steady)))
+  var plan =
+    three_minute_run([(615, Energy.calm), (180, :lively)] + List.filled(4, (180, Energy.steady)))
   plan.change_song(1, song => song.keep(Part { from: 0, to: 615 }))
   plan.workout.warm_up = 600
   plan.workout.cool_down = 0

@@ -1,4 +1,4 @@
-import ./helpers { brief_plan }
+import ./helpers { half_minute_run }
 import ./mix { Mix, Music, Sounding }
 import ./outing { Outing }
 import ./workout { Round, Workout }
@@ -47,7 +47,7 @@ test "two calls sound together, over a file that's far too loud or isn't numbers
 }
 
 test "no more than two calls overlap, however short the walks are" {
-  var plan = brief_plan()
+  var plan = half_minute_run()
   rounds: List<Round> = if each(true, false) {
     []
   } else {

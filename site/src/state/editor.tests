@@ -1,6 +1,6 @@
 import json
 import test_tabs { BrowserTab, css, open_blank_tab, wait }
-import ../rules/helpers { fade_points, short_plan, small_plan }
+import ../rules/helpers { fade_points, six_minute_run, three_minute_run }
 import ../rules/song { Part }
 import ../views/music { saved_plan }
 import ../views/pages {
@@ -11,7 +11,7 @@ with test_tabs
 
 test "Undo takes back the last 200 edits and no more, and the keys redo one" {
   set_time_limit(4m)
-  tab = open_with(short_plan([(300, :calm)]))
+  tab = open_with(three_minute_run([(300, :calm)]))
   tab.focus("Fade-out of Song 1")
   for _ in 0..201 { tab.press("left") }
   expect fade_points(saved_plan(tab)) == ["0:00–1:39"]
@@ -84,7 +84,7 @@ test "no edit replaces a plan that this tab hasn't shown, and the tab catches up
   tab.click("Undo")
 
   // The other tab has removed the round, and its songs are new ones with the old ids.
-  var newer = small_plan([(100, :steady), (200, :steady)])
+  var newer = six_minute_run([(100, :steady), (200, :steady)])
   newer.change_song(2, song => song.keep(Part { from: 160, to: 200 }))
   newer.workout.rounds.clear()
   tab.store(:local, "plan", json.encode(newer), is_heard: false)

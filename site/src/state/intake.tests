@@ -1,5 +1,5 @@
 import test_tabs { BrowserTab, becomes_true, css, wait }
-import ../rules/helpers { brief_plan }
+import ../rules/helpers { half_minute_run }
 import ../rules/song { Part }
 import ../views/music { choose_file, file_key, hum, saved_songs }
 import ../views/pages { open_with }
@@ -7,7 +7,7 @@ import ../views/pages { open_with }
 with test_tabs
 
 fn open_tin_roof() -> BrowserTab {
-  var plan = brief_plan()
+  var plan = half_minute_run()
   plan.add_song("Tin Roof", 45, :lively)
   plan.change_song(1, song => song.keep(Part { from: 10, to: 20 }))
   tab = open_with(plan)

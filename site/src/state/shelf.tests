@@ -1,12 +1,12 @@
 import test_tabs { BrowserTab, becomes_true, css, open_tab, wait }
-import ../rules/helpers { brief_plan }
+import ../rules/helpers { half_minute_run }
 import ../views/music { add_files, file_key, hum, saved_plan }
 import ../views/pages { ask_for, enter, open_with }
 
 with test_tabs
 
 fn open_with_typed(titles: [Str]) -> BrowserTab {
-  var plan = brief_plan()
+  var plan = half_minute_run()
   for title in titles { plan.add_song(title, 45, :calm) }
   open_with(plan)
 }

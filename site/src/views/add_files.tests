@@ -1,5 +1,5 @@
 import test_tabs { BrowserTab, css }
-import ../rules/helpers { brief_plan }
+import ../rules/helpers { half_minute_run }
 import ../rules/song { Part }
 import ./music { add_files, file_key, hum, saved_plan, saved_songs, wav_of }
 import ./pages { open_with }
@@ -9,7 +9,7 @@ with test_tabs
 fn refusals(tab: BrowserTab) -> List<Text> { tab.texts(css(".refused li")) }
 
 test "files become steady songs in one step of Undo, and those that are refused are named" {
-  tab = open_with(brief_plan())
+  tab = open_with(half_minute_run())
   add_files(tab, [
     ("Porch Light.wav", hum(209)),
     ("notes.txt", "Buy new shoes".bytes),
@@ -32,7 +32,7 @@ test "files become steady songs in one step of Undo, and those that are refused 
 }
 
 test "a file goes to the song of its title unless it would cut a kept part, and only once" {
-  var plan = brief_plan()
+  var plan = half_minute_run()
   plan.add_song("Tin Roof", 45, :lively)
   plan.change_song(1, song => song.keep(Part { from: 30, to: 40 }))
   tab = open_with(plan)
@@ -49,13 +49,13 @@ test "a file goes to the song of its title unless it would cut a kept part, and 
 }
 
 test "a file of just ten seconds at 48,000 Hz isn't a second short" {
-  tab = open_with(brief_plan())
+  tab = open_with(half_minute_run())
   add_files(tab, [("Ten.wav", wav_of(480_000, 48_000, 1, (_, _) => 0))])
   expect saved_songs(tab) == ["Ten 0:00–0:10 of 10 steady"]
 }
 
 test "a file is refused if it can't be stored" {
-  tab = open_with(brief_plan())
+  tab = open_with(half_minute_run())
   tab.set_storage_full(true)
   add_files(tab, [("A.wav", hum(100))])
   expect refusals(tab) == ["A.wav wasn't added. This browser couldn't store it."]
@@ -63,7 +63,7 @@ test "a file is refused if it can't be stored" {
 }
 
 test "files are added until the playlist is full" {
-  var plan = brief_plan()
+  var plan = half_minute_run()
   for _ in 0..59 { plan.add_song("Typed", 20, :calm) }
   tab = open_with(plan)
   add_files(tab, [("A.wav", hum(100)), ("B.wav", hum(100)), ("Typed.wav", hum(100))])
@@ -73,7 +73,7 @@ test "files are added until the playlist is full" {
 }
 
 test "a song with a file isn't called made up, whatever its title" {
-  var plan = brief_plan()
+  var plan = half_minute_run()
   plan.add_song("Porch Light", 188, :calm)
   tab = open_with(plan)
   hint = "1 song is made up."

@@ -1,6 +1,8 @@
 import json
 import test_tabs { BrowserTab, becomes_true, css, open_tab, role, wait }
-import ../rules/helpers { brief_plan, fade_points, minute_runs, short_plan, small_plan }
+import ../rules/helpers {
+  fade_points, half_minute_run, minute_runs, six_minute_run, three_minute_run,
+}
 import ../rules/presets { Preset }
 import ../rules/song { Energy, Part }
 import ../rules/workout { Round, Workout }
@@ -22,7 +24,7 @@ test "a suggestion fits the songs, and a second one finds nothing to do" {
 }
 
 test "fitting only the fades keeps her order" {
-  tab = open_with(small_plan([(400, :lively), (200, :calm), (400, :calm)]))
+  tab = open_with(six_minute_run([(400, :lively), (200, :calm), (400, :calm)]))
   ask_for(tab, "Fit fades only")
   expect clip_titles(tab) == ["Song 1", "Song 2", "Song 3"]
   ask_for(tab, "Suggest a fit")
@@ -30,31 +32,31 @@ test "fitting only the fades keeps her order" {
 }
 
 test "she's told when the music runs out" {
-  tab = open_with(small_plan([(200, :calm)]))
+  tab = open_with(six_minute_run([(200, :calm)]))
   expect tab.is_visible("The music stops 10:40 before you're home. Add a song, or trim less.")
 }
 
 test "with no songs, there's nothing to suggest" {
-  expect open_with(small_plan([])).is_disabled("Suggest a fit")
+  expect open_with(six_minute_run([])).is_disabled("Suggest a fit")
 }
 
 test "she's told when she needs more songs, or livelier ones" {
-  few = open_with(small_plan([(500, :lively), (500, :calm)]))
+  few = open_with(six_minute_run([(500, :lively), (500, :calm)]))
   expect few.is_visible("You have 3 intervals and 2 songs. Add more to cue every switch.")
-  sleepy = open_with(small_plan([(300, :lively), (500, :calm), (500, :steady)]))
+  sleepy = open_with(six_minute_run([(300, :lively), (500, :calm), (500, :steady)]))
   expect sleepy.is_visible("The running needs at least 1:00 more of lively music.")
   expect open_with(three_songs()).count(css(".advice")) == 0
 }
 
 test "the rings fill as far as their figures say" {
-  tab = open_with(small_plan([(120, :calm), (270, :lively)]))
+  tab = open_with(six_minute_run([(120, :calm), (270, :lively)]))
   expect tab.attribute(css(".score:first-child .filled"), "stroke-dasharray") == "50 100"
   expect tab.attribute(css(".score:last-child .filled"), "stroke-dasharray") == "75 100"
 }
 
 test "the end of the last song is no song change, to the score, the timeline or the card" {
   (length, lively) = each((175, "97%"), (180, "100%"))
-  tab = open_with(short_plan([(120, :calm), (length, :lively)]))
+  tab = open_with(three_minute_run([(120, :calm), (length, :lively)]))
   expect tab.texts(css(".score b")) == ["1 of 2", lively]
   expect tab.texts(css(".leg")) == ["Walk 2:00", "Run 3:00", "Walk 2:00"]
   expect tab.is_visible(role(:img, "Song change at 2:00"))
@@ -64,7 +66,7 @@ test "the end of the last song is no song change, to the score, the timeline or 
 }
 
 test "the same song's end is a song change once another follows it" {
-  tab = open_with(short_plan([(120, :calm), (175, :lively), (240, :calm)]))
+  tab = open_with(three_minute_run([(120, :calm), (175, :lively), (240, :calm)]))
   expect tab.texts(css(".score b")) == ["2 of 2", "100%"]
   expect tab.texts(css(".leg")) == ["Walk 2:00", "Run 2:55 −5s", "Walk 2:00"]
   expect tab.is_visible(role(:img, "Song change at 4:55"))
@@ -73,7 +75,7 @@ test "the same song's end is a song change once another follows it" {
 }
 
 test "songs that just last the trip still play whole after a suggestion" {
-  tab = open_with(short_plan([(240, :calm), (180, :lively)]))
+  tab = open_with(three_minute_run([(240, :calm), (180, :lively)]))
   ask_for(tab, each("Suggest a fit", "Fit fades only"))
   expect clip_times(tab).sorted() == ["3:00", "4:00"]
   expect tab.texts(css(".advice"))
@@ -81,7 +83,7 @@ test "songs that just last the trip still play whole after a suggestion" {
 }
 
 test "music that stops early stops no earlier after a suggestion" {
-  var plan = short_plan([(240, :calm), (210, :lively)])
+  var plan = three_minute_run([(240, :calm), (210, :lively)])
   plan.workout.cool_down = 180
   tab = open_with(plan)
   advice = "The music stops 0:30 before you're home. Add a song, or trim less."
@@ -91,7 +93,7 @@ test "music that stops early stops no earlier after a suggestion" {
 }
 
 test "a suggestion finds the best fit that lasts, when trimming to each switch wouldn't" {
-  var plan = short_plan([(240, :lively), (180, :calm), (180, :calm)])
+  var plan = three_minute_run([(240, :lively), (180, :calm), (180, :calm)])
   plan.workout = Workout { warm_up: 180, rounds: [Round { run: 120, walk: 0 }], cool_down: 240 }
   tab = open_with(plan)
   expect tab.texts(css(".score b")) == ["0 of 2", "50%"]
@@ -101,7 +103,7 @@ test "a suggestion finds the best fit that lasts, when trimming to each switch w
 
 // She walks 0:20, runs 0:30 and walks 0:20. Only the songs named in `with_files` get their files.
 fn open_with_songs(songs: [(Text, Int, Energy)], with_files: Str) -> BrowserTab {
-  var plan = brief_plan()
+  var plan = half_minute_run()
   for (title, length, energy) in songs { plan.add_song(title, length, energy) }
   tab = open_with(plan)
   filed = songs.filter(((title, _, _)) => with_files.contains(title))
@@ -275,7 +277,7 @@ test "a kept part of an intro isn't skipped, and only a song that moves is count
 }
 
 test "a suggestion brings an intro back, unless it finds nothing to change" {
-  var plan = short_plan([(180, :calm), (300, :lively), (240, :calm)])
+  var plan = three_minute_run([(180, :calm), (300, :lively), (240, :calm)])
   plan.change_song(2, song => song.fade_out_at(180))
   tab = open_with(plan)
   tab.click("Skip the intros")
@@ -295,7 +297,7 @@ test "a suggestion brings an intro back, unless it finds nothing to change" {
 test "with no songs or no workout, there are no intros to skip" {
   var idle = minute_runs()
   idle.workout = Workout { warm_up: 0, rounds: [], cool_down: 0 }
-  expect open_with(each(small_plan([]), idle)).is_disabled("Skip the intros")
+  expect open_with(each(six_minute_run([]), idle)).is_disabled("Skip the intros")
 }
 
 test "a skip that's refused for another tab's plan reports no skip, and works the next time" {
@@ -325,7 +327,7 @@ test "all three buttons can be read and pressed on a phone" {
 
 // "Nearly there", which ends with a song of this length that she has trimmed to 5:00.
 fn open_with_last_song(length: Int) -> BrowserTab {
-  var plan = short_plan([(330, :calm), (1500, :lively), (length, :calm)])
+  var plan = three_minute_run([(330, :calm), (1500, :lively), (length, :calm)])
   plan.workout = Preset.nearly_there.workout()
   plan.change_song(3, song => song.fade_out_at(300))
   open_with(plan)
@@ -353,7 +355,7 @@ test "the song that brings her home still plays whole if the mix has room for it
 test "the song that brings her home ends at her door, if 75:00 could draw out her last walk" {
   (leeway, last_song, mix) =
     each((10, "0:00–44:50", "74:52, 792 MB"), (5, "0:00–45:00", "75:00, 794 MB"))
-  var plan = short_plan([(330, :calm), (1500, :lively), (3600, :calm)])
+  var plan = three_minute_run([(330, :calm), (1500, :lively), (3600, :calm)])
   plan.workout = Workout { warm_up: 300, rounds: [Round { run: 1500, walk: 0 }], cool_down: 2690 }
   plan.leeway = leeway
   plan.change_song(3, song => song.fade_out_at(2400))
@@ -364,7 +366,7 @@ test "the song that brings her home ends at her door, if 75:00 could draw out he
 }
 
 test "with sixty songs, the first press cues every switch and gives every run a lively song" {
-  var plan = short_plan(List.filled_by(60, at => (210, Energy.all[at % 3])))
+  var plan = three_minute_run(List.filled_by(60, at => (210, Energy.all[at % 3])))
   plan.workout = Preset.first_steps.workout()
   tab = open_with(plan)
   ask_for(tab, "Suggest a fit")

@@ -1,5 +1,5 @@
 import test_tabs { BrowserTab, css }
-import ../rules/helpers { short_plan }
+import ../rules/helpers { three_minute_run }
 import ./pages { ask_for, enter, open_second_song, open_with, second_song_trimmed }
 
 with test_tabs
@@ -44,7 +44,7 @@ test "a press on the bars keeps a part only if it ends 5 pixels or more from whe
   set_time_limit(2m)
   (moves, kept) = each(([2.0, 4.0], 0), ([2.0, 5.0], 1), ([9.0, 4.0], 0))
   direction = each(1.0, -1.0)
-  tab = open_with(short_plan([(3600, :calm)]))
+  tab = open_with(three_minute_run([(3600, :calm)]))
   tab.resize(1280, 1200)
   tab.click(css(".song .title"))
   bars = css(".whole-song")

@@ -1,7 +1,7 @@
 import json
 import random
 import test_tabs { BrowserTab, css, open_tab, wait }
-import ../rules/helpers { short_plan }
+import ../rules/helpers { three_minute_run }
 import ../rules/made_up_songs
 import ../rules/plan { Plan }
 import ../rules/song { Part }
@@ -80,7 +80,7 @@ test "in any playlist the made-up songs are counted, flagged on the card, and re
   tab = open_tab("/")
   var rng = random.new(1)
   for round in 0..42 {
-    var plan = short_plan([]), made_up = List<Int>()
+    var plan = three_minute_run([]), made_up = List<Int>()
     for id in 1..=round % 7 {
       change = Change.all[rng.below(Change.all.size)]
       add_made_up(edit plan, rng.below(12), change)

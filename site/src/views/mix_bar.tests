@@ -1,6 +1,6 @@
 import test_tabs { BrowserTab, becomes_true, css, role, wait }
 import ../rules/card { Call }
-import ../rules/helpers { brief_plan, fade_points, four_songs, minute_runs }
+import ../rules/helpers { fade_points, four_songs, half_minute_run, minute_runs }
 import ../rules/plan { Plan }
 import ../rules/presets { Preset }
 import ../rules/song { Part }
@@ -114,7 +114,7 @@ test "no fade reaches into a kept part, but a call quietens it" {
 
 test "the calls in the mix follow the nudged intervals" {
   set_time_limit(3m)
-  var plan = brief_plan(lengths: [24, 27, 40])
+  var plan = half_minute_run(lengths: [24, 27, 40])
   plan.leeway = 10
   mix = save(open_with_files(plan))
   expect seconds_with_calls(mix) == [0, 24, 36, 37, 38, 51, 71, 72] and frames_in(mix) == 91 * rate
@@ -122,7 +122,7 @@ test "the calls in the mix follow the nudged intervals" {
 
 test "with no songs the mix is the calls, each on its second, and silence between them" {
   set_time_limit(3m)
-  var plan = brief_plan()
+  var plan = half_minute_run()
   plan.workout = Workout { warm_up: 0, rounds: [Round { run: 20, walk: 32 }], cool_down: 0 }
   mix = save(open_with(plan))
   var wanted = List.filled(54 * rate, 0)
@@ -167,7 +167,7 @@ test "a song with no file is silence, and doesn't get the file of the song that 
 }
 
 test "she's told of each song on the card that has no file, but not of a spare" {
-  tab = open_with(brief_plan(lengths: [20, 30, 30, 30]))
+  tab = open_with(half_minute_run(lengths: [20, 30, 30, 30]))
   add_files(tab, [("B.wav", hum(300))])
   expect tab.texts(css(".song:has(.no-file) .title")) == ["A", "C", "D"]
   tab.click("Save the mix")
@@ -179,7 +179,7 @@ test "she's told of each song on the card that has no file, but not of a spare" 
 
 test "a mix that's canceled midway isn't downloaded, and an edit doesn't change one that has begun" {
   set_time_limit(3m)
-  var plan = brief_plan()
+  var plan = half_minute_run()
   plan.workout = Preset.first_steps.workout()
   tab = open_with(plan)
   expect size_shown(tab) == ["28:02, 297 MB"]
@@ -208,7 +208,7 @@ test "the download is of the plan as it was when she pressed" {
 }
 
 test "an empty workout, or a mix over 75:00, is refused with the reason" {
-  var plan = brief_plan()
+  var plan = half_minute_run()
   plan.workout = Workout { warm_up: 0, rounds: [Round { run: 4498, walk: 0 }], cool_down: 0 }
   tab = open_with(plan)
   expect size_shown(tab) == ["75:00, 794 MB"] and tab.is_enabled("Save the mix")
@@ -221,7 +221,7 @@ test "an empty workout, or a mix over 75:00, is refused with the reason" {
 }
 
 test "each call has a button that plays it" {
-  tab = open_with(brief_plan())
+  tab = open_with(half_minute_run())
   for label in ["Run", "Walk", "Turn", "Home"] { tab.click("Hear the {label} call") }
   wait(3s)
   expect tab.count(css(".toast")) == 0 and tab.downloads().is_empty()
@@ -229,7 +229,7 @@ test "each call has a button that plays it" {
 
 // She walks for 0:08, to one song.
 fn open_with_one_file(bytes: [u8], name: Str = "A.wav") -> BrowserTab {
-  var plan = brief_plan()
+  var plan = half_minute_run()
   plan.workout = Workout { warm_up: 8, rounds: [], cool_down: 0 }
   tab = open_with(plan)
   add_files(tab, [(name, bytes)])

@@ -1,7 +1,7 @@
 // What the page tests share.
 import json
 import test_tabs { BrowserTab, css, open_blank_tab, wait }
-import ../rules/helpers { small_plan }
+import ../rules/helpers { six_minute_run }
 import ../rules/plan { Plan }
 import ../rules/song { Part }
 import ../rules/workout { Round, Workout }
@@ -16,7 +16,7 @@ pub fn open_with(saved: Plan) -> BrowserTab {
 // She walks until 2:00, runs until 8:00 and walks until 14:00. The songs last 3:20, 6:40 and 6:40.
 // Only the second is lively, and it's kept from 1:00 to 2:30.
 pub fn three_songs() -> Plan {
-  var made = small_plan([(200, :calm), (400, :lively), (400, :calm)])
+  var made = six_minute_run([(200, :calm), (400, :lively), (400, :calm)])
   made.change_song(2, song => song.keep(Part { from: 60, to: 150 }))
   made
 }
@@ -52,7 +52,7 @@ pub fn second_song_trimmed() -> Plan {
 // The music makes the warm-up 8 seconds longer and the run 10 shorter. The second song plays from
 // 0:50 to 6:40.
 pub fn nudging_songs() -> Plan {
-  var made = small_plan([(128, :calm), (400, :lively), (400, :calm)])
+  var made = six_minute_run([(128, :calm), (400, :lively), (400, :calm)])
   made.change_song(2, song => song.fade_in_at(50))
   made
 }
@@ -60,7 +60,7 @@ pub fn nudging_songs() -> Plan {
 // The second song fills the last 20 seconds of the last run. If it's any longer, the run ends with
 // the first song instead, at 7:40, and the second is a spare.
 pub fn nearly_spare() -> Plan {
-  var made = small_plan([(460, :calm), (200, :lively), (200, :calm)], leeway: 30)
+  var made = six_minute_run([(460, :calm), (200, :lively), (200, :calm)], leeway: 30)
   made.workout = Workout { warm_up: 120, rounds: [Round { run: 360, walk: 0 }], cool_down: 0 }
   made.change_song(2, song => song.fade_out_at(20))
   made

@@ -1,5 +1,5 @@
 import test_tabs { css }
-import ../rules/helpers { small_plan }
+import ../rules/helpers { six_minute_run }
 import ../rules/song { Energy, Part }
 import ./pages { clip_times, enter, open_with, three_songs }
 
@@ -20,7 +20,7 @@ test "a pasted list is added whole, once its mistakes are mended" {
 }
 
 test "a list that would overfill the playlist is refused" {
-  tab = open_with(small_plan(List.filled(59, (100, Energy.calm))))
+  tab = open_with(six_minute_run(List.filled(59, (100, Energy.calm))))
   tab.click("Paste a list")
   tab.type("One song on each line", "A 1:00\nB 1:00")
   tab.click("Add these songs")
@@ -28,7 +28,7 @@ test "a list that would overfill the playlist is refused" {
 }
 
 test "a list that's copied from the web is read with its dashes and no-break spaces" {
-  tab = open_with(small_plan([]))
+  tab = open_with(six_minute_run([]))
   tab.click("Paste a list")
   tab.type(
     "One song on each line",
@@ -41,7 +41,7 @@ test "a list that's copied from the web is read with its dashes and no-break spa
 }
 
 test "adding a song again, by pasting or by the form, leaves the first with its kept part" {
-  var plan = small_plan([])
+  var plan = six_minute_run([])
   plan.add_song("Tin Roof", 204, :lively)
   plan.change_song(1, song => song.keep(Part { from: 60, to: 90 }))
   tab = open_with(plan)

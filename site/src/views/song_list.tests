@@ -1,5 +1,5 @@
 import test_tabs { BrowserTab, css, open_tab }
-import ../rules/helpers { short_plan, small_plan }
+import ../rules/helpers { six_minute_run, three_minute_run }
 import ../rules/song { Energy, Part }
 import ./pages { clip_times, clip_titles, enter, open_with, three_songs }
 
@@ -30,7 +30,7 @@ test "a half-filled form says what's missing, and keeps the rest" {
 }
 
 test "a full playlist takes no more" {
-  tab = open_with(small_plan(List.filled(60, (100, Energy.calm))))
+  tab = open_with(six_minute_run(List.filled(60, (100, Energy.calm))))
   tab.click("Add song")
   expect tab.is_visible("A playlist holds 60 songs. Remove one first.")
 }
@@ -61,7 +61,7 @@ test "the sample's songs are said to be made up" {
 
 // She's home at 7:00. The third song's kept part ends at 7:01, and the fourth song is a spare.
 fn open_with_late_parts() -> BrowserTab {
-  var plan = short_plan([(120, :calm), (180, :lively), (240, :calm), (200, :calm)])
+  var plan = three_minute_run([(120, :calm), (180, :lively), (240, :calm), (200, :calm)])
   plan.change_song(3, song => song.fade_in_at(30))
   plan.change_song(3, song => song.keep(Part { from: 100, to: 151 }))
   plan.change_song(4, song => song.keep(Part { from: 10, to: 20 }))

@@ -1,5 +1,5 @@
 import test_tabs { BrowserTab, css, open_tab, wait }
-import ../rules/helpers { short_plan }
+import ../rules/helpers { three_minute_run }
 import ../rules/presets { Preset }
 import ./pages {
   clip_times, clip_titles, enter, nearly_spare, open_with, second_song_trimmed, three_songs,
@@ -97,7 +97,7 @@ test "a drag that turns its own song into a spare is still saved" {
 
 // The first run is from 5:00 to 6:00, and the first song, which is open, fades out at 4:54.
 fn open_first_steps() -> BrowserTab {
-  var plan = short_plan([(400, :calm), (400, :lively), (1400, :calm)])
+  var plan = three_minute_run([(400, :calm), (400, :lively), (1400, :calm)])
   plan.workout = Preset.first_steps.workout()
   plan.change_song(1, song => song.fade_out_at(294))
   tab = open_with(plan)

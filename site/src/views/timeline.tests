@@ -1,6 +1,6 @@
 import json
 import test_tabs { BrowserTab, css, role }
-import ../rules/helpers { small_plan }
+import ../rules/helpers { six_minute_run }
 import ../rules/presets { Preset }
 import ../rules/workout { Workout }
 import ./pages { clip_times, clip_titles, open_with, second_song_trimmed, three_songs }
@@ -8,7 +8,7 @@ import ./pages { clip_times, clip_titles, open_with, second_song_trimmed, three_
 with test_tabs
 
 test "the tracks show the nudged intervals, and the songs that start before home" {
-  tab = open_with(small_plan([(128, :calm), (350, :lively), (400, :calm), (100, :calm)]))
+  tab = open_with(six_minute_run([(128, :calm), (350, :lively), (400, :calm), (100, :calm)]))
   expect tab.texts(css(".leg")) == ["Walk 2:08 +8s", "Run 5:50 −10s", "Walk 6:00"]
   expect clip_titles(tab) == ["Song 1", "Song 2", "Song 3"]
   expect clip_times(tab) == ["2:08", "5:50", "6:40"]
@@ -16,7 +16,7 @@ test "the tracks show the nudged intervals, and the songs that start before home
 }
 
 test "each switch says whether a song changes there" {
-  tab = open_with(small_plan([(120, :calm), (400, :lively)]))
+  tab = open_with(six_minute_run([(120, :calm), (400, :lively)]))
   expect tab.is_visible(role(:img, "Song change at 2:00"))
   expect tab.is_visible(role(:img, "No song change at 8:00"))
 }

@@ -1,11 +1,11 @@
 import test_tabs { css }
-import ../rules/helpers { short_plan, small_plan }
+import ../rules/helpers { six_minute_run, three_minute_run }
 import ./pages { enter, open_with, three_songs }
 
 with test_tabs
 
 test "she enters her own intervals" {
-  tab = open_with(small_plan([]))
+  tab = open_with(six_minute_run([]))
   enter(tab, "Warm-up walk", "4")
   enter(tab, "Cool-down walk", "1:00")
   tab.click("Add a round")
@@ -35,20 +35,20 @@ test "each pace moves the turn" {
 }
 
 test "without leeway, the intervals go back to what she entered" {
-  tab = open_with(small_plan([(128, :calm), (400, :lively)]))
+  tab = open_with(six_minute_run([(128, :calm), (400, :lively)]))
   expect tab.texts(css(".leg"))[0] == "Walk 2:08 +8s" and tab.value("Warm-up walk") == "2:00"
   tab.type("Leeway", "None: keep my intervals exact")
   expect tab.texts(css(".leg"))[0] == "Walk 2:00"
 }
 
 test "a ready-made workout replaces the intervals" {
-  tab = open_with(small_plan([]))
+  tab = open_with(six_minute_run([]))
   tab.type("Ready-made workout", "Nearly there: one 25-minute run")
   expect tab.texts(css(".leg")) == ["Walk 5:00", "Run 25:00", "Walk 5:00"]
 }
 
 test "a workout takes eight rounds, and another once one is removed" {
-  tab = open_with(short_plan([]))
+  tab = open_with(three_minute_run([]))
   tab.type("Ready-made workout", "First steps: 1-minute runs")
   for _ in 0..7 { tab.click("Add a round") }
   expect tab.texts(css(".caption.total")) == ["4.54 km in 45:30, out and back"]
