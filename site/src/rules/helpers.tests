@@ -1,7 +1,9 @@
 import ./nudge { Leeway }
 import ./plan { Plan }
+import ./presets { Preset }
 import ./route { Paces }
 import ./song { Energy }
+import ./song_file { SongFile }
 import ./workout { Interval, Round, Workout }
 
 pub fn run(seconds: Int) -> Interval { Interval { gait: :run, seconds } }
@@ -63,6 +65,21 @@ pub fn minute_runs() -> Plan {
   }
 
   plan
+}
+
+// "Nearly there", with a calm song of 5:30, a lively one of 25:00, and last a calm one of this
+// length that she has trimmed to 5:00.
+pub fn nearly_there(last_length: Int) -> Plan {
+  var plan = three_minute_run([(330, :calm), (1500, :lively), (last_length, :calm)])
+  plan.workout = Preset.nearly_there.workout()
+  plan.change_song(3, song => song.fade_out_at(300))
+  plan
+}
+
+// Gives a song a file of just its length.
+pub fn give_file(edit plan: Plan, id: Int, key: Str) {
+  length = plan.song(id)?.length else panic("there's no such song")
+  expect plan.choose_file(id, SongFile { key, title: "", length }) is none
 }
 
 pub fn fade_points(plan: Plan) -> List<Text> { plan.songs.map(song => song.played.show()) }

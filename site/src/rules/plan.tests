@@ -1,5 +1,5 @@
 import ./first_visit { first_plan }
-import ./helpers { six_minute_run }
+import ./helpers { give_file, six_minute_run }
 import ./song { Part }
 
 test "songs are moved and removed by id, and one that has gone is ignored" {
@@ -82,7 +82,7 @@ test "a plan without files is saved as it always was, and one with them comes ba
 test "putting her files first keeps her order on each side, and takes back her trims" {
   var plan = six_minute_run(List.filled(4, (60, Energy.calm)))
   for (id, key) in [(1, "lost"), (2, "b"), (4, "d")] {
-    expect plan.choose_file(id, SongFile { key, title: "", length: 60 }) is none
+    give_file(edit plan, id, key)
     plan.change_song(id, song => song.fade_in_at(20))
   }
 

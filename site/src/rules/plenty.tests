@@ -1,15 +1,10 @@
-import ./helpers { fade_points, three_minute_run }
+import ./helpers { fade_points, give_file, three_minute_run }
 import ./song { Energy, Part }
-import ./song_file { SongFile }
 import ./workout { Round, Workout }
 
 // She walks 2:00, runs 3:00 and walks 2:00, and has a song of 3:00 for each.
 fn a_song_for_each_interval() -> Plan {
   three_minute_run([(180, :lively), (180, :steady), (180, :calm)])
-}
-
-fn give_file(edit plan: Plan, id: Int) {
-  expect plan.choose_file(id, SongFile { key: "{id}", title: "", length: 180 }) is none
 }
 
 test "a song doesn't count if it's under 3:00, has a kept part, or is of the other energy" {
@@ -28,7 +23,7 @@ test "a song doesn't count if it's under 3:00, has a kept part, or is of the oth
 test "once any song has its file, only those that have theirs count" {
   var plan = a_song_for_each_interval()
   for id in 1..=3 {
-    give_file(edit plan, id)
+    give_file(edit plan, id, "{id}")
     expect has_enough(plan, []) == (id == 3)
   }
 

@@ -1,11 +1,12 @@
 import random
 import ./first_visit { first_plan }
-import ./helpers { fade_points, half_minute_run, six_minute_run, three_minute_run }
+import ./helpers {
+  fade_points, give_file, half_minute_run, nearly_there, six_minute_run, three_minute_run,
+}
 import ./nudge { Leeway }
 import ./outing { Outing }
 import ./presets { Preset }
 import ./song { Energy, Part }
-import ./song_file { SongFile }
 import ./workout
 
 test "the sample gets a song change at every switch, and lively songs for all its running" {
@@ -159,11 +160,6 @@ data Track { extra: UpTo50, energy: Energy, source: Source, trim: UpTo50, kept: 
 type Tracks = List<Track> where 1 <= it.size <= 6
 
 const gone: List<FileKey> = ["gone"]
-
-fn give_file(edit plan: Plan, id: Int, key: Str) {
-  length = plan.song(id)?.length else panic("there's no such song")
-  expect plan.choose_file(id, SongFile { key, title: "", length }) is none
-}
 
 // She's out for 1:10 or so, and her songs last from 0:10 to 1:00.
 fn plan_of_tracks(tracks: [Track], leeway: Leeway) -> Plan {
@@ -392,16 +388,8 @@ test "trimming for the mix moves no switch and adds no silence, and is enough if
   expect trimmed.mix_silence(gone) == whole.mix_silence(gone)
 }
 
-// "Nearly there", with a calm song of 5:30, a lively one of 25:00, and an hour's trimmed to 5:00.
-fn ending_with_an_hour() -> Plan {
-  var plan = three_minute_run([(330, :calm), (1500, :lively), (3600, :calm)])
-  plan.workout = Preset.nearly_there.workout()
-  plan.change_song(3, song => song.fade_out_at(300))
-  plan
-}
-
 test "the song that brings her home is trimmed to end at 75:00, around its kept part" {
-  var plan = ending_with_an_hour()
+  var plan = nearly_there(last_length: 3600)
   plan.change_song(3, song => song.keep(Part { from: 3300, to: 3400 }))
   plan.change_song(3, song => song.fade_in_at(3100))
   expect fade_points(improve(plan, [], :fades_only, 1, tries: 300))
@@ -409,7 +397,7 @@ test "the song that brings her home is trimmed to end at 75:00, around its kept 
 }
 
 test "a mix that was already too long to save has no song trimmed for that" {
-  var plan = ending_with_an_hour()
+  var plan = nearly_there(last_length: 3600)
   plan.change_song(3, song => song.fade_out_at(3000))
   expect fade_points(improve(plan, [], :fades_only, 1, tries: 300))
     == ["0:00–5:00", "0:00–25:00", "0:00–60:00"]
@@ -424,7 +412,7 @@ test "a song whose kept part is too long to bring her home stays a spare, and th
 }
 
 test "a workout that nearly fills the mix is still fitted, with room for the Home call" {
-  var plan = ending_with_an_hour()
+  var plan = nearly_there(last_length: 3600)
   plan.leeway = 30
   plan.workout.cool_down = each(2547, 2548, 2549, 2570, 2578)
   plan.change_song(3, song => song.fade_out_at(2600))
@@ -436,7 +424,7 @@ test "a workout that nearly fills the mix is still fitted, with room for the Hom
 }
 
 test "her files still come first when the last of them has to be trimmed for the mix" {
-  var plan = ending_with_an_hour()
+  var plan = nearly_there(last_length: 3600)
   for id in [2, 3] { give_file(edit plan, id, "filed") }
   improved = improve(plan, gone, :order_and_fades, 1, tries: each(0, 300))
   expect silent_in_mix(plan) == 330 and silent_in_mix(improved) == 0

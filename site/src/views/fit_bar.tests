@@ -1,12 +1,12 @@
 import json
 import test_tabs { BrowserTab, becomes_true, css, open_tab, role, wait }
 import ../rules/helpers {
-  fade_points, half_minute_run, minute_runs, six_minute_run, three_minute_run,
+  fade_points, half_minute_run, minute_runs, nearly_there, six_minute_run, three_minute_run,
 }
 import ../rules/presets { Preset }
 import ../rules/song { Energy, Part }
 import ../rules/workout { Round, Workout }
-import ./music { add_files, file_key, hum, saved_plan, wav_of }
+import ./music { add_files, file_key, hum, saved_plan }
 import ./pages { ask_for, clip_times, clip_titles, open_with, three_songs }
 
 with test_tabs
@@ -173,7 +173,7 @@ test "if every song has its file, or none does, the lively one goes under the ru
 test "on a first visit her own files take the place of the made-up songs, in one step of Undo" {
   set_time_limit(3m)
   tab = open_tab("/")
-  quiet = wav_of(210 * 3000, 3000, 1, (_, _) => 1000)
+  quiet = hum(2100, rate: 3000)
   add_files(tab, List.filled_by(10, at => ("Track {at + 1}.wav", copy quiet)))
   before = saved_plan(tab)
   ask_for(tab, "Suggest a fit")
@@ -325,18 +325,10 @@ test "all three buttons can be read and pressed on a phone" {
   expect tab.is_visible("Skipped the intros of 2 songs.")
 }
 
-// "Nearly there", which ends with a song of this length that she has trimmed to 5:00.
-fn open_with_last_song(length: Int) -> BrowserTab {
-  var plan = three_minute_run([(330, :calm), (1500, :lively), (length, :calm)])
-  plan.workout = Preset.nearly_there.workout()
-  plan.change_song(3, song => song.fade_out_at(300))
-  open_with(plan)
-}
-
 fn mix_length(tab: BrowserTab) -> Text { tab.texts(css(".mix-size"))[0].cut(',').0 }
 
 test "a suggestion doesn't make her mix too long to save by playing an hour's song whole" {
-  tab = open_with_last_song(3600)
+  tab = open_with(nearly_there(last_length: 3600))
   expect mix_length(tab) == "35:30"
   ask_for(tab, each("Fit fades only", "Suggest a fit"))
   expect tab.texts(css(".score b")) == ["2 of 2", "100%"] and tab.count(css(".advice")) == 0
@@ -347,7 +339,7 @@ test "a suggestion doesn't make her mix too long to save by playing an hour's so
 }
 
 test "the song that brings her home still plays whole if the mix has room for it" {
-  tab = open_with_last_song(600)
+  tab = open_with(nearly_there(last_length: 600))
   ask_for(tab, "Fit fades only")
   expect clip_times(tab) == ["5:00", "25:00", "10:00"] and mix_length(tab) == "40:00"
 }
@@ -355,7 +347,7 @@ test "the song that brings her home still plays whole if the mix has room for it
 test "the song that brings her home ends at her door, if 75:00 could draw out her last walk" {
   (leeway, last_song, mix) =
     each((10, "0:00–44:50", "74:52, 792 MB"), (5, "0:00–45:00", "75:00, 794 MB"))
-  var plan = three_minute_run([(330, :calm), (1500, :lively), (3600, :calm)])
+  var plan = nearly_there(last_length: 3600)
   plan.workout = Workout { warm_up: 300, rounds: [Round { run: 1500, walk: 0 }], cool_down: 2690 }
   plan.leeway = leeway
   plan.change_song(3, song => song.fade_out_at(2400))

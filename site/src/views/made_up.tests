@@ -1,12 +1,11 @@
 import json
 import random
 import test_tabs { BrowserTab, css, open_tab, wait }
-import ../rules/helpers { three_minute_run }
+import ../rules/helpers { give_file, three_minute_run }
 import ../rules/made_up_songs
 import ../rules/plan { Plan }
 import ../rules/song { Part }
-import ../rules/song_file { SongFile }
-import ./music { add_files, saved_plan, saved_songs, wav_of }
+import ./music { add_files, hum, saved_plan, saved_songs }
 
 with test_tabs
 
@@ -22,12 +21,10 @@ fn remove_them(tab: BrowserTab, notice: Str) {
   tab.click(css("{notice} button", text: "Remove the made-up songs"))
 }
 
-fn file_of(seconds: Int) -> List<u8> { wav_of(seconds * 3000, 3000, 1, (_, _) => 1000) }
-
 test "after she adds files she's still told of the made-up songs, and can remove just those" {
   set_time_limit(2m)
   tab = open_tab("/")
-  add_files(tab, ["A", "B", "C"].map(title => ("{title}.wav", file_of(200))))
+  add_files(tab, ["A", "B", "C"].map(title => ("{title}.wav", hum(2000, rate: 3000))))
   expect notices(tab) == (["12 songs are made up."], ["12 songs are made up."])
   before = saved_plan(tab)
   remove_them(tab, each(in_songs, above_card))
@@ -40,7 +37,7 @@ test "after she adds files she's still told of the made-up songs, and can remove
 
 test "a sample song that has a file is hers, and so is one of its title with another length" {
   tab = open_tab("/")
-  add_files(tab, [("Porch Light.wav", file_of(188))])
+  add_files(tab, [("Porch Light.wav", hum(1880, rate: 3000))])
   tab.type("New song's title", "Second Wind")
   tab.type("New song's length", "4:00")
   tab.type("New song's energy", "Steady")
@@ -59,9 +56,7 @@ fn add_made_up(edit plan: Plan, pick: Int, change: Change) {
   (title, length, _) = made_up_songs.all[pick]
   plan.add_song(title, length, :steady)
   id = plan.songs.size
-  if change is :given_file | :typed_over_file {
-    expect plan.choose_file(id, SongFile { key: "lost", title, length }) is none
-  }
+  if change is :given_file | :typed_over_file { give_file(edit plan, id, "lost") }
 
   plan.change_song(id, song => match change {
     :nothing | :given_file => {}

@@ -22,8 +22,10 @@ pub fn wav_of(frames: Int, rate: Int, channels: Int, level: fn(Int, Int) -> Int)
   bytes
 }
 
-// A small file that lasts this many tenths of a second.
-pub fn hum(tenths: Int) -> List<u8> { wav_of(tenths * 800, 8000, 1, (_, _) => 1000) }
+// A small file that lasts this many tenths of a second. A lower rate keeps a long one small.
+pub fn hum(tenths: Int, rate: Int = 8000) -> List<u8> {
+  wav_of(tenths * rate / 10, rate, 1, (_, _) => 1000)
+}
 
 pub fn add_files(tab: BrowserTab, files: [(Text, List<u8>)]) {
   for (name, bytes) in files { tab.add_file(name, "audio/wav", bytes) }
