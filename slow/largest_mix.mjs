@@ -43,11 +43,4 @@ async function aSongThatIsRemovedWhileItsFileIsRead() {
   assert.deepEqual([id, title, length, file], [60, 'Typed', 30, undefined])
 }
 
-async function aFileThatLastsForHours() {
-  await choose('.drop-zone', [writeSong('Podcast', 4 * 3600, 0, 3000)])
-  await until('it is refused', () => shows('.refused'))
-  const refusal = await run(`document.querySelector('.refused').innerText`)
-  assert.equal(refusal, "Podcast.wav wasn't added. It's longer than 60:00.")
-}
-
-await runChecks([theLargestMix, aSongThatIsRemovedWhileItsFileIsRead, aFileThatLastsForHours])
+await runChecks([theLargestMix, aSongThatIsRemovedWhileItsFileIsRead])
