@@ -71,13 +71,3 @@ test "files are added until the playlist is full" {
   songs = saved_songs(tab)
   expect songs[0] == "Typed 0:00–0:10 of 10 calm" and songs[59..] == ["A 0:00–0:10 of 10 steady"]
 }
-
-test "a song with a file isn't called made up, whatever its title" {
-  var plan = half_minute_run()
-  plan.add_song("Porch Light", 188, :calm)
-  tab = open_with(plan)
-  hint = "1 song is made up."
-  expect tab.is_visible(hint)
-  add_files(tab, [("Porch Light.wav", hum(1880))])
-  expect not tab.is_visible(hint)
-}

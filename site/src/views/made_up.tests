@@ -1,11 +1,12 @@
 import json
 import random
-import test_tabs { BrowserTab, css, open_tab, wait }
-import ../rules/helpers { give_file, three_minute_run }
+import test_tabs { BrowserTab, becomes_true, css, open_tab, role, wait }
+import ../rules/helpers { give_file, half_minute_run, three_minute_run }
 import ../rules/made_up_songs
 import ../rules/plan { Plan }
 import ../rules/song { Part }
 import ./music { add_files, hum, saved_plan, saved_songs }
+import ./pages { ask_for, open_with, spares }
 
 with test_tabs
 
@@ -21,6 +22,14 @@ fn remove_them(tab: BrowserTab, notice: Str) {
   tab.click(css("{notice} button", text: "Remove the made-up songs"))
 }
 
+test "the sample's songs are said to be made up" {
+  tab = open_tab("/")
+  notice = "12 songs are made up."
+  expect tab.is_visible(notice)
+  tab.click("Remove all")
+  expect not tab.is_visible(notice)
+}
+
 test "after she adds files she's still told of the made-up songs, and can remove just those" {
   set_time_limit(2m)
   tab = open_tab("/")
@@ -33,6 +42,16 @@ test "after she adds files she's still told of the made-up songs, and can remove
   expect tab.texts(css(".pocket header > *"))[..2] == ["Turn around at", "12:11"]
   tab.click("Undo")
   expect saved_plan(tab) == before and notices(tab).0 == ["12 songs are made up."]
+}
+
+test "a song with a file isn't called made up, whatever its title" {
+  var plan = half_minute_run()
+  plan.add_song("Porch Light", 188, :calm)
+  tab = open_with(plan)
+  hint = "1 song is made up."
+  expect tab.is_visible(hint)
+  add_files(tab, [("Porch Light.wav", hum(1880))])
+  expect not tab.is_visible(hint)
 }
 
 test "a sample song that has a file is hers, and so is one of its title with another length" {
@@ -92,6 +111,32 @@ test "in any playlist the made-up songs are counted, flagged on the card, and re
     if count > 0 { remove_them(tab, in_songs) }
     expect saved_plan(tab).songs == plan.songs.filter(song => not made_up.has(song.id))
   }
+}
+
+test "on a first visit her own files take the place of the made-up songs, in one step of Undo" {
+  set_time_limit(3m)
+  tab = open_tab("/")
+  quiet = hum(2100, rate: 3000)
+  add_files(tab, List.filled_by(10, at => ("Track {at + 1}.wav", copy quiet)))
+  before = saved_plan(tab)
+  ask_for(tab, "Suggest a fit")
+  made_up = before.songs[..12]
+  expect made_up.all(song => spares(tab).has(song.title))
+  expect made_up.count(song => not song.keeps.is_empty()) == 3
+  for song in before.songs {
+    now = saved_plan(tab).song(song.id) else panic("a song was lost")
+    expect now.keeps == song.keeps and now.file == song.file
+  }
+
+  tab.click("Save the mix")
+  expect becomes_true(
+    10s,
+    () => tab.count(css(".saving")) == 1 and not tab.has_text(css(".saving"), "0:00 of"),
+  )
+  expect tab.count(role(:dialog)) == 0
+  tab.click("Cancel")
+  tab.click("Undo")
+  expect saved_plan(tab) == before and before.songs[0].title == "Neon Shoelaces"
 }
 
 test "the notices fit a phone, and aren't printed or copied with the card" {

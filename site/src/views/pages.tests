@@ -25,6 +25,8 @@ pub fn clip_titles(tab: BrowserTab) -> List<Text> { tab.texts(css(".clip b")) }
 
 pub fn clip_times(tab: BrowserTab) -> List<Text> { tab.texts(css(".clip small")) }
 
+pub fn spares(tab: BrowserTab) -> List<Text> { tab.texts(css(".song.spare .title")) }
+
 pub fn ask_for(tab: BrowserTab, suggestion: Str) {
   tab.click(suggestion)
   wait(100ms)

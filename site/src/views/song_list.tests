@@ -1,4 +1,4 @@
-import test_tabs { BrowserTab, css, open_tab }
+import test_tabs { BrowserTab, css }
 import ../rules/helpers { six_minute_run, three_minute_run }
 import ../rules/song { Energy, Part }
 import ./pages { clip_times, clip_titles, enter, open_with, three_songs }
@@ -49,14 +49,6 @@ test "the keys reorder the list" {
   tab.press("down")
   tab.press("space")
   expect clip_titles(tab) == ["Song 2", "Song 1", "Song 3"]
-}
-
-test "the sample's songs are said to be made up" {
-  tab = open_tab("/")
-  notice = "12 songs are made up."
-  expect tab.is_visible(notice)
-  tab.click("Remove all")
-  expect not tab.is_visible(notice)
 }
 
 // She's home at 7:00. The third song's kept part ends at 7:01, and the fourth song is a spare.
