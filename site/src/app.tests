@@ -1,4 +1,4 @@
-import test_tabs { css, open_blank_tab, open_tab, wait }
+import test_tabs { becomes_true, css, open_blank_tab, open_tab, wait }
 import ./rules/song { Part }
 import ./rules/workout { Round }
 import ./views/pages { ask_for, clip_times, enter, open_second_song, open_with, three_songs }
@@ -14,6 +14,45 @@ test "a first visit shows a whole trip, with its scores, its card and its mix" {
   expect tab.texts(css(".mix-size")) == ["26:13, 277 MB"]
   expect tab.texts(css(".song:has(.missed) .title")) == ["Second Wind"]
   expect tab.texts(css(".missed")) == ["You'll be home before a kept part ends"]
+}
+
+test "the example in README.md runs as shown" {
+  tab = open_tab("/")
+  tab.click(css("[aria-label='Your songs'] button", text: "Remove the made-up songs"))
+  tab.click("Remove round 1")
+  expect tab.texts(css(".caption.total")) == ["1.80 km in 18:00, out and back"]
+  tab.click("Paste a list")
+  tab.type(
+    "One song on each line",
+    """
+      Front Door 5:20 calm
+      Uphill 3:30 lively
+      Breather 2:40 calm
+      Downhill 3:15 lively
+      Last Corner 5:30 calm
+      """,
+  )
+  tab.click("Add these songs")
+  ask_for(tab, "Fit fades only")
+  expect tab.texts(css(".score b")) == ["4 of 4", "100%"]
+  tab.click("Copy")
+  expect tab.copied() == """
+    Turn around during Breather
+    1:00 after it comes on, at 9:00 on your watch.
+
+    0:00 WALK Front Door (0:00–5:00)
+    5:00 RUN Uphill (0:00–3:00)
+    8:00 WALK Breather (0:00–2:00)
+    9:00 TURN
+    10:00 RUN Downhill (0:00–3:00)
+    13:00 WALK Last Corner (0:00–5:30)
+    18:00 HOME
+    """
+  expect tab.texts(css(".mix-size")) == ["18:30, 196 MB"]
+  tab.click("Save the mix")
+  expect becomes_true(10s, () => tab.is_visible("5 songs have no file"))
+  tab.click("Save it anyway")
+  expect tab.has_text(css(".saving"), " of 18:30")
 }
 
 test "a change can be undone and redone, and outlasts a reload" {
